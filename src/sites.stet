@@ -1,0 +1,31 @@
+// Site codes, and the names of their files. A code comes from the export, so it's never trusted to
+// be a file name until it has been made a `Code`.
+
+const suffix = ".csv"
+const max_code_bytes = 251  // Linux allows 255 bytes in a name, and the suffix takes four.
+
+pub type Code = Text where is_safe(it)
+
+fn is_letter_or_digit(byte: u8) -> Bool { byte is 'a'..='z' | 'A'..='Z' | '0'..='9' }
+
+pub fn is_safe(code: [u8]) -> Bool {
+  // A safe code can't lead to another folder, hide its file, pass for an option or upset a shell.
+  claim if result {
+    every byte in code { byte != '/' and byte != '\\' and ' ' < byte < 127 }
+  }
+
+  claim if result { 1 <= code.size <= 251 and code[0] != '.' and code[0] != '-' }
+
+  // An ordinary code is never refused.
+  claim if 1 <= code.size <= 251 and code.all(byte => byte.is_letter() or byte.is_digit()) {
+    result
+  }
+
+  1 <= code.size <= max_code_bytes
+    and is_letter_or_digit(code[0])
+    and code.all(byte => is_letter_or_digit(byte) or byte is '-' | '_' | '.')
+}
+
+pub fn parse(bytes: [u8]) -> Code? { Code.of(try bytes.utf8()) }
+
+pub fn file_name(code: Code) -> Text { "{code}{suffix}" }

@@ -1,0 +1,26 @@
+test "ordinary codes are accepted as they are" {
+  code = each("A", "7", "GB-0412", "fair_isle.2", "x".repeat(251))
+  expect parse(code) is some(parsed) and file_name(parsed) == "{code}.csv"
+}
+
+test "codes that would make a dangerous or awkward file name are refused" {
+  code = each(
+    "",
+    ".",
+    "..",
+    "../up",
+    "/etc/passwd",
+    "a/b",
+    "a\\b",
+    ".hidden",
+    "-rf",
+    "a b",
+    " a",
+    "Öland",
+  )
+  expect parse(code) is none
+}
+
+expect parse("x".repeat(252)) is none
+expect parse(['a', 0]) is none
+expect parse(['a', 0xff]) is none
