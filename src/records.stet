@@ -1,0 +1,145 @@
+// Finds where the export's CSV records end, and the site cell in each. Records stay as bytes, so
+// they're copied exactly, whatever their encoding.
+
+// How far past a record's first line its end is sought. Without this, one quote that's never closed
+// would pull the rest of the export into memory.
+const max_continuation_bytes = 1 << 20
+
+const cell_endings = ascii_set(",\n")
+const byte_order_mark: [u8; 3] = [0xef, 0xbb, 0xbf]
+
+pub data Layout { site_column: Size, cell_count: Size }
+
+pub data Record {
+  bytes: [u8],  // With its line ending.
+  line_count: Size,
+  site_cell: [u8]?,  // Empty if the record lacks that cell, and none if a quote isn't closed.
+}
+
+pub table HeaderProblem | message: Str {
+  no_column             | "no column"
+  repeated_column       | "more than one column"
+  unclosed_quote        | "an unclosed quote, so there's no telling which column is"
+}
+
+// Returns the position just past the quote that closes the one at `start`.
+fn quote_end(text: [u8], start: Size) -> Size? {
+  require start < text.size
+  claim if result is some(end) { start < end <= text.size }
+
+  var at = start + 1
+  loop {
+    invariant start < at <= text.size
+
+    at += try text[at..].find('"') + 1
+    if text.get(at) != '"' { return at }
+    at += 1  // A doubled quote is part of the cell.
+  }
+}
+
+// Returns the position of the comma or LF after the cell at `start`, or else the text's size.
+// Returns none if the cell opens a quote and doesn't close it.
+fn cell_end(text: [u8], start: Size) -> Size? {
+  require start <= text.size
+  claim if result is some(end) { start <= end <= text.size }
+
+  is_quoted = text.get(start) == '"'
+  plain_from = if is_quoted { try quote_end(text, start) } else { start }
+  end = plain_from + (text[plain_from..].find_in(cell_endings) else text.size - plain_from)
+
+  // A quote on a later line that doesn't end the cell most likely belongs to another record.
+  if is_quoted and not without_ending(text[plain_from..end]).is_empty() {
+    if text[start..end].has('\n') { return none }
+  }
+
+  end
+}
+
+pub fn without_ending(bytes: [u8]) -> [u8] {
+  line = bytes.strip_suffix("\n") else bytes
+  line.strip_suffix("\r") else line
+}
+
+fn unquoted(cell: [u8]) -> [u8] {
+  inner = cell.strip_prefix("\"") else return cell
+  inner.strip_suffix("\"") else cell
+}
+
+// Finds the site column in the header line, ignoring ASCII case and the spaces around each name.
+pub fn read_header(header: [u8], column_name: Str) -> Layout {
+  line = without_ending(header.strip_prefix(byte_order_mark) else header)
+  var names = List<[u8]>(), at: Size = 0
+  while at <= line.size {
+    end = cell_end(line, at) else fail HeaderProblem.unclosed_quote
+    names.push(unquoted(line[at..end].trim()))
+    at = end + 1
+  }
+
+  site_column = names.find_where(name => name.equals_no_case_ascii(column_name))
+    else fail HeaderProblem.no_column
+  if names[site_column + 1..].any(name => name.equals_no_case_ascii(column_name)) {
+    fail HeaderProblem.repeated_column
+  }
+
+  Layout { site_column, cell_count: names.size }
+}
+
+data Row { size: Size, cell_count: Size, site_cell: [u8] }
+
+// Reads cells as far as the first LF outside quotes, or the end of the text. Returns none if a
+// quote isn't closed, or if there are more than `max_cells` cells.
+fn scan_row(text: [u8], site_column: Size, max_cells: Int) -> Row? {
+  claim if result is some(row) { row.size <= text.size and (row.size > 0 or text.is_empty()) }
+
+  var at: Size = 0, site_cell = text[..0]
+  for column in 0..max_cells {
+    invariant at <= text.size
+
+    end = try cell_end(text, at)
+    is_last = text.get(end) != ','
+    if column == site_column {
+      site_cell = unquoted(if is_last { without_ending(text[at..end]) } else { text[at..end] })
+    }
+
+    if is_last {
+      return Row { size: min(end + 1, text.size), cell_count: column + 1, site_cell }
+    }
+
+    at = end + 1
+  }
+
+  none
+}
+
+// Returns the record at the start of `input`, or none if it takes more input to tell. `is_all` says
+// that no more will come. The answer mustn't depend on how much has arrived, since a resumed run
+// gets its input in other pieces than the first run did.
+pub fn next(input: [u8], is_all: Bool, layout: Layout) -> Record? {
+  // A record is the next bytes of the input as they are, and no byte is left over at the end.
+  claim if result is some(record) { record.bytes.size > 0 and input.starts_with(record.bytes) }
+  claim if is_all and not input.is_empty() { result is not none }
+
+  line_feed = input.find('\n')
+  if input.is_empty() or (line_feed is none and not is_all) { return none }
+  line = if line_feed is some(at) { input[..at + 1] } else { input }
+  if scan_row(line, layout.site_column, line.size + 1) is some(row) {
+    return Record { bytes: line, line_count: 1, site_cell: row.site_cell }
+  }
+
+  // A quote is still open at the line's end. Either its cell has line breaks, or it's a stray.
+  window = input.first_items(line.size + max_continuation_bytes)
+  reaches_end = window.size == input.size
+  if reaches_end and not is_all { return none }
+  if scan_row(window, layout.site_column, layout.cell_count) is some(row) {
+    bytes = window[..row.size]
+    if row.cell_count == layout.cell_count and (row.size < window.size or reaches_end) {
+      return Record {
+        bytes,
+        line_count: bytes.count(byte => byte == '\n'),
+        site_cell: row.site_cell,
+      }
+    }
+  }
+
+  Record { bytes: line, line_count: 1, site_cell: none }
+}
