@@ -1,0 +1,59 @@
+// Sorts records by site in memory. Writing a batch then opens each site's file just once, so one
+// open file is enough however the sites are interleaved.
+import ./records { Record }
+import ./sites
+
+pub const rejects_header = "line,reason,record\n"
+
+pub table Reason | text: Str {
+  missing_site   | "missing site code"
+  unsafe_site    | "unsafe site code"
+  unclosed_quote | "unclosed quote"
+}
+
+pub type Batch {
+  pub readonly by_site: Map<sites.Code, List<u8>> = Map(),
+  pub readonly rejects: List<u8> = [],
+  pub readonly size: Size = 0,  // The bytes in all of the above.
+}
+
+// Adds the record to its site's bytes, or else to the rejects, in which case it returns the reason.
+pub fn Batch.add(edit self, record: Record, line_number: Int) -> Reason? {
+  // A record is rejected just if it has no safe site code.
+  claim (result is none) == (record.site_cell is some(cell) and sites.is_safe(cell))
+
+  // An accepted record goes after its own site's earlier records, and nowhere else.
+  claim every code: sites.Code {
+    if result is none and record.site_cell == code.bytes {
+      @by_site.get(code) == ((old @by_site).get(code) else []) + record.bytes
+    } else {
+      @by_site.get(code) == (old @by_site).get(code)
+    }
+  }
+
+  claim if result is none {
+    @rejects == old @rejects
+  } else {
+    @rejects.size > old @rejects.size and @rejects.starts_with(old @rejects)
+  }
+
+  cell = record.site_cell else return @reject(record, line_number, :unclosed_quote)
+  code = sites.parse(cell) else return @reject(
+    record,
+    line_number,
+    if cell.trim().is_empty() { :missing_site } else { :unsafe_site },
+  )
+
+  @by_site.get_or_insert(code, []).extend(record.bytes)
+  @size += record.bytes.size
+  none
+}
+
+// The record is quoted as one cell, so that even a broken one leaves the rejects valid CSV.
+fn Batch.reject(edit self, record: Record, line_number: Int, reason: Reason) -> Reason {
+  cell = records.without_ending(record.bytes).replace("\"", "\"\"")
+  row = concat(["{line_number},{reason.text},\"", cell, "\"\n"])
+  @rejects.extend(row)
+  @size += row.size
+  reason
+}
