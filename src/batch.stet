@@ -17,6 +17,8 @@ pub type Batch {
   pub readonly size: Size = 0,  // The bytes in all of the above.
 }
 
+pub fn Batch.new() -> Batch { Batch {} }
+
 // Adds the record to its site's bytes, or else to the rejects, in which case it returns the reason.
 pub fn Batch.add(edit self, record: Record, line_number: Int) -> Reason? {
   // A record is rejected just if it has no safe site code.

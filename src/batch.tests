@@ -3,7 +3,7 @@ fn record(text: Str, site: Str) -> Record {
 }
 
 test "records are gathered by site, in order" {
-  var batch = Batch {}
+  var batch = Batch()
   for (text, site) in [("1,A\n", "A"), ("2,B\r\n", "B"), ("3,A\n", "A")] {
     expect batch.add(record(text, site), 2) is none
   }
@@ -13,7 +13,7 @@ test "records are gathered by site, in order" {
 }
 
 test "a reject has its line, its reason and the record" {
-  var batch = Batch {}
+  var batch = Batch()
   expect batch.add(record("1, \r\n", " "), 2) == :missing_site
   expect batch.add(record("2,\"../x\"\n", "../x"), 3) == :unsafe_site
   expect batch.add(Record { bytes: "3,\"A", line_count: 1, site_cell: none }, 9) == :unclosed_quote

@@ -1,0 +1,41 @@
+// The export as a stream of bytes, from a file or a pipe.
+import io
+
+pub data Unreadable { cause: io.Error }
+
+pub type Feed { reader: io.Reader, pub readonly has_ended: Bool = false }
+
+// With no path, this reads standard input.
+pub fn open(path: Path?) -> Feed {
+  reader = io.reader_or_stdin(path) catch cause { fail Unreadable { cause } }
+  Feed { reader }
+}
+
+// The bytes that have been read, and not yet skipped.
+pub fn Feed.pending(self) -> [u8] { @reader.buffered() }
+
+pub fn Feed.skip(edit self, count: Size) { @reader.skip(count) }
+
+// Asks for twice what's pending, so that a very long record is scanned only a few times.
+pub fn Feed.read_more(edit self) {
+  wanted = 2 * @pending().size + 1
+  @has_ended = @fill(wanted) < wanted
+}
+
+// Takes the next line with its ending, or returns none if the export ends before the line does.
+pub fn Feed.read_line(edit self) -> List<u8>? {
+  loop {
+    if @pending().find('\n') is some(end) {
+      line = copy @pending()[..end + 1]
+      @skip(line.size)
+      return line
+    }
+
+    if @has_ended { return none }
+    @read_more()
+  }
+}
+
+fn Feed.fill(edit self, count: Int) -> Int {
+  @reader.fill(count) catch cause { fail Unreadable { cause } }
+}

@@ -1,0 +1,32 @@
+// What the tests of the whole program share: an export, and ways to look at the output folder.
+import server/scenarios { CommandResult, main_host }
+
+pub type Files = List<(Text, Text)>
+
+pub const export = "ring,site,note\n1,A,x\n2,B,\"wet\ncold\"\n3,,x\n4,A,y\n5,../up,x\n6,C,z\n"
+
+pub const finished_files: Files = [
+  (
+    "out/rejects.csv",
+    "line,reason,record\n5,missing site code,\"3,,x\"\n7,unsafe site code,\"5,../up,x\"\n",
+  ),
+  ("out/sites/A.csv", "ring,site,note\n1,A,x\n4,A,y\n"),
+  ("out/sites/B.csv", "ring,site,note\n2,B,\"wet\ncold\"\n"),
+  ("out/sites/C.csv", "ring,site,note\n6,C,z\n"),
+]
+
+pub const success = CommandResult { stdout: "4 records filed, 2 rejected\n" }
+
+pub fn failure(exit_code: Int, message: Str) -> CommandResult {
+  CommandResult { exit_code, stderr: "ringsplit: {message}\n" }
+}
+
+// Every file on the disk, sorted by path.
+pub fn all_files() -> Files {
+  main_host()
+    .edit_disk(disk => disk.files.map((path, bytes) => (path, bytes.utf8_lossy())))
+    .sorted()
+}
+
+// The site files and the rejects.
+pub fn split_files() -> Files { all_files().filter(((path, _)) => path.ends_with(".csv")) }
