@@ -5,6 +5,7 @@ import cli
 import io
 import system
 import ./feed
+import ./open_files
 import ./output
 import ./records
 import ./refusal { Refusal }
@@ -18,9 +19,10 @@ const batch_bytes = 64 << 20
 
 // Splits a CSV export of ringing records into FOLDER/sites/CODE.csv and FOLDER/rejects.csv.
 data Options {
-  export: cli.FileOrDash,      // the export, or - for standard input
-  folder: cli.File,            // where to write
+  export: cli.FileOrDash,  // the export, or - for standard input
+  folder: cli.File,  // where to write
   site_column: Text = "site",  // the heading of the column that has the site code
+  max_open_files: open_files.Limit = open_files.default_limit,  // lower the open-file limit to N
 }
 
 Options is cli.Cli {
@@ -28,6 +30,7 @@ Options is cli.Cli {
 }
 
 fn run(options: Options) -> split.Summary {
+  open_files.lower_limit(options.max_open_files)
   var export = feed.open(options.export.path())
   split.run(edit export, output.open(options.folder.path()), options.site_column, batch_bytes)
 }
@@ -46,6 +49,8 @@ fn main() -> u8 {
       split.NoHeader(_) => report(exit_bad_input, "the export has no complete header line")
       records.HeaderProblem(problem) =>
         report(exit_bad_input, "the header has {problem.message} named \"{options.site_column}\"")
+      open_files.LimitNotSet(limit) =>
+        report(exit_bad_input, "can't lower the open-file limit: {limit.reason}")
       io.Error(error) => report(exit_write_failed, "{error}")
     }
   }
