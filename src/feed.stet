@@ -1,9 +1,16 @@
-// The export as a stream of bytes, from a file or a pipe.
+// The export as a stream of bytes, from a file or a pipe, with a fingerprint of what has been read.
 import io
+import xxh
+import ./checkpoint { Fingerprint }
 
 pub data Unreadable { cause: io.Error }
 
-pub type Feed { reader: io.Reader, pub readonly has_ended: Bool = false }
+pub type Feed {
+  reader: io.Reader,
+  hash: xxh.Xxh64 = xxh.Xxh64.new(),
+  hashed_size: Size = 0,
+  pub readonly has_ended: Bool = false,
+}
 
 // With no path, this reads standard input.
 pub fn open(path: Path?) -> Feed {
@@ -14,12 +21,17 @@ pub fn open(path: Path?) -> Feed {
 // The bytes that have been read, and not yet skipped.
 pub fn Feed.pending(self) -> [u8] { @reader.buffered() }
 
+pub fn Feed.position(self) -> Size { @reader.position() }
+
+pub fn Feed.seen(self) -> Fingerprint { Fingerprint { size: @hashed_size, hash: @hash.digest() } }
+
 pub fn Feed.skip(edit self, count: Size) { @reader.skip(count) }
 
 // Asks for twice what's pending, so that a very long record is scanned only a few times.
 pub fn Feed.read_more(edit self) {
   wanted = 2 * @pending().size + 1
   @has_ended = @fill(wanted) < wanted
+  @hash_up_to(@position() + @pending().size)
 }
 
 // Takes the next line with its ending, or returns none if the export ends before the line does.
@@ -34,6 +46,12 @@ pub fn Feed.read_line(edit self) -> List<u8>? {
     if @has_ended { return none }
     @read_more()
   }
+}
+
+fn Feed.hash_up_to(edit self, end: Size) {
+  start = @position()
+  @hash.add(@reader.buffered()[@hashed_size - start..end - start])
+  @hashed_size = end
 }
 
 fn Feed.fill(edit self, count: Int) -> Int {

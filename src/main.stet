@@ -4,6 +4,7 @@
 import cli
 import io
 import system
+import ./checkpoint { Counts }
 import ./feed
 import ./open_files
 import ./output
@@ -15,13 +16,14 @@ const exit_refused = 1
 const exit_bad_input = 2
 const exit_write_failed = 3
 
-const batch_bytes = 64 << 20
+type Spacing = Int where it >= 1, "must be at least 1"
 
 // Splits a CSV export of ringing records into FOLDER/sites/CODE.csv and FOLDER/rejects.csv.
 data Options {
   export: cli.FileOrDash,  // the export, or - for standard input
   folder: cli.File,  // where to write
   site_column: Text = "site",  // the heading of the column that has the site code
+  checkpoint_bytes: Spacing = 64 << 20,  // save a checkpoint after each N bytes of output
   max_open_files: open_files.Limit = open_files.default_limit,  // lower the open-file limit to N
 }
 
@@ -29,10 +31,15 @@ Options is cli.Cli {
   export as "EXPORT", folder as "FOLDER", site_column as "--site-column NAME"
 }
 
-fn run(options: Options) -> split.Summary {
+fn run(options: Options) -> Counts {
   open_files.lower_limit(options.max_open_files)
   var export = feed.open(options.export.path())
-  split.run(edit export, output.open(options.folder.path()), options.site_column, batch_bytes)
+  split.run(
+    edit export,
+    output.open(options.folder.path()),
+    options.site_column,
+    options.checkpoint_bytes,
+  )
 }
 
 fn report(exit_code: u8, message: Str) -> u8 {
@@ -41,7 +48,7 @@ fn report(exit_code: u8, message: Str) -> u8 {
 
 fn main() -> u8 {
   options = cli.read<Options>("ringsplit") catch e { return cli.report(e) }
-  summary = run(options) catch failure {
+  counts = run(options) catch failure {
     return match failure {
       Refusal(refusal) => report(exit_refused, refusal.message())
       feed.Unreadable(unreadable) =>
@@ -55,7 +62,6 @@ fn main() -> u8 {
     }
   }
 
-  counts = summary.counts
   Console.print("{counts.filed.with_noun("record", "records")} filed, {counts.rejected} rejected")
   0
 }

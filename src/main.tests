@@ -1,5 +1,8 @@
 // These tests run the real main on a simulated machine.
-import server/scenarios { CommandResult, read_file, run_command, start_command, wait, write_file }
+import server/scenarios {
+  CommandResult, power_loss, read_file, read_file_bytes, run_command, start_command, wait,
+  write_file,
+}
 import ./helpers { all_files, export, failure, finished_files, split_files, success }
 
 fn with_tool(scene: fn()) {
@@ -59,5 +62,24 @@ test "a second run is kept out while the first is going" with scenarios {
     first.close_input()
     expect first.wait_for_exit(1m) == 0
     expect split_files() == finished_files
+  })
+}
+
+test "the files don't depend on how often checkpoints are saved" with scenarios {
+  with_tool(() => {
+    expect run_command("in out --checkpoint-bytes {each(1, 20, 50)}") == success
+    expect split_files() == finished_files
+  })
+}
+
+test "a checkpoint, and the records that it covers, survive a power cut" with scenarios {
+  with_tool(() => {
+    start_command("- out --checkpoint-bytes 1").type_text("site\nA\nB\nC")
+    wait(1s)
+    power_loss()
+
+    saved = checkpoint.decode(read_file_bytes("out/checkpoint") else []) else panic("it's whole")
+    expect saved.position == 9 and saved.seen.size == 10 and saved.counts.filed == 2
+    expect saved.sizes["sites/B.csv"] == 7 and read_file("out/sites/B.csv") == "site\nB\n"
   })
 }

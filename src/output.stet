@@ -2,14 +2,13 @@
 // they can't leave, and no link below it is followed.
 import io
 import ./batch { Batch, rejects_header }
+import ./checkpoint { Checkpoint, Sizes }
 import ./refusal { Refusal }
 import ./sites
 
 const sites_folder = "sites"
 const rejects_file = "rejects.csv"
-
-// The size of each file that has been written, by its path.
-pub type Sizes = Map<Text, Size>
+const checkpoint_file = "checkpoint"
 
 pub type Output { folder: io.Folder, lock: io.Lock }
 
@@ -20,24 +19,43 @@ pub fn open(path: Path) -> Output {
   Output { folder, lock }
 }
 
-// Takes the folder for a new split, unless it has files that this would overwrite.
-pub fn Output.begin(self) {
+// Takes the folder for a new split, unless it has files that this would overwrite. The checkpoint
+// is saved first, so files that have none beside them are never this program's.
+pub fn Output.begin(self, first: Checkpoint) {
   for path in [sites_folder, rejects_file] {
     if @folder.exists(path) { fail Refusal.foreign_file(@folder.name_of(path)) }
   }
 
+  @folder.save(checkpoint_file, checkpoint.encode(first))
   @folder.make_folders(sites_folder)
 }
 
-// Appends the batch to its files, one open file at a time. A new site file starts with `header`.
-pub fn Output.write(self, batch: Batch, header: [u8], edit sizes: Sizes) {
+// Appends the batch to its files, one open file at a time, and makes them durable.
+pub fn Output.write(self, batch: Batch, edit progress: Checkpoint) {
+  // It succeeds only if every append did, and a sync came after them.
+  claim if succeeds { Output.append never failed and io.Folder.sync_all returned _ }
+  claim before Output.append(_, _, _, _, _) { not io.Folder.sync_all called }
+
+  var changed: List<Text> = ["", sites_folder, rejects_file]  // The folders may have new names.
+  @append(rejects_file, rejects_header, batch.rejects, edit progress.sizes)
   for code, bytes in batch.by_site {
-    @append("{sites_folder}/{sites.file_name(code)}", header, bytes, edit sizes)
+    path = "{sites_folder}/{sites.file_name(code)}"
+    @append(path, progress.header, bytes, edit progress.sizes)
+    changed.push(path)
   }
 
-  @append(rejects_file, rejects_header, batch.rejects, edit sizes)
+  @folder.sync_all(changed)
 }
 
+// Writes the batch, and then atomically replaces the checkpoint.
+pub fn Output.commit(self, batch: Batch, edit progress: Checkpoint) {
+  claim before io.Folder.save(_, _, _, _, _) { Output.write returned _ }
+
+  @write(batch, edit progress)
+  @folder.save(checkpoint_file, checkpoint.encode(progress))
+}
+
+// A new file starts with `header`.
 fn Output.append(self, path: Str, header: [u8], bytes: [u8], edit sizes: Sizes) {
   // Insisting on a new name stops two sites from sharing a file on a disk that ignores case.
   is_new = not sizes.has(path)

@@ -1,34 +1,20 @@
 // One run, from the start of the export to its end.
 import ./batch { Batch }
+import ./checkpoint { Checkpoint, Counts }
 import ./feed { Feed }
 import ./output { Output }
-import ./records
+import ./records { Layout }
 
 pub data NoHeader {}
 
-pub data Counts { lines: Int = 1, filed: Int = 0, rejected: Int = 0 }  // The header is line 1.
+pub fn run(edit export: Feed, output: Output, site_column: Str, checkpoint_bytes: Int) -> Counts {
+  var progress = begin(edit export, output, site_column)
+  layout = records.read_header(progress.header, site_column)
 
-pub data Summary { counts: Counts }
-
-pub fn run(edit export: Feed, output: Output, site_column: Str, batch_bytes: Int) -> Summary {
-  header = export.read_line() else fail NoHeader {}
-  layout = records.read_header(header, site_column)
-  output.begin()
-
-  var batch = Batch(), counts = Counts {}, sizes = Map<Text, Size>()
+  var batch = Batch()
   loop {
-    if records.next(export.pending(), export.has_ended, layout) is some(record) {
-      if batch.add(record, counts.lines + 1) is none {
-        counts.filed += 1
-      } else {
-        counts.rejected += 1
-      }
-
-      counts.lines += record.line_count
-      export.skip(record.bytes.size)
-      if batch.size >= batch_bytes {
-        output.write(replace(edit batch, Batch()), header, edit sizes)
-      }
+    if sort_next_record(edit export, layout, edit batch, edit progress.counts) {
+      if batch.size >= checkpoint_bytes { commit(export, output, edit batch, edit progress) }
     } else if export.has_ended {
       break
     } else {
@@ -36,6 +22,41 @@ pub fn run(edit export: Feed, output: Output, site_column: Str, batch_bytes: Int
     }
   }
 
-  output.write(batch, header, edit sizes)
-  Summary { counts }
+  commit(export, output, edit batch, edit progress)
+  progress.counts
+}
+
+fn begin(edit export: Feed, output: Output, site_column: Str) -> Checkpoint {
+  header = export.read_line() else fail NoHeader {}
+  first = Checkpoint {
+    site_column: records.read_header(header, site_column).site_column,
+    header,
+    position: export.position(),
+    seen: export.seen(),
+    counts: Counts {},
+    sizes: Map(),
+  }
+
+  output.begin(first)
+  first
+}
+
+// Moves a record from the export to the batch, or returns false if no whole one is pending.
+fn sort_next_record(
+  edit export: Feed,
+  layout: Layout,
+  edit batch: Batch,
+  edit counts: Counts,
+) -> Bool {
+  record = records.next(export.pending(), export.has_ended, layout) else return false
+  if batch.add(record, counts.lines + 1) is none { counts.filed += 1 } else { counts.rejected += 1 }
+  counts.lines += record.line_count
+  export.skip(record.bytes.size)
+  true
+}
+
+fn commit(export: Feed, output: Output, edit batch: Batch, edit progress: Checkpoint) {
+  progress.position = export.position()
+  progress.seen = export.seen()
+  output.commit(replace(edit batch, Batch()), edit progress)
 }
