@@ -18,7 +18,7 @@ pub data Checkpoint {
   seen: Fingerprint,
   counts: Counts,
   sizes: Sizes,
-}
+} where position <= seen.size
 
 pub Checkpoint is Bytes { is_saved = true }
 

@@ -1,7 +1,8 @@
 // The export as a stream of bytes, from a file or a pipe, with a fingerprint of what has been read.
 import io
 import xxh
-import ./checkpoint { Fingerprint }
+import ./checkpoint { Checkpoint, Fingerprint }
+import ./refusal { Refusal }
 
 pub data Unreadable { cause: io.Error }
 
@@ -31,7 +32,7 @@ pub fn Feed.skip(edit self, count: Size) { @reader.skip(count) }
 pub fn Feed.read_more(edit self) {
   wanted = 2 * @pending().size + 1
   @has_ended = @fill(wanted) < wanted
-  @hash_up_to(@position() + @pending().size)
+  @hash_pending()
 }
 
 // Takes the next line with its ending, or returns none if the export ends before the line does.
@@ -47,6 +48,25 @@ pub fn Feed.read_line(edit self) -> List<u8>? {
     @read_more()
   }
 }
+
+// Moves from the export's start to the checkpoint's next record. It fails unless the export begins
+// with all that the earlier runs had seen.
+pub fn Feed.catch_up(edit self, saved: Checkpoint) {
+  while @position() < saved.position {
+    step = min(@fill(1), saved.position - @position())
+    if step == 0 { fail Refusal.export_changed }
+    @hash_up_to(@position() + step)
+    @skip(step)
+  }
+
+  ahead = saved.seen.size - saved.position
+  if @fill(ahead) < ahead { fail Refusal.export_changed }
+  @hash_up_to(saved.seen.size)
+  if @seen() != saved.seen { fail Refusal.export_changed }
+  @hash_pending()
+}
+
+fn Feed.hash_pending(edit self) { @hash_up_to(@position() + @pending().size) }
 
 fn Feed.hash_up_to(edit self, end: Size) {
   start = @position()

@@ -12,6 +12,10 @@ import ./records
 import ./refusal { Refusal }
 import ./split
 
+// Nothing is cut or removed until the export has been compared with the checkpoint.
+claim before io.File.resize(_, _) { feed.Feed.catch_up returned _ }
+claim before io.Folder.remove(_, _, _) { feed.Feed.catch_up returned _ }
+
 const exit_refused = 1
 const exit_bad_input = 2
 const exit_write_failed = 3
@@ -19,6 +23,7 @@ const exit_write_failed = 3
 type Spacing = Int where it >= 1, "must be at least 1"
 
 // Splits a CSV export of ringing records into FOLDER/sites/CODE.csv and FOLDER/rejects.csv.
+// After a kill or a full disk, run it again with the same export to carry on.
 data Options {
   export: cli.FileOrDash,  // the export, or - for standard input
   folder: cli.File,  // where to write
@@ -33,6 +38,10 @@ Options is cli.Cli {
 
 fn run(options: Options) -> Counts {
   open_files.lower_limit(options.max_open_files)
+  if options.export.path() is some(file) and output.is_among_sites(file, options.folder.path()) {
+    fail Refusal.export_in_output
+  }
+
   var export = feed.open(options.export.path())
   split.run(
     edit export,
@@ -58,7 +67,7 @@ fn main() -> u8 {
         report(exit_bad_input, "the header has {problem.message} named \"{options.site_column}\"")
       open_files.LimitNotSet(limit) =>
         report(exit_bad_input, "can't lower the open-file limit: {limit.reason}")
-      io.Error(error) => report(exit_write_failed, "{error}")
+      io.Error(error) => report(exit_write_failed, "{error}; put that right and run it again")
     }
   }
 

@@ -1,7 +1,8 @@
 // These tests run the real main on a simulated machine.
+import file_details
 import server/scenarios {
-  CommandResult, power_loss, read_file, read_file_bytes, run_command, start_command, wait,
-  write_file,
+  CommandResult, main_host, remove_file, power_loss, read_file, read_file_bytes, run_command,
+  start_command, wait, write_file,
 }
 import ./helpers { all_files, export, failure, finished_files, split_files, success }
 
@@ -81,5 +82,107 @@ test "a checkpoint, and the records that it covers, survive a power cut" with sc
     saved = checkpoint.decode(read_file_bytes("out/checkpoint") else []) else panic("it's whole")
     expect saved.position == 9 and saved.seen.size == 10 and saved.counts.filed == 2
     expect saved.sizes["sites/B.csv"] == 7 and read_file("out/sites/B.csv") == "site\nB\n"
+  })
+}
+
+// Leaves a checkpoint after line 2, with more lines seen. Then it adds what a killed run might
+// have written since: a torn record, a torn reject and a new site's file.
+fn interrupt() {
+  run = start_command("- out --checkpoint-bytes 1")
+  run.type_text(export[..export.find_bytes("4,A") else panic("it's in the export")])
+  wait(1s)
+  run.signal(:kill)
+  _ = run.wait_for_exit(1m)
+
+  for path in ["out/sites/A.csv", "out/rejects.csv", "out/sites/C.csv"] {
+    write_file(path, "{read_file(path) else ""}torn")
+  }
+}
+
+fn expect_refusal(command: Str, input: Str, message: Str) {
+  before = all_files()
+  expect run_command(command, input: input) == failure(1, message)
+  expect all_files() == before
+}
+
+test "a second run cuts the files back and carries on" with scenarios {
+  with_tool(() => {
+    interrupt()
+    expect run_command(each("in out", "- out"), input: export)
+      == CommandResult { ..success, stderr: "ringsplit: resuming after line 2\n" }
+    expect split_files() == finished_files
+  })
+}
+
+test "running it again after the end changes nothing" with scenarios {
+  with_tool(() => {
+    expect run_command("in out") == success
+    before = all_files()
+    expect run_command("in out").stdout == success.stdout
+    expect all_files() == before
+  })
+}
+
+const changed = "won't resume: this isn't the export that the output folder was made from"
+
+test "a change to any byte that was seen is refused" with scenarios {
+  with_tool(() => {
+    interrupt()
+    for at in 0..(export.find_bytes("4,A") else panic("it's in the export")) {
+      expect_refusal("- out", "{export[..at]}#{export[at + 1..]}", changed)
+      expect_refusal("- out", export[..at], changed)
+    }
+  })
+}
+
+test "a short, missing or linked file is refused" with scenarios {
+  with_tool(() => {
+    interrupt()
+    write_file("out/rejects.csv", "line")
+    expect_refusal(
+      "in out",
+      "",
+      "won't resume: rejects.csv has 4 bytes, and had 19 at the checkpoint",
+    )
+
+    write_file("out/rejects.csv", "line,reason,record\ntorn")
+    write_file("out/sites/A.csv", "ring,site,note\n1,A,x")
+    expect_refusal(
+      "in out",
+      "",
+      "won't resume: sites/A.csv has 20 bytes, and had 21 at the checkpoint",
+    )
+
+    missing = "won't resume: sites/A.csv is missing, or isn't a regular file"
+    remove_file("out/sites/A.csv")
+    expect_refusal("in out", "", missing)
+
+    main_host().run_function(() => file_details.make_symlink("../../in", "out/sites/A.csv"))
+    expect_refusal("in out", "", missing)
+  })
+}
+
+test "a damaged checkpoint or another site column is refused" with scenarios {
+  with_tool(() => {
+    interrupt()
+    expect_refusal(
+      "in out --site-column ring",
+      "",
+      "won't resume: the output folder was made with another site column",
+    )
+    write_file("out/checkpoint", "not a checkpoint")
+    expect_refusal("in out", "", "won't resume: the checkpoint is damaged")
+  })
+}
+
+test "a rollback spares the export, and files that can't be a site's" with scenarios {
+  with_tool(() => {
+    interrupt()
+    write_file("out/sites/export.csv", export)
+    expect_refusal("out/sites/export.csv out", "", "the export can't be among the site files")
+
+    write_file("out/sites/notes.txt", "mine")
+    expect run_command("in out").exit_code == 0
+    expect read_file("out/sites/notes.txt") == "mine"
   })
 }

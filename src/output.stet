@@ -4,6 +4,7 @@ import io
 import ./batch { Batch, rejects_header }
 import ./checkpoint { Checkpoint, Sizes }
 import ./refusal { Refusal }
+import ./rollback
 import ./sites
 
 const sites_folder = "sites"
@@ -19,6 +20,17 @@ pub fn open(path: Path) -> Output {
   Output { folder, lock }
 }
 
+// Returns true if a rollback of the output folder at `path` could remove `file`.
+pub fn is_among_sites(file: Path, path: Path) -> Bool {
+  io.is_within(file, "{path}/{sites_folder}")
+}
+
+// Returns none if no split has begun here.
+pub fn Output.load_checkpoint(self) -> Checkpoint? {
+  saved = @folder.read(checkpoint_file) catch io.Error { reason: :missing, .. } { return none }
+  checkpoint.decode(saved) else fail Refusal.damaged_checkpoint
+}
+
 // Takes the folder for a new split, unless it has files that this would overwrite. The checkpoint
 // is saved first, so files that have none beside them are never this program's.
 pub fn Output.begin(self, first: Checkpoint) {
@@ -28,6 +40,46 @@ pub fn Output.begin(self, first: Checkpoint) {
 
   @folder.save(checkpoint_file, checkpoint.encode(first))
   @folder.make_folders(sites_folder)
+}
+
+// Takes the files back to the sizes that a checkpoint remembers, and removes those that it doesn't.
+pub fn Output.roll_back(self, remembered: Sizes) {
+  // Every file has passed its check before any is cut or removed.
+  claim before io.File.resize(_, _) { rollback.plan(remembered, _) returned _ }
+  claim before io.Folder.remove(_, path, _) {
+    rollback.plan(remembered, _) returned _ and not remembered.has(path)
+  }
+
+  plan = rollback.plan(remembered, @find_sizes())
+  for path in plan.removals { @folder.remove(path, durable: false) }
+
+  var changed: List<Text> = ["", sites_folder]
+  for (path, size) in plan.cuts {
+    file = @folder.open_to_write(path, create: false)
+    file.resize(size)
+    file.close()
+    changed.push(path)
+  }
+
+  @folder.make_folders(sites_folder)  // The first run may have been killed before it made this.
+  @folder.sync_all(changed)
+}
+
+// Lists only the files that this program could have made.
+fn Output.find_sizes(self) -> Sizes {
+  var found: Sizes = Map()
+  if @folder.stat(rejects_file) is some(stat) and stat.kind is :file {
+    found[rejects_file] = stat.size
+  }
+
+  if not @folder.exists(sites_folder) { return found }
+  for entry in @folder.list(sites_folder) {
+    if entry.stat.kind is :file and sites.is_file_name(entry.name) {
+      found["{sites_folder}/{entry.name}"] = entry.stat.size
+    }
+  }
+
+  found
 }
 
 // Appends the batch to its files, one open file at a time, and makes them durable.

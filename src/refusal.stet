@@ -3,6 +3,10 @@
 pub type Refusal =
   | in_use
   | foreign_file(path: Text)
+  | export_in_output
+  | damaged_checkpoint
+  | export_changed
+  | other_site_column
   | missing_file(path: Text)
   | short_file(path: Text, size: Size, remembered: Size)
 
@@ -10,6 +14,10 @@ pub fn Refusal.message(self) -> Text {
   match self {
     :in_use => "another run is using the output folder"
     :foreign_file(path) => "{path} is already there, so use another output folder"
+    :export_in_output => "the export can't be among the site files"
+    :damaged_checkpoint => "won't resume: the checkpoint is damaged"
+    :export_changed => "won't resume: this isn't the export that the output folder was made from"
+    :other_site_column => "won't resume: the output folder was made with another site column"
     :missing_file(path) => "won't resume: {path} is missing, or isn't a regular file"
     :short_file(path, size, remembered) =>
       "won't resume: {path} has {size} bytes, and had {remembered} at the checkpoint"

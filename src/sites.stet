@@ -29,3 +29,5 @@ pub fn is_safe(code: [u8]) -> Bool {
 pub fn parse(bytes: [u8]) -> Code? { Code.of(try bytes.utf8()) }
 
 pub fn file_name(code: Code) -> Text { "{code}{suffix}" }
+
+pub fn is_file_name(name: Str) -> Bool { name.strip_suffix(suffix) is some(code) and is_safe(code) }

@@ -24,3 +24,5 @@ test "codes that would make a dangerous or awkward file name are refused" {
 expect parse("x".repeat(252)) is none
 expect parse(['a', 0]) is none
 expect parse(['a', 0xff]) is none
+
+expect is_file_name("GB-1.csv") and not is_file_name("notes.txt") and not is_file_name("A copy.csv")

@@ -4,11 +4,18 @@ import ./checkpoint { Checkpoint, Counts }
 import ./feed { Feed }
 import ./output { Output }
 import ./records { Layout }
+import ./refusal { Refusal }
 
 pub data NoHeader {}
 
 pub fn run(edit export: Feed, output: Output, site_column: Str, checkpoint_bytes: Int) -> Counts {
-  var progress = begin(edit export, output, site_column)
+  var progress = if output.load_checkpoint() is some(saved) {
+    resume(edit export, output, site_column, saved)
+    saved
+  } else {
+    begin(edit export, output, site_column)
+  }
+
   layout = records.read_header(progress.header, site_column)
 
   var batch = Batch()
@@ -41,6 +48,16 @@ fn begin(edit export: Feed, output: Output, site_column: Str) -> Checkpoint {
   first
 }
 
+fn resume(edit export: Feed, output: Output, site_column: Str, saved: Checkpoint) {
+  export.catch_up(saved)
+  if records.read_header(saved.header, site_column).site_column != saved.site_column {
+    fail Refusal.other_site_column
+  }
+
+  output.roll_back(saved.sizes)
+  Log.line("ringsplit: resuming after line {saved.counts.lines}")
+}
+
 // Moves a record from the export to the batch, or returns false if no whole one is pending.
 fn sort_next_record(
   edit export: Feed,
@@ -56,7 +73,7 @@ fn sort_next_record(
 }
 
 fn commit(export: Feed, output: Output, edit batch: Batch, edit progress: Checkpoint) {
-  progress.position = export.position()
   progress.seen = export.seen()
+  progress.position = export.position()
   output.commit(replace(edit batch, Batch()), edit progress)
 }
