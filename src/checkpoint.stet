@@ -16,6 +16,7 @@ pub data Checkpoint {
   position: Size,  // Where the export's next record starts.
   // All that had been read. It goes past `position`, since finding a record can take a look ahead.
   seen: Fingerprint,
+  whole: Fingerprint?,  // The entire export, once that's known. For a pipe, it's only at the end.
   counts: Counts,
   sizes: Sizes,
 } where position <= seen.size

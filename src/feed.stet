@@ -66,6 +66,35 @@ pub fn Feed.catch_up(edit self, saved: Checkpoint) {
   @hash_pending()
 }
 
+// Returns the fingerprint of a whole file, by reading on to its end and then coming back. Returns
+// none for a pipe, which can't be read twice.
+pub fn Feed.survey(edit self) -> Fingerprint? {
+  if @reader.size() is none { return none }
+  (start, pending_size) = (@position(), @pending().size)
+  var hash = copy @hash
+  @skip(pending_size)
+  while @fill(1) > 0 {
+    hash.add(@pending())
+    @skip(@pending().size)
+  }
+
+  whole = Fingerprint { size: @position(), hash: hash.digest() }
+  is_back = @reader.seek(start) catch cause { fail Unreadable { cause } }
+  if not is_back or @fill(pending_size) < pending_size { fail Refusal.export_changed_late }
+  @hash_pending()
+  whole
+}
+
+// Fails if the export can already be told from `expected`. The unread part of a pipe can't.
+pub fn Feed.compare_whole(edit self, expected: Fingerprint) {
+  if @survey() is some(whole) {
+    if whole != expected { fail Refusal.export_changed }
+  } else if @hashed_size >= expected.size {
+    @read_more()
+    if @seen() != expected { fail Refusal.export_changed }
+  }
+}
+
 fn Feed.hash_pending(edit self) { @hash_up_to(@position() + @pending().size) }
 
 fn Feed.hash_up_to(edit self, end: Size) {

@@ -71,6 +71,8 @@ fn main() -> u8 {
     }
   }
 
-  Console.print("{counts.filed.with_noun("record", "records")} filed, {counts.rejected} rejected")
+  Console.print(
+    "{counts.filed.with_noun("record", "records")} filed, {counts.rejected.with_commas()} rejected"
+  )
   0
 }

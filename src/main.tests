@@ -186,3 +186,43 @@ test "a rollback spares the export, and files that can't be a site's" with scena
     expect read_file("out/sites/notes.txt") == "mine"
   })
 }
+
+const long_export: Text = "site\n" + "A\nB\n".repeat(25_000)
+
+// Fills the disk after a few checkpoints, before the run has come to the file's end.
+fn interrupt_file_run() {
+  write_file("in", long_export)
+  main_host().edit_disk(disk => disk.free_bytes = 2000)
+  expect run_command("in out --checkpoint-bytes 500").exit_code == 3
+  main_host().edit_disk(disk => disk.free_bytes = 1_000_000)
+  saved = checkpoint.decode(read_file_bytes("out/checkpoint") else []) else panic("it's whole")
+  expect saved.counts.filed > 0 and saved.seen.size < long_export.size - 10
+}
+
+test "a file is refused even if it has changed only past the checkpoint" with scenarios {
+  with_tool(() => {
+    interrupt_file_run()
+    shorter = long_export[..long_export.size - 2]
+    write_file("in", each(shorter, "{shorter}C\n", "{long_export}C\n"))
+    expect_refusal("in out", "", changed)
+  })
+}
+
+test "a pipe that falls short of the first run's file doesn't pass for finished" with scenarios {
+  with_tool(() => {
+    interrupt_file_run()
+    short_run = run_command("- out", input: long_export[..long_export.size - 2])
+    expect short_run.exit_code == 1 and short_run.stderr.contains("the export ended early")
+
+    expect run_command("- out", input: long_export).stdout == "50,000 records filed, 0 rejected\n"
+    expect read_file("out/sites/B.csv") == "site\n" + "B\n".repeat(25_000)
+  })
+}
+
+test "a finished export can't be added to" with scenarios {
+  with_tool(() => {
+    expect run_command(each("in out", "- out"), input: export) == success
+    write_file("in", "{export}7,D,x\n")
+    expect_refusal(each("in out", "- out"), "{export}7,D,x\n", changed)
+  })
+}

@@ -6,6 +6,7 @@ pub type Refusal =
   | export_in_output
   | damaged_checkpoint
   | export_changed
+  | export_changed_late
   | other_site_column
   | missing_file(path: Text)
   | short_file(path: Text, size: Size, remembered: Size)
@@ -17,6 +18,7 @@ pub fn Refusal.message(self) -> Text {
     :export_in_output => "the export can't be among the site files"
     :damaged_checkpoint => "won't resume: the checkpoint is damaged"
     :export_changed => "won't resume: this isn't the export that the output folder was made from"
+    :export_changed_late => "not finished: the export ended early, or its later part has changed"
     :other_site_column => "won't resume: the output folder was made with another site column"
     :missing_file(path) => "won't resume: {path} is missing, or isn't a regular file"
     :short_file(path, size, remembered) =>
