@@ -28,10 +28,34 @@ pub fn run(edit export: Feed, output: Output, site_column: Str, checkpoint_bytes
     }
   }
 
+  finish(edit export, output, layout, batch, progress)
+}
+
+// Sorts the records that could only be told apart once the export had ended.
+fn finish(
+  edit export: Feed,
+  output: Output,
+  layout: Layout,
+  take batch: Batch,
+  take progress: Checkpoint,
+) -> Counts {
   if progress.whole is some(whole) and whole != export.seen() { fail Refusal.export_changed_late }
-  progress.whole = export.seen()
+
+  // A pipe that stops in the middle of a line may have lost its writer. The last checkpoint then
+  // goes before the remaining bytes, so that the full export can still take their place.
+  may_be_cut = progress.whole is none
+    and not export.pending().is_empty()
+    and not export.pending().ends_with("\n")
+  if may_be_cut { commit(export, output, edit batch, edit progress) }
   while sort_next_record(edit export, true, layout, edit batch, edit progress.counts) {}
-  commit(export, output, edit batch, edit progress)
+  if may_be_cut {
+    output.write(batch, edit progress)
+    Log.line("ringsplit: the last line has no ending; if the pipe was cut short, run it again")
+  } else {
+    progress.whole = export.seen()
+    commit(export, output, edit batch, edit progress)
+  }
+
   progress.counts
 }
 
