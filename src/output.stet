@@ -52,17 +52,16 @@ pub fn Output.roll_back(self, remembered: Sizes) {
 
   plan = rollback.plan(remembered, @find_sizes())
   for path in plan.removals { @folder.remove(path, durable: false) }
-
-  var changed: List<Text> = ["", sites_folder]
   for (path, size) in plan.cuts {
     file = @folder.open_to_write(path, create: false)
     file.resize(size)
     file.close()
-    changed.push(path)
   }
 
   @folder.make_folders(sites_folder)  // The first run may have been killed before it made this.
-  @folder.sync_all(changed)
+
+  // Every file is synced, since an earlier run may have cut one and stopped before its own sync.
+  @folder.sync_all(remembered.keys() + ["", sites_folder])
 }
 
 // Lists only the files that this program could have made.

@@ -1,0 +1,115 @@
+// These tests compare the real main's files with a simple model's, and interrupt it in every way.
+import tasks
+import server/scenarios { main_host, power_loss, run_command }
+import ./main as program
+import ./helpers { Files, export, finished_files, split_files, success }
+
+fn with_export(text: Str, scene: fn()) {
+  scenarios.run(program.main, autostart: false, files: [("in", text)], scene)
+}
+
+table Site | cell: Str | code: Str | reason: Str {
+  a        | "A"       | "A"       | ""
+  quoted_a | "\"A\""   | "A"       | ""
+  lower_a  | "a"       | "a"       | ""
+  rejects  | "rejects" | "rejects" | ""
+  blank    | ""        | ""        | "missing site code"
+  escaping | "../A"    | ""        | "unsafe site code"
+}
+
+table Note  | cell: Str         | extra_lines: Int {
+  plain     | "x"               | 0
+  comma     | "\"x,B\""         | 0
+  two_lines | "\"x\n9,B,\"\"\"" | 1
+}
+
+data Row { site: Site, note: Note, is_crlf: Bool }
+
+const header = "ring,site,note\n"
+
+// Returns the export for these rows, and the files that it should give.
+fn model(rows: [Row]) -> (Text, Files) {
+  var text: Text = header, line = 2, files = Map<Text, Text>()
+  files["out/rejects.csv"] = "line,reason,record\n"
+  for ring, row in rows {
+    cells = "{ring},{row.site.cell},{row.note.cell}"
+    record = cells + if row.is_crlf { "\r\n" } else { "\n" }
+    text.add(record)
+    if row.site.reason.is_empty() {
+      files.get_or_insert("out/sites/{row.site.code}.csv", header).add(record)
+    } else {
+      files["out/rejects.csv"].add("{line},{row.site.reason},\"{cells.replace("\"", "\"\"")}\"\n")
+    }
+
+    line += 1 + row.note.extra_lines
+  }
+
+  (text, files.map((path, contents) => (path, contents)).sorted())
+}
+
+test "matches a simple model, even after a full disk" (rows: List<Row>, spacing: u8, room: u16)
+    with scenarios {
+  (text, expected) = model(rows)
+  with_export(text, () => {
+    main_host().edit_disk(disk => disk.free_bytes = Int(room) % 1000)
+    first = run_command("- out --checkpoint-bytes {Int(spacing) + 1}", input: text)
+    expect first.exit_code == 0 or (first.exit_code == 3 and first.stderr.contains("full"))
+
+    main_host().edit_disk(disk => disk.free_bytes = 1_000_000)
+    expect run_command("in out").exit_code == 0
+    expect split_files() == expected
+  })
+}
+
+// Runs the command twice under faults, so that the recovery is interrupted too.
+fn check_recovery(command: Str, input: Str) {
+  with_export(export, () => {
+    is_finished = simulate(() => {
+      _ = run_command(command, input: input)
+      run_command(command, input: input).exit_code == 0
+    })
+
+    if not is_finished {
+      expect run_command(command, input: input).stdout == success.stdout
+    }
+
+    power_loss()
+    expect split_files() == finished_files
+  })
+}
+
+test "whatever fails, a file's split ends as an uninterrupted one does" with scenarios {
+  check_recovery("in out --checkpoint-bytes 20", "")
+}
+
+test "whatever fails, a pipe's split ends as an uninterrupted one does" with scenarios {
+  check_recovery("- out --checkpoint-bytes 20", export)
+}
+
+test "whatever fails during a rollback, what it took away stays away" with scenarios {
+  with_export("", () => {
+    // The pipe is cut inside a site code, so its last record goes to the wrong site at first.
+    full = "site\nA\n{each("A", "B")}1\n"
+    expect run_command("- out", input: full[..full.size - 2]).exit_code == 0
+    is_finished = simulate(() => run_command("- out", input: full).exit_code == 0)
+
+    if not is_finished { expect run_command("- out", input: full).exit_code == 0 }
+    power_loss()
+    code = full.lines()[2]
+    expect split_files() == [
+      ("out/rejects.csv", "line,reason,record\n"),
+      ("out/sites/A.csv", "site\nA\n"),
+      ("out/sites/{code}.csv", "site\n{code}\n"),
+    ]
+  })
+}
+
+test "two runs at once don't spoil the files" with scenarios {
+  with_export(export, () => {
+    results =
+      simulate(only: [], () => tasks.map_index(2, _ => run_command("in out --checkpoint-bytes 20")))
+    expect results.any(result => result.exit_code == 0)
+    expect results.all(result => result.exit_code == 0 or result.stderr.contains("another run"))
+    expect split_files() == finished_files
+  })
+}
