@@ -1,6 +1,6 @@
 // These tests compare the real main's files with a simple model's, and interrupt it in every way.
 import tasks
-import server/scenarios { main_host, power_loss, run_command }
+import server/scenarios { main_host, power_loss, read_file, run_command }
 import ./main as program
 import ./helpers { Files, export, finished_files, split_files, success }
 
@@ -111,5 +111,15 @@ test "two runs at once don't spoil the files" with scenarios {
     expect results.any(result => result.exit_code == 0)
     expect results.all(result => result.exit_code == 0 or result.stderr.contains("another run"))
     expect split_files() == finished_files
+  })
+}
+
+// Past a few dozen files, the library syncs them in another way.
+test "a batch of many sites survives a power cut" with scenarios {
+  codes = List.filled_by(50, index => "S{index}")
+  with_export("site\n{codes.join("\n")}\n", () => {
+    expect run_command("in out").exit_code == 0
+    power_loss()
+    for code in codes { expect read_file("out/sites/{code}.csv") == "site\n{code}\n" }
   })
 }
