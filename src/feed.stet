@@ -7,6 +7,7 @@ import ./refusal { Refusal }
 pub data Unreadable { cause: io.Error }
 
 pub type Feed {
+  pub readonly stat: io.Stat?,  // This is none if standard input isn't a file.
   reader: io.Reader,
   hash: xxh.Xxh64 = xxh.Xxh64.new(),
   hashed_size: Size = 0,
@@ -15,8 +16,13 @@ pub type Feed {
 
 // With no path, this reads standard input.
 pub fn open(path: Path?) -> Feed {
-  reader = io.reader_or_stdin(path) catch cause { fail Unreadable { cause } }
-  Feed { reader }
+  {
+    opened: io.File? = if path is some(named) { io.open(named) } else { io.open_stdin() }
+    file = take opened else return Feed { stat: none, reader: io.stdin() }
+    Feed { stat: file.stat(), reader: file.into_reader() }
+  } catch cause {
+    fail Unreadable { cause }
+  }
 }
 
 // The bytes that have been read, and not yet skipped.

@@ -38,10 +38,6 @@ Options is cli.Cli {
 
 fn run(options: Options) -> Counts {
   open_files.lower_limit(options.max_open_files)
-  if options.export.path() is some(file) and output.is_among_sites(file, options.folder.path()) {
-    fail Refusal.export_in_output
-  }
-
   var export = feed.open(options.export.path())
   split.run(
     edit export,
@@ -67,6 +63,8 @@ fn main() -> u8 {
         report(exit_bad_input, "the header has {problem.message} named \"{options.site_column}\"")
       open_files.LimitNotSet(limit) =>
         report(exit_bad_input, "can't lower the open-file limit: {limit.reason}")
+      io.Error(error) if error.reason is :too_many =>
+        report(exit_write_failed, "{error}; run it again with a higher --max-open-files")
       io.Error(error) => report(exit_write_failed, "{error}; put that right and run it again")
     }
   }

@@ -20,9 +20,9 @@ pub fn open(path: Path) -> Output {
   Output { folder, lock }
 }
 
-// Returns true if a rollback of the output folder at `path` could remove `file`.
-pub fn is_among_sites(file: Path, path: Path) -> Bool {
-  io.is_within(file, "{path}/{sites_folder}")
+// Returns true if a rollback could cut or remove this file.
+pub fn Output.owns(self, file: io.Stat) -> Bool {
+  @find_files().any((_, stat) => stat.is_same_file(file))
 }
 
 // Returns none if no split has begun here.
@@ -50,7 +50,9 @@ pub fn Output.roll_back(self, remembered: Sizes) {
     rollback.plan(remembered, _) returned _ and not remembered.has(path)
   }
 
-  plan = rollback.plan(remembered, @find_sizes())
+  var found: Sizes = Map()
+  for path, stat in @find_files() { found[path] = stat.size }
+  plan = rollback.plan(remembered, found)
   for path in plan.removals { @folder.remove(path, durable: false) }
   for (path, size) in plan.cuts {
     file = @folder.open_to_write(path, create: false)
@@ -65,16 +67,14 @@ pub fn Output.roll_back(self, remembered: Sizes) {
 }
 
 // Lists only the files that this program could have made.
-fn Output.find_sizes(self) -> Sizes {
-  var found: Sizes = Map()
-  if @folder.stat(rejects_file) is some(stat) and stat.kind is :file {
-    found[rejects_file] = stat.size
-  }
+fn Output.find_files(self) -> Map<Text, io.Stat> {
+  var found = Map<Text, io.Stat>()
+  if @folder.stat(rejects_file) is some(stat) and stat.kind is :file { found[rejects_file] = stat }
 
   if not @folder.exists(sites_folder) { return found }
   for entry in @folder.list(sites_folder) {
     if entry.stat.kind is :file and sites.is_file_name(entry.name) {
-      found["{sites_folder}/{entry.name}"] = entry.stat.size
+      found["{sites_folder}/{entry.name}"] = entry.stat
     }
   }
 

@@ -83,6 +83,7 @@ fn resume(
   site_column: Str,
   take saved: Checkpoint,
 ) -> Checkpoint {
+  if export.stat is some(file) and output.owns(file) { fail Refusal.export_in_output }
   export.catch_up(saved)
   if saved.whole is some(whole) {
     export.compare_whole(whole)

@@ -35,6 +35,15 @@ cat export.csv > fifo &
 expect_exit 0 "$PROGRAM" fifo from-fifo
 diff -r from-file from-fifo
 
+# This is what a shell's <(...) passes.
+cat export.csv | expect_exit 0 "$PROGRAM" /dev/fd/7 from-descriptor 7<&0 < /dev/null
+diff -r from-file from-descriptor
+
+# A rollback would take this copy for a site's file, and remove it.
+cp export.csv from-file/sites/export.csv
+expect_exit 1 "$PROGRAM" - from-file < from-file/sites/export.csv
+cmp export.csv from-file/sites/export.csv
+
 expect_exit 2 "$PROGRAM" missing unused
 expect_text err 'no such file or folder'
 
