@@ -248,3 +248,33 @@ test "a last record with no ending lands once, however often it's fed" with scen
     }
   })
 }
+
+test "a file that's shortened during a run isn't padded" with scenarios {
+  with_tool(() => {
+    run = start_command("- out --checkpoint-bytes 1")
+    run.type_text("site\nA\n")
+    wait(1s)
+    write_file("out/sites/A.csv", "site")
+    run.type_text("A\n")
+    expect run.wait_for_exit(1m) == 3
+    expect read_file("out/sites/A.csv") == "site"
+  })
+}
+
+test "two sites never share a file on a disk that ignores case" with scenarios {
+  with_tool(() => {
+    main_host().edit_disk(disk => disk.ignores_case = true)
+    expect run_command("- out", input: "site\nab\nAB\n").exit_code == 3
+    expect read_file("out/sites/ab.csv") == "site\nab\n"
+  })
+}
+
+test "a link that's planted in a new site's place isn't followed" with scenarios {
+  with_tool(() => {
+    interrupt()
+    write_file("out/precious", "mine")
+    main_host().run_function(() => file_details.make_symlink("../precious", "out/sites/B.csv"))
+    expect run_command("in out").exit_code == 3
+    expect read_file("out/precious") == "mine"
+  })
+}
