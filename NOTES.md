@@ -5,10 +5,14 @@
   in which one column holds the site code. Each site file starts with that header.
 - **How much of a change can be seen in a pipe?** A pipe can be read only once, so before cutting
   anything the program can compare only the part that it had read by the checkpoint. A file is
-  compared in full.
-- **Did a pipe end, or did its writer die?** The two look alike. A pipe that ends with a line break is
-  taken as the whole export. One that ends in the middle of a line is split as it stands, with a
-  warning, and feeding the full export later replaces the cut record and carries on.
+  compared in full. If the first run read a file, a pipe that differs only further on is caught at
+  its end, with exit code 1. Its records may be in a checkpoint by then, and if they were wrong, the
+  split has to start again in a new folder. If every run read a pipe, such a change can't be seen,
+  and the result is the split of the export that was fed last.
+- **Did a pipe end, or did its writer die?** The two look alike. A pipe that ends with a line break
+  is taken as the whole export, so a longer one is then refused as changed. One that ends in the
+  middle of a line is split as it stands, with a warning, and feeding the full export later replaces
+  the cut record and carries on.
 
 ## Rules that must always hold
 1. Every record lands exactly once, unchanged and in the export's order: in its own site's file, or
@@ -19,3 +23,23 @@
 4. If the export has changed, or a file is shorter than remembered, nothing is cut or removed.
 5. No site code can make the program write outside the folder of site files.
 6. Only a handful of files are ever open, however many sites there are.
+
+## Other rules
+- Cells are separated by commas, and lines end in LF or CR LF. Any ASCII-compatible encoding will do.
+- The header is one whole line. The site column's name is matched ignoring ASCII case and spaces around
+  it, and has to appear just once.
+- A site code may be quoted. It isn't trimmed, and its case matters. On a disk that ignores case, two
+  codes that differ only in case stop the run.
+- A blank line, or one that's too short to have a site cell, is rejected as missing its site code.
+- A quoted cell may have line breaks, if its record then has as many cells as the header and ends
+  within 1 MiB of its first line. Otherwise that first line alone is rejected as an unclosed quote,
+  since it would spoil its site's file, and the following lines are read as records of their own.
+- A reject gives the line on which the record starts, counting the header as line 1, and the record as
+  one quoted cell without its line ending. The rejects file is made even if there are none.
+- A last record that has no line ending is filed without one.
+- A folder that has `sites` or `rejects.csv` but no checkpoint is refused, and so is one that another
+  run is using. A resume is also refused if the checkpoint is damaged, the site column is another one,
+  or the export is itself one of the site files.
+- Running it on a finished folder checks the export and the sizes again, cuts back any file that has
+  grown, and prints the same totals.
+- No link inside the output folder is followed.
