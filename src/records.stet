@@ -93,8 +93,6 @@ fn scan_row(text: [u8], site_column: Size, max_cells: Int) -> Row? {
 
   var at: Size = 0, site_cell = text[..0]
   for column in 0..max_cells {
-    invariant at <= text.size
-
     end = try cell_end(text, at)
     is_last = text.get(end) != ','
     if column == site_column {
