@@ -5,7 +5,7 @@
   in which one column holds the site code. Each site file starts with that header.
 - **How much of a change can be seen in a pipe?** A pipe can be read only once, so before cutting
   anything the program can compare only the part that it had read by the checkpoint. A file is
-  compared in full. If the first run read a file, a pipe that differs only further on is caught at
+  compared in full. If an earlier run read a file, a pipe that differs only further on is caught at
   its end, with exit code 1. Its records may be in a checkpoint by then, and if they were wrong, the
   split has to start again in a new folder. If every run read a pipe, such a change can't be seen,
   and the result is the split of the export that was fed last.

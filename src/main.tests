@@ -208,6 +208,28 @@ test "a file is refused even if it has changed only past the checkpoint" with sc
   })
 }
 
+test "a file that takes over from a pipe is remembered in full" with scenarios {
+  with_tool(() => {
+    expect run_command("- out", input: "site\nA\nB").exit_code == 0  // It's cut mid-line.
+
+    // With the larger spacing, the disk fills before the first batch has been written.
+    write_file("in", long_export)
+    main_host().edit_disk(disk => disk.free_bytes = 2000)
+    expect run_command("in out --checkpoint-bytes {each(500, 1_000_000)}").exit_code == 3
+    main_host().edit_disk(disk => disk.free_bytes = 1_000_000)
+
+    shorter = long_export[..long_export.size - 2]
+    for other in [shorter, "{shorter}C\n", "{long_export}C\n"] {
+      write_file("in", other)
+      expect_refusal("in out", "", changed)
+    }
+
+    write_file("in", long_export)
+    expect run_command("in out").stdout == "50,000 records filed, 0 rejected\n"
+    expect read_file("out/sites/B.csv") == "site\n" + "B\n".repeat(25_000)
+  })
+}
+
 test "a pipe that falls short of the first run's file doesn't pass for finished" with scenarios {
   with_tool(() => {
     interrupt_file_run()

@@ -38,7 +38,7 @@ pub fn Output.begin(self, first: Checkpoint) {
     if @folder.exists(path) { fail Refusal.foreign_file(@folder.name_of(path)) }
   }
 
-  @folder.save(checkpoint_file, checkpoint.encode(first))
+  @save(first)
   @folder.make_folders(sites_folder)
 }
 
@@ -98,11 +98,16 @@ pub fn Output.write(self, batch: Batch, edit progress: Checkpoint) {
   @folder.sync_all(changed)
 }
 
-// Writes the batch, and then atomically replaces the checkpoint.
+// Writes the batch, and then saves a checkpoint that covers it.
 pub fn Output.commit(self, batch: Batch, edit progress: Checkpoint) {
   claim before io.Folder.save(_, _, _, _, _) { Output.write returned _ }
 
   @write(batch, edit progress)
+  @save(progress)
+}
+
+// Atomically replaces the checkpoint. The files that it covers have to be synced already.
+pub fn Output.save(self, progress: Checkpoint) {
   @folder.save(checkpoint_file, checkpoint.encode(progress))
 }
 

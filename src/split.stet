@@ -85,6 +85,7 @@ fn resume(
 ) -> Checkpoint {
   if export.stat is some(file) and output.owns(file) { fail Refusal.export_in_output }
   export.catch_up(saved)
+  was_whole_known = saved.whole is not none
   if saved.whole is some(whole) {
     export.compare_whole(whole)
   } else {
@@ -96,6 +97,9 @@ fn resume(
   }
 
   output.roll_back(saved.sizes)
+
+  // This run may stop before its first batch is saved, and the next one still has to know the file.
+  if not was_whole_known and saved.whole is not none { output.save(saved) }
   Log.line("ringsplit: resuming after line {saved.counts.lines}")
   saved
 }
