@@ -10,11 +10,36 @@ import ./open_files
 import ./output
 import ./records
 import ./refusal { Refusal }
+import ./rules
 import ./split
 
-// Nothing is cut or removed until the export has been compared with the checkpoint.
-claim before io.File.resize(_, _) { feed.Feed.catch_up returned _ }
-claim before io.Folder.remove(_, _, _) { feed.Feed.catch_up returned _ }
+// Nothing is cut or removed until every check against the folder's checkpoint has passed.
+claim before io.File.resize(_, _) { has_passed_checks() }
+claim before io.Folder.remove(_, _, _) { has_passed_checks() }
+
+// There's no other way to change a file than those that the claims are about.
+claim never uses files except [
+  files.read,
+  io.Folder.open_or_create,
+  io.Folder.lock,
+  io.Folder.make_folders,
+  io.Folder.create_new,
+  io.Folder.open_to_write,
+  io.File.write_at,
+  io.File.resize,
+  io.File.close,
+  io.Folder.remove,
+  io.Folder.sync_all,
+  io.Folder.save,
+]
+
+spec fn has_passed_checks() -> Bool {
+  any cli.read<Options>(_, _, _, _, _) returned options {
+    any output.Output.load_checkpoint(_) returned some(saved) {
+      rules.is_cleared_to_resume(saved, options.site_column)
+    }
+  }
+}
 
 const exit_refused = 1
 const exit_bad_input = 2

@@ -1,0 +1,32 @@
+// Terms for the claims at the top of main.stet, which are about all the calls that a run has made.
+import ./checkpoint { Checkpoint }
+import ./feed { Feed }
+import ./output { Output }
+import ./records
+import ./rollback
+
+// Returns true if the export, the site column and the files' sizes have all passed their checks
+// against this checkpoint.
+pub spec fn is_cleared_to_resume(saved: Checkpoint, column_name: Str) -> Bool {
+  is_same_export(saved)
+    and is_export_outside_output()
+    and is_same_column(saved, column_name)
+    and any rollback.plan(remembered, _) returned _ { identical(remembered, saved.sizes) }
+}
+
+spec fn is_same_export(saved: Checkpoint) -> Bool {
+  (any Feed.catch_up(_, compared) returned _ { identical(compared, saved) })
+    and if saved.whole is some(whole) { Feed.compare_whole(expected: whole) returned _ }
+}
+
+spec fn is_export_outside_output() -> Bool {
+  any feed.open(_) returned export {
+    if export.stat is some(stat) { Output.owns(file: stat) returned false }
+  }
+}
+
+spec fn is_same_column(saved: Checkpoint, column_name: Str) -> Bool {
+  any records.read_header(header, name) returned layout {
+    header == saved.header and name == column_name and layout.site_column == saved.site_column
+  }
+}
