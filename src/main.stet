@@ -17,6 +17,19 @@ import ./split
 claim before io.File.resize(_, _) { has_passed_checks() }
 claim before io.Folder.remove(_, _, _) { has_passed_checks() }
 
+// A file is cut only to the size that the checkpoint has for it, and removed only if it has none.
+claim before io.File.resize(file, size) {
+  any output.Output.load_checkpoint(_) returned some(saved) {
+    output.is_remembered_size(saved.sizes, file, size)
+  }
+}
+
+claim before io.Folder.remove(_, path, _) {
+  any output.Output.load_checkpoint(_) returned some(saved) { not saved.sizes.has(path) }
+}
+
+claim before output.Output.load_checkpoint(_) { not output.Output.load_checkpoint called }
+
 // There's no other way to change a file than those that the claims are about.
 claim never uses files except [
   files.read,

@@ -45,25 +45,76 @@ pub fn Output.begin(self, first: Checkpoint) {
 // Takes the files back to the sizes that a checkpoint remembers, and removes those that it doesn't.
 pub fn Output.roll_back(self, remembered: Sizes) {
   // Every file has passed its check before any is cut or removed.
-  claim before io.File.resize(_, _) { rollback.plan(remembered, _) returned _ }
-  claim before io.Folder.remove(_, path, _) {
-    rollback.plan(remembered, _) returned _ and not remembered.has(path)
+  claim before io.File.resize(_, _) { has_planned(remembered) }
+  claim before io.Folder.remove(_, path, _) { has_planned(remembered) and not remembered.has(path) }
+  claim before io.File.resize(file, size) { is_remembered_size(remembered, file, size) }
+
+  // It succeeds only with every remembered file at its remembered size, and no other file left.
+  claim if succeeds {
+    any Output.find_files(_) returned files {
+      (every path, size in remembered { files.has(path) and files[path].size >= size })
+        and every path, stat in files {
+          if remembered.get(path) is some(size) {
+            stat.size == size or Output.cut(path: path, size: size) returned _
+          } else {
+            io.Folder.remove(path: path) returned _
+          }
+        }
+    }
   }
 
-  var found: Sizes = Map()
-  for path, stat in @find_files() { found[path] = stat.size }
-  plan = rollback.plan(remembered, found)
-  for path in plan.removals { @folder.remove(path, durable: false) }
-  for (path, size) in plan.cuts {
-    file = @folder.open_to_write(path, create: false)
-    file.resize(size)
-    file.close()
+  files = @find_files()
+  plan = rollback.plan(remembered, sizes_of(files))
+  for index, path in plan.removals {
+    invariant every removed in plan.removals[..index] { io.Folder.remove(path: removed) returned _ }
+
+    @folder.remove(path, durable: false)
+  }
+
+  for index, (path, size) in plan.cuts {
+    invariant every cut in plan.cuts[..index] { Output.cut(path: cut.0, size: cut.1) returned _ }
+
+    @cut(path, size)
   }
 
   @folder.make_folders(sites_folder)  // The first run may have been killed before it made this.
 
   // Every file is synced, since an earlier run may have cut one and stopped before its own sync.
   @folder.sync_all(remembered.keys() + ["", sites_folder])
+}
+
+// Returns true if the sizes of the files that were found have passed their check.
+pub spec fn has_planned(remembered: Sizes) -> Bool {
+  any rollback.plan(checked, _) returned _ { identical(checked, remembered) }
+}
+
+pub spec fn is_remembered_size(remembered: Sizes, file: io.File, size: Int) -> Bool {
+  any path, kept in remembered { is_opened_as(file, path) and kept == size }
+}
+
+spec fn is_opened_as(file: io.File, path: [u8]) -> Bool {
+  any io.Folder.open_to_write(_, name, _, _, _) returned opened {
+    name == path and opened.name == file.name
+  }
+}
+
+fn Output.cut(self, path: Str, size: Size) {
+  claim if succeeds {
+    any io.File.resize(file, to) returned _ { is_opened_as(file, path) and to == size }
+  }
+
+  file = @folder.open_to_write(path, create: false)
+  file.resize(size)
+  file.close()
+}
+
+fn sizes_of(files: Map<Text, io.Stat>) -> Sizes {
+  claim every path, stat in files { result.has(path) and result[path] == stat.size }
+  claim every path, _ in result { files.has(path) }
+
+  var sizes: Sizes = Map()
+  for path, stat in files { sizes[path] = stat.size }
+  sizes
 }
 
 // Lists only the files that this program could have made.

@@ -3,7 +3,6 @@ import ./checkpoint { Checkpoint }
 import ./feed { Feed }
 import ./output { Output }
 import ./records
-import ./rollback
 
 // Returns true if the export, the site column and the files' sizes have all passed their checks
 // against this checkpoint.
@@ -11,7 +10,7 @@ pub spec fn is_cleared_to_resume(saved: Checkpoint, column_name: Str) -> Bool {
   is_same_export(saved)
     and is_export_outside_output()
     and is_same_column(saved, column_name)
-    and any rollback.plan(remembered, _) returned _ { identical(remembered, saved.sizes) }
+    and output.has_planned(saved.sizes)
 }
 
 spec fn is_same_export(saved: Checkpoint) -> Bool {
