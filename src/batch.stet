@@ -1,5 +1,6 @@
 // Sorts records by site in memory. Writing a batch then opens each site's file just once, so one
 // open file is enough however the sites are interleaved.
+import ./expected { Target }
 import ./records { Record }
 import ./sites
 
@@ -18,6 +19,13 @@ pub type Batch {
 }
 
 pub fn Batch.new() -> Batch { Batch {} }
+
+pub spec fn Batch.bytes_for(self, target: Target) -> [u8] {
+  match target {
+    :rejects => @rejects
+    :site(code) => @by_site.get(code) else []
+  }
+}
 
 // Adds the record to its site's bytes, or else to the rejects, in which case it returns the reason.
 pub fn Batch.add(edit self, record: Record, line_number: Int) -> Reason? {
@@ -39,6 +47,12 @@ pub fn Batch.add(edit self, record: Record, line_number: Int) -> Reason? {
     @rejects.size > old @rejects.size and @rejects.starts_with(old @rejects)
   }
 
+  // A reject's row has its line, its reason and the record itself.
+  claim every target: Target {
+    @bytes_for(target)
+      == (old self).bytes_for(target) + expected.addition(record, line_number, target)
+  }
+
   cell = record.site_cell else return @reject(record, line_number, :unclosed_quote)
   code = sites.parse(cell) else return @reject(
     record,
@@ -53,6 +67,8 @@ pub fn Batch.add(edit self, record: Record, line_number: Int) -> Reason? {
 
 // The record is quoted as one cell, so that even a broken one leaves the rejects valid CSV.
 fn Batch.reject(edit self, record: Record, line_number: Int, reason: Reason) -> Reason {
+  claim @rejects == old @rejects + expected.reject_row(record, line_number, reason.text)
+
   cell = records.without_ending(record.bytes).replace("\"", "\"\"")
   row = concat(["{line_number},{reason.text},\"", cell, "\"\n"])
   @rejects.extend(row)

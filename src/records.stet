@@ -56,6 +56,16 @@ fn cell_end(text: [u8], start: Size) -> Size? {
 }
 
 pub fn without_ending(bytes: [u8]) -> [u8] {
+  claim bytes
+    == result
+      + if bytes.ends_with("\r\n") {
+        "\r\n".bytes
+      } else if bytes.ends_with("\n") or bytes.ends_with("\r") {
+        bytes[bytes.size - 1..]
+      } else {
+        []
+      }
+
   line = bytes.strip_suffix("\n") else bytes
   line.strip_suffix("\r") else line
 }

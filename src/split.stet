@@ -1,6 +1,7 @@
 // One run, from the start of the export to its end.
 import ./batch { Batch }
 import ./checkpoint { Checkpoint, Counts }
+import ./expected { Target }
 import ./feed { Feed }
 import ./output { Output }
 import ./records { Layout }
@@ -112,6 +113,26 @@ fn sort_next_record(
   edit batch: Batch,
   edit counts: Counts,
 ) -> Bool {
+  // The bytes that leave the export are the ones that join the batch, and they're counted once.
+  claim if records.next((old export).pending(), is_all, layout) is some(record) {
+    result
+      and export.position() == (old export).position() + record.bytes.size
+      and (old export).pending() == record.bytes + export.pending()
+      and counts.lines == old counts.lines + record.line_count
+      and counts.filed + counts.rejected == old counts.filed + old counts.rejected + 1
+      and (counts.filed == old counts.filed) == (expected.reason_to_reject(record) is not none)
+      and every target: Target {
+        batch.bytes_for(target)
+          == (old batch).bytes_for(target) + expected.addition(record, old counts.lines + 1, target)
+      }
+  } else {
+    not result
+      and export.position() == (old export).position()
+      and export.pending() == (old export).pending()
+      and identical(batch, old batch)
+      and counts == old counts
+  }
+
   record = records.next(export.pending(), is_all, layout) else return false
   if batch.add(record, counts.lines + 1) is none { counts.filed += 1 } else { counts.rejected += 1 }
   counts.lines += record.line_count
