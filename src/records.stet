@@ -42,6 +42,10 @@ fn quote_end(text: [u8], start: Size) -> Size? {
 fn cell_end(text: [u8], start: Size) -> Size? {
   require start <= text.size
   claim if result is some(end) { start <= end <= text.size }
+  claim if result is some(end) { end == text.size or text[end] is ',' | '\n' }
+  claim if text.get(start) != '"' {
+    result is some(end) and every at in start..end { text[at] != ',' and text[at] != '\n' }
+  }
 
   is_quoted = text.get(start) == '"'
   plain_from = if is_quoted { try quote_end(text, start) } else { start }
@@ -94,15 +98,40 @@ pub fn read_header(header: [u8], column_name: Str) -> Layout {
   Layout { site_column, cell_count: names.size }
 }
 
+// Returns a cell of a line that has no quotes, or nothing if the line is too short to have it.
+spec fn plain_cell(line: [u8], column: Int) -> [u8] {
+  decreases line.size
+  require line.size <= 1 << 48
+
+  comma = line.find(',') else return if column == 0 { without_ending(line) } else { [] }
+  if column == 0 { line[..comma] } else { plain_cell(line[comma + 1..], column - 1) }
+}
+
+spec fn is_plain_line(text: [u8]) -> Bool { text.find('\n') == text.size - 1 and not text.has('"') }
+
 data Row { size: Size, cell_count: Size, site_cell: [u8] }
 
 // Reads cells as far as the first LF outside quotes, or the end of the text. Returns none if a
 // quote isn't closed, or if there are more than `max_cells` cells.
 fn scan_row(text: [u8], site_column: Size, max_cells: Int) -> Row? {
   claim if result is some(row) { row.size <= text.size and (row.size > 0 or text.is_empty()) }
+  claim if result is some(row) { row.size == text.size or text[row.size - 1] == '\n' }
+  claim if is_plain_line(text) and max_cells > text.size {
+    result is some(row) and row.site_cell == plain_cell(text, site_column)
+  }
 
   var at: Size = 0, site_cell = text[..0]
   for column in 0..max_cells {
+    invariant column <= at <= text.size
+    invariant if is_plain_line(text) {
+      if column <= site_column {
+        site_cell.is_empty()
+          and plain_cell(text[at..], site_column - column) == plain_cell(text, site_column)
+      } else {
+        site_cell == plain_cell(text, site_column)
+      }
+    }
+
     end = try cell_end(text, at)
     is_last = text.get(end) != ','
     if column == site_column {
@@ -126,6 +155,24 @@ pub fn next(input: [u8], is_all: Bool, layout: Layout) -> Record? {
   // A record is the next bytes of the input as they are, and no byte is left over at the end.
   claim if result is some(record) { record.bytes.size > 0 and input.starts_with(record.bytes) }
   claim if is_all and not input.is_empty() { result is not none }
+  claim never panics
+  claim terminates
+
+  // Only the last record can lack an ending, so two never run together in a site's file.
+  claim if result is some(record) {
+    if record.bytes.ends_with("\n") {
+      record.line_count == record.bytes.count(byte => byte == '\n')
+    } else {
+      is_all and record.bytes == input
+    }
+  }
+
+  // A line that has no quotes is one record, whose site is the cell under the site's heading.
+  claim if input.find('\n') is some(end) and not input[..end + 1].has('"') {
+    result is some(record)
+      and record.bytes == input[..end + 1]
+      and record.site_cell == plain_cell(input[..end + 1], layout.site_column)
+  }
 
   line_feed = input.find('\n')
   if input.is_empty() or (line_feed is none and not is_all) { return none }
@@ -150,4 +197,11 @@ pub fn next(input: [u8], is_all: Bool, layout: Layout) -> Record? {
   }
 
   Record { bytes: line, line_count: 1, site_cell: none }
+}
+
+// A record that's been found stays the same, however much more of the export arrives.
+pub proof fn more_input_changes_nothing(part: [u8], whole: [u8], is_all: Bool, layout: Layout) {
+  require part.is_prefix_of(whole), whole.size <= 1 << 48
+
+  claim if next(part, false, layout) is some(record) { next(whole, is_all, layout) == record }
 }
