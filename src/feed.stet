@@ -1,7 +1,8 @@
 // The export as a stream of bytes, from a file or a pipe, with a fingerprint of what has been read.
 import io
-import xxh
+import system
 import ./checkpoint { Checkpoint, Fingerprint }
+import ./hasher { Hasher, is_fingerprint_of, is_fingerprint_of_start }
 import ./refusal { Refusal }
 
 pub data Unreadable { cause: io.Error }
@@ -9,13 +10,36 @@ pub data Unreadable { cause: io.Error }
 pub type Feed {
   pub readonly stat: io.Stat?,  // This is none if standard input isn't a file.
   reader: io.Reader,
-  hash: xxh.Xxh64 = xxh.Xxh64.new(),
-  hashed_size: Size = 0,
+  hasher: Hasher = Hasher(),
   pub readonly has_ended: Bool = false,
+}
+  claim @reader.end == system.no_limit
+
+// Returns true if every read so far has agreed with an export that holds `contents`.
+pub spec fn Feed.holds(self, contents: [u8]) -> Bool { io.holds(@name(), contents) }
+
+pub spec fn Feed.name(self) -> Str { @reader.name }
+
+pub spec fn Feed.is_file(self) -> Bool { @reader.size() is not none }
+
+pub spec fn Feed.is_unread(self) -> Bool {
+  @position() == 0 and @pending().is_empty() and @hasher.added.is_empty() and not @has_ended
+}
+
+// Returns true if what's pending, the fingerprint and `has_ended` are all right for an export that
+// holds `contents`.
+pub spec fn Feed.is_reading(self, contents: [u8]) -> Bool {
+  end = @position() + @pending().size
+  end <= contents.size
+    and @pending() == contents[@position()..end]
+    and @hasher.added == contents[..end]
+    and if @has_ended { end == contents.size }
 }
 
 // With no path, this reads standard input.
 pub fn open(path: Path?) -> Feed {
+  claim if succeeds { result.is_unread() }
+
   {
     opened: io.File? = if path is some(named) { io.open(named) } else { io.open_stdin() }
     file = take opened else return Feed { stat: none, reader: io.stdin() }
@@ -30,12 +54,17 @@ pub fn Feed.pending(self) -> [u8] { @reader.buffered() }
 
 pub fn Feed.position(self) -> Size { @reader.position() }
 
-pub fn Feed.seen(self) -> Fingerprint { Fingerprint { size: @hashed_size, hash: @hash.digest() } }
+pub fn Feed.seen(self) -> Fingerprint { @hasher.fingerprint() }
 
 pub fn Feed.skip(edit self, count: Size) { @reader.skip(count) }
 
 // Asks for twice what's pending, so that a very long record is scanned only a few times.
 pub fn Feed.read_more(edit self) {
+  claim @name() == (old self).name() and @position() == (old self).position()
+  claim every contents: List<u8> {
+    if succeeds and @holds(contents) and (old self).is_reading(contents) { @is_reading(contents) }
+  }
+
   wanted = 2 * @pending().size + 1
   @has_ended = @fill(wanted) < wanted
   @hash_pending()
@@ -43,7 +72,25 @@ pub fn Feed.read_more(edit self) {
 
 // Takes the next line with its ending, or returns none if the export ends before the line does.
 pub fn Feed.read_line(edit self) -> List<u8>? {
+  proved require @is_unread()
+  claim @name() == (old self).name()
+  claim every contents: List<u8> {
+    if succeeds and @holds(contents) {
+      @is_reading(contents)
+        and if contents.find('\n') is some(end) {
+          result == contents[..end + 1] and @position() == end + 1
+        } else {
+          result is none
+        }
+    }
+  }
+
   loop {
+    invariant @name() == (old self).name() and @position() == 0
+    invariant every contents: List<u8> {
+      if @holds(contents) { @is_reading(contents) }
+    }
+
     if @pending().find('\n') is some(end) {
       line = copy @pending()[..end + 1]
       @skip(line.size)
@@ -58,7 +105,24 @@ pub fn Feed.read_line(edit self) -> List<u8>? {
 // Moves from the export's start to the checkpoint's next record. It fails unless the export begins
 // with all that the earlier runs had seen.
 pub fn Feed.catch_up(edit self, saved: Checkpoint) {
+  proved require @is_unread()
+  claim @name() == (old self).name()
+  claim every contents: List<u8> {
+    if @holds(contents) and not fails Unreadable(_) {
+      succeeds == is_fingerprint_of_start(saved.seen, contents)
+        and if succeeds { @is_reading(contents) and @position() == saved.position }
+    }
+  }
+
   while @position() < saved.position {
+    invariant @name() == (old self).name()
+    invariant @position() <= saved.position and not @has_ended
+    invariant every contents: List<u8> {
+      if @holds(contents) {
+        @position() <= contents.size and @hasher.added == contents[..@position()]
+      }
+    }
+
     step = min(@fill(1), saved.position - @position())
     if step == 0 { fail Refusal.export_changed }
     @hash_up_to(@position() + step)
@@ -75,27 +139,58 @@ pub fn Feed.catch_up(edit self, saved: Checkpoint) {
 // Returns the fingerprint of a whole file, by reading on to its end and then coming back. Returns
 // none for a pipe, which can't be read twice.
 pub fn Feed.survey(edit self) -> Fingerprint? {
+  claim @name() == (old self).name()
+  claim if succeeds {
+    (result is not none) == (old self).is_file() and @position() == (old self).position()
+  }
+
+  claim every contents: List<u8> {
+    if succeeds and @holds(contents) and (old self).is_reading(contents) {
+      @is_reading(contents) and if result is some(whole) { is_fingerprint_of(whole, contents) }
+    }
+  }
+
   if @reader.size() is none { return none }
   (start, pending_size) = (@position(), @pending().size)
-  var hash = copy @hash
+  var ahead = copy @hasher
   @skip(pending_size)
   while @fill(1) > 0 {
-    hash.add(@pending())
+    invariant @name() == (old self).name()
+    invariant every contents: List<u8> {
+      if @holds(contents) and (old self).is_reading(contents) {
+        @position() <= contents.size and ahead.added == contents[..@position()]
+      }
+    }
+
+    ahead.add(@pending())
     @skip(@pending().size)
   }
 
-  whole = Fingerprint { size: @position(), hash: hash.digest() }
   is_back = @reader.seek(start) catch cause { fail Unreadable { cause } }
   if not is_back or @fill(pending_size) < pending_size { fail Refusal.export_changed_late }
   @hash_pending()
-  whole
+  ahead.fingerprint()
 }
 
 // Fails if the export can already be told from `expected`. The unread part of a pipe can't.
 pub fn Feed.compare_whole(edit self, expected: Fingerprint) {
+  claim @name() == (old self).name() and if succeeds { @position() == (old self).position() }
+  claim every contents: List<u8> {
+    if succeeds and @holds(contents) and (old self).is_reading(contents) {
+      @is_reading(contents) and if (old self).is_file() { is_fingerprint_of(expected, contents) }
+    }
+  }
+
+  // The same export is never called changed.
+  claim every contents: List<u8> {
+    if @holds(contents) and (old self).is_reading(contents) and fails Refusal.export_changed {
+      not is_fingerprint_of(expected, contents)
+    }
+  }
+
   if @survey() is some(whole) {
     if whole != expected { fail Refusal.export_changed }
-  } else if @hashed_size >= expected.size {
+  } else if @hasher.size >= expected.size {
     @read_more()
     if @seen() != expected { fail Refusal.export_changed }
   }
@@ -105,8 +200,7 @@ fn Feed.hash_pending(edit self) { @hash_up_to(@position() + @pending().size) }
 
 fn Feed.hash_up_to(edit self, end: Size) {
   start = @position()
-  @hash.add(@reader.buffered()[@hashed_size - start..end - start])
-  @hashed_size = end
+  @hasher.add(@reader.buffered()[@hasher.size - start..end - start])
 }
 
 fn Feed.fill(edit self, count: Int) -> Int {

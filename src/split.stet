@@ -10,6 +10,8 @@ import ./refusal { Refusal }
 pub data NoHeader {}
 
 pub fn run(edit export: Feed, output: Output, site_column: Str, checkpoint_bytes: Int) -> Counts {
+  proved require export.is_unread()
+
   var progress = if output.load_checkpoint() is some(saved) {
     resume(edit export, output, site_column, saved)
   } else {
@@ -61,6 +63,8 @@ fn finish(
 }
 
 fn begin(edit export: Feed, output: Output, site_column: Str) -> Checkpoint {
+  proved require export.is_unread()
+
   header = export.read_line() else fail NoHeader {}
   layout = records.read_header(header, site_column)
   whole = export.survey()
@@ -84,6 +88,8 @@ fn resume(
   site_column: Str,
   take saved: Checkpoint,
 ) -> Checkpoint {
+  proved require export.is_unread()
+
   if export.stat is some(file) and output.owns(file) { fail Refusal.export_in_output }
   export.catch_up(saved)
   was_whole_known = saved.whole is not none
