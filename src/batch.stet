@@ -1,8 +1,8 @@
 // Sorts records by site in memory. Writing a batch then opens each site's file just once, so one
 // open file is enough however the sites are interleaved.
-import ./expected { Target }
+import ./expected
 import ./records { Record }
-import ./sites
+import ./sites { Target }
 
 pub const rejects_header = "line,reason,record\n"
 
@@ -19,6 +19,11 @@ pub type Batch {
 }
 
 pub fn Batch.new() -> Batch { Batch {} }
+
+// The rejects file is made even if there are none.
+pub spec fn Batch.has(self, target: Target) -> Bool {
+  if target is :site(code) { @by_site.has(code) } else { true }
+}
 
 pub spec fn Batch.bytes_for(self, target: Target) -> [u8] {
   match target {

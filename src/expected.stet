@@ -1,9 +1,39 @@
 // What the files should hold, stated plainly for the claims. None of this is built. It repeats the
 // wording of the rejects on purpose, so that a slip in the code can't change both.
+import ./checkpoint { Checkpoint }
 import ./records { Record }
-import ./sites
+import ./sites { Target }
 
-pub type Target = rejects | site(sites.Code)
+pub spec fn path(target: Target) -> [u8] {
+  opaque
+  match target {
+    :rejects => "rejects.csv".bytes
+    :site(code) => "sites/".bytes + code.bytes + ".csv".bytes
+  }
+}
+
+// No site shares a file with another, or with the rejects.
+pub proof fn paths_differ(a: Target, b: Target) {
+  claim a == b or path(a) != path(b)
+
+  if a is :site(first) and b is :site(second) {
+    prove path(a)[6..path(a).size - 4] == first.bytes
+    prove path(b)[6..path(b).size - 4] == second.bytes
+  }
+
+  prove (path(a)[0] == 'r') == (a is :rejects)
+  prove (path(b)[0] == 'r') == (b is :rejects)
+}
+
+// Returns a file's first line, given the export's.
+pub spec fn heading(header: [u8], target: Target) -> [u8] {
+  if target is :rejects { "line,reason,record\n".bytes } else { header }
+}
+
+// Returns where a file's next record goes. That's after its heading, if it has yet to be made.
+pub spec fn end_of(progress: Checkpoint, target: Target) -> Int {
+  progress.sizes.get(path(target)) else heading(progress.header, target).size
+}
 
 // Returns what a record that starts on this line adds to a file. It adds to just one.
 pub spec fn addition(record: Record, line_number: Int, target: Target) -> [u8] {

@@ -3,9 +3,10 @@
 import io
 import ./batch { Batch, rejects_header }
 import ./checkpoint { Checkpoint, Sizes }
+import ./expected
 import ./refusal { Refusal }
 import ./rollback
-import ./sites
+import ./sites { Target }
 
 const sites_folder = "sites"
 const rejects_file = "rejects.csv"
@@ -93,9 +94,12 @@ pub spec fn is_remembered_size(remembered: Sizes, file: io.File, size: Int) -> B
 }
 
 spec fn is_opened_as(file: io.File, path: [u8]) -> Bool {
-  any io.Folder.open_to_write(_, name, _, _, _) returned opened {
+  (any io.Folder.open_to_write(_, name, _, _, _) returned opened {
     name == path and opened.name == file.name
-  }
+  })
+    or any io.Folder.create_new(_, name, _, _, _) returned opened {
+      name == path and opened.name == file.name
+    }
 }
 
 fn Output.cut(self, path: Str, size: Size) {
@@ -136,14 +140,54 @@ fn Output.find_files(self) -> Map<Text, io.Stat> {
 pub fn Output.write(self, batch: Batch, edit progress: Checkpoint) {
   // It succeeds only if every append did, and a sync came after them.
   claim if succeeds { Output.append never failed and io.Folder.sync_all returned _ }
-  claim before Output.append(_, _, _, _, _) { not io.Folder.sync_all called }
+  claim before Output.append(_, _, _, _) { not io.Folder.sync_all called }
+
+  // Each file grows by just its part of the batch, which was written where the file had ended.
+  claim identical(progress, Checkpoint { ..old progress, sizes: progress.sizes })
+  claim every target: Target {
+    if succeeds {
+      if batch.has(target) {
+        is_appended(old progress, progress, target, batch.bytes_for(target))
+      } else {
+        is_left_alone(old progress, progress, target)
+      }
+    }
+  }
+
+  // Nothing else is written.
+  claim before io.File.write_at(file, at, data) {
+    any target: Target {
+      is_due(old progress, target, batch.bytes_for(target), file, at, data)
+    }
+  }
+
+  // The sync covers each of those files, and the folders that have their names.
+  claim if succeeds {
+    any io.Folder.sync_all(_, paths) returned _ {
+      paths.has("") and paths.has("sites") and every target: Target {
+        if batch.has(target) { paths.has(expected.path(target)) }
+      }
+    }
+  }
 
   var changed: List<Text> = ["", sites_folder, rejects_file]  // The folders may have new names.
-  @append(rejects_file, rejects_header, batch.rejects, edit progress.sizes)
+  @append(:rejects, batch.rejects, edit progress)
   for code, bytes in batch.by_site {
-    path = "{sites_folder}/{sites.file_name(code)}"
-    @append(path, progress.header, bytes, edit progress.sizes)
-    changed.push(path)
+    invariant identical(progress, Checkpoint { ..old progress, sizes: progress.sizes })
+    invariant changed.has("") and changed.has("sites")
+    invariant every target: Target {
+      if batch.has(target) and not (target is :site(later) and _rest.has(later)) {
+        is_appended(old progress, progress, target, batch.bytes_for(target))
+          and changed.has(expected.path(target))
+      } else {
+        is_left_alone(old progress, progress, target)
+      }
+    }
+
+    prove is_left_alone(old progress, progress, :site(code))
+    prove batch.bytes_for(:site(code)) == bytes
+    @append(:site(code), bytes, edit progress)
+    changed.push(path_of(:site(code)))
   }
 
   @folder.sync_all(changed)
@@ -162,21 +206,77 @@ pub fn Output.save(self, progress: Checkpoint) {
   @folder.save(checkpoint_file, checkpoint.encode(progress))
 }
 
-// A new file starts with `header`.
-fn Output.append(self, path: Str, header: [u8], bytes: [u8], edit sizes: Sizes) {
+fn path_of(target: Target) -> Text {
+  claim result == expected.path(target)
+
+  match target {
+    :rejects => rejects_file
+    :site(code) => "{sites_folder}/{sites.file_name(code)}"
+  }
+}
+
+// Returns true if this write is a part of appending `bytes` to the target.
+pub spec fn is_due(
+  before: Checkpoint,
+  target: Target,
+  bytes: [u8],
+  file: io.File,
+  at: Int,
+  data: [u8],
+) -> Bool {
+  is_opened_as(file, expected.path(target))
+    and ((at == 0 and data == expected.heading(before.header, target))
+      or (at == expected.end_of(before, target) and data == bytes))
+}
+
+// Returns true if `bytes` were written at the target's end, and `after` has its new size.
+spec fn is_appended(before: Checkpoint, after: Checkpoint, target: Target, bytes: [u8]) -> Bool {
+  path = expected.path(target)
+  (before.sizes.has(path) or has_written(path, 0, expected.heading(before.header, target)))
+    and has_written(path, expected.end_of(before, target), bytes)
+    and after.sizes.get(path) is some(size)
+    and size == expected.end_of(before, target) + bytes.size
+}
+
+spec fn is_left_alone(before: Checkpoint, after: Checkpoint, target: Target) -> Bool {
+  after.sizes.get(expected.path(target)) == before.sizes.get(expected.path(target))
+}
+
+spec fn has_written(path: [u8], offset: Int, bytes: [u8]) -> Bool {
+  any io.File.write_at(file, at, data) returned _ {
+    is_opened_as(file, path) and at == offset and data == bytes
+  }
+}
+
+// A new file starts with its heading.
+fn Output.append(self, target: Target, bytes: [u8], edit progress: Checkpoint) {
+  claim before io.File.write_at(file, at, data) {
+    is_due(old progress, target, bytes, file, at, data)
+  }
+
+  claim if succeeds { is_appended(old progress, progress, target, bytes) }
+  claim identical(progress, Checkpoint { ..old progress, sizes: progress.sizes })
+  claim every other: Target {
+    other == target or is_left_alone(old progress, progress, other)
+  } by {
+    expected.paths_differ(other, target)
+  }
+
   // Insisting on a new name stops two sites from sharing a file on a disk that ignores case.
-  is_new = not sizes.has(path)
+  path = path_of(target)
+  is_new = not progress.sizes.has(path)
   file = if is_new {
     @folder.create_new(path, replacing: none)
   } else {
     @folder.open_to_write(path, create: false)
   }
 
-  edit size = sizes.get_or_insert(path, 0)
+  edit size = progress.sizes.get_or_insert(path, 0)
   if file.size() != size { fail file.error(:changed) }
   if is_new {
-    file.write_at(0, header)
-    size = header.size
+    heading: [u8] = if target is :rejects { rejects_header.bytes } else { progress.header }
+    file.write_at(0, heading)
+    size = heading.size
   }
 
   file.write_at(size, bytes)

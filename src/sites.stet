@@ -6,6 +6,9 @@ const max_code_bytes = 251  // Linux allows 255 bytes in a name, and the suffix 
 
 pub type Code = Text where is_safe(it)
 
+// A file that records are added to.
+pub type Target = rejects | site(Code)
+
 fn is_letter_or_digit(byte: u8) -> Bool { byte is 'a'..='z' | 'A'..='Z' | '0'..='9' }
 
 pub fn is_safe(code: [u8]) -> Bool {

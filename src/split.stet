@@ -1,11 +1,12 @@
 // One run, from the start of the export to its end.
 import ./batch { Batch }
 import ./checkpoint { Checkpoint, Counts }
-import ./expected { Target }
+import ./expected
 import ./feed { Feed }
 import ./output { Output }
 import ./records { Layout }
 import ./refusal { Refusal }
+import ./sites { Target }
 
 pub data NoHeader {}
 
