@@ -38,3 +38,5 @@ pub fn decode(saved: [u8]) -> Checkpoint? {
   if checksum != xxh.xxh64(body) { return none }
   bytes.try_decode<Checkpoint>(body)
 }
+
+pub proof fn reads_back(checkpoint: Checkpoint) { claim decode(encode(checkpoint)) == checkpoint }

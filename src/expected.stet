@@ -25,6 +25,13 @@ pub proof fn paths_differ(a: Target, b: Target) {
   prove (path(b)[0] == 'r') == (b is :rejects)
 }
 
+// Whatever its code, a site's file is directly inside the folder of site files.
+pub proof fn site_stays_inside(code: sites.Code) {
+  claim path(:site(code)).strip_prefix("sites/") is some(name)
+    and not name.has('/')
+    and not name.starts_with(".")
+}
+
 // Returns a file's first line, given the export's.
 pub spec fn heading(header: [u8], target: Target) -> [u8] {
   if target is :rejects { "line,reason,record\n".bytes } else { header }

@@ -30,6 +30,21 @@ claim before io.Folder.remove(_, path, _) {
 
 claim before output.Output.load_checkpoint(_) { not output.Output.load_checkpoint called }
 
+// A checkpoint is saved only with sizes that have just been synced, and only where it's loaded
+// from.
+claim before output.Output.save(_, progress) { rules.are_synced(progress.sizes) }
+claim before io.Folder.save(_, path, _, _, durable) { path == "checkpoint" and durable }
+claim never uses io.Folder.save except [output.Output.save]
+
+// Records are written only as a batch, and no file is made but the rejects and the site files.
+claim never uses io.File.write_at except [output.Output.write]
+claim before io.Folder.create_new(_, path, _, _, _) { rules.is_output_file(path) }
+claim before io.Folder.open_to_write(_, _, create, _, _) { not create }
+
+// The open-file limit is lowered before any file is opened.
+claim before feed.open(_) { has_lowered_limit() }
+claim before output.open(_) { has_lowered_limit() }
+
 // There's no other way to change a file than those that the claims are about.
 claim never uses files except [
   files.read,
@@ -51,6 +66,12 @@ spec fn has_passed_checks() -> Bool {
     any output.Output.load_checkpoint(_) returned some(saved) {
       rules.is_cleared_to_resume(saved, options.site_column)
     }
+  }
+}
+
+spec fn has_lowered_limit() -> Bool {
+  any cli.read<Options>(_, _, _, _, _) returned options {
+    open_files.lower_limit(options.max_open_files) returned _
   }
 }
 

@@ -28,6 +28,12 @@ pub fn Output.owns(self, file: io.Stat) -> Bool {
 
 // Returns none if no split has begun here.
 pub fn Output.load_checkpoint(self) -> Checkpoint? {
+  claim if succeeds and result is some(loaded) {
+    any io.Folder.read(_, path, _) returned saved {
+      path == "checkpoint" and checkpoint.decode(saved) == loaded
+    }
+  }
+
   saved = @folder.read(checkpoint_file) catch io.Error { reason: :missing, .. } { return none }
   checkpoint.decode(saved) else fail Refusal.damaged_checkpoint
 }
@@ -61,6 +67,15 @@ pub fn Output.roll_back(self, remembered: Sizes) {
             io.Folder.remove(path: path) returned _
           }
         }
+    }
+  }
+
+  // The cuts and the removals are then made durable.
+  claim before Output.cut(_, _, _) { not io.Folder.sync_all called }
+  claim before io.Folder.remove(_, _, _) { not io.Folder.sync_all called }
+  claim if succeeds {
+    any io.Folder.sync_all(_, paths) returned _ {
+      paths.has("") and paths.has("sites") and every path, _ in remembered { paths.has(path) }
     }
   }
 
@@ -203,6 +218,9 @@ pub fn Output.commit(self, batch: Batch, edit progress: Checkpoint) {
 
 // Atomically replaces the checkpoint. The files that it covers have to be synced already.
 pub fn Output.save(self, progress: Checkpoint) {
+  claim before io.Folder.save(_, _, data, _, _) { data == checkpoint.encode(progress) }
+  claim if succeeds { io.Folder.save returned _ }
+
   @folder.save(checkpoint_file, checkpoint.encode(progress))
 }
 

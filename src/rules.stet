@@ -1,8 +1,10 @@
 // Terms for the claims at the top of main.stet, which are about all the calls that a run has made.
-import ./checkpoint { Checkpoint }
+import ./checkpoint { Checkpoint, Sizes }
+import ./expected
 import ./feed { Feed }
 import ./output { Output }
 import ./records
+import ./sites { Target }
 
 // Returns true if the export, the site column and the files' sizes have all passed their checks
 // against this checkpoint.
@@ -28,4 +30,15 @@ spec fn is_same_column(saved: Checkpoint, column_name: Str) -> Bool {
   any records.read_header(header, name) returned layout {
     header == saved.header and name == column_name and layout.site_column == saved.site_column
   }
+}
+
+// Returns true if there are no files yet, or a write or a rollback has left them at these sizes.
+pub spec fn are_synced(sizes: Sizes) -> Bool {
+  sizes.is_empty()
+    or (any Output.write(_, _, written) returned _ { identical(written.sizes, sizes) })
+    or any Output.roll_back(_, restored) returned _ { identical(restored, sizes) }
+}
+
+pub spec fn is_output_file(path: [u8]) -> Bool {
+  any target: Target { path == expected.path(target) }
 }
