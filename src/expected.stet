@@ -1,7 +1,8 @@
 // What the files should hold, stated plainly for the claims. None of this is built. It repeats the
 // wording of the rejects on purpose, so that a slip in the code can't change both.
 import ./checkpoint { Checkpoint }
-import ./records { Record }
+import ./hasher { is_fingerprint_of, is_fingerprint_of_start }
+import ./records { Layout, Record }
 import ./sites { Target }
 
 pub spec fn path(target: Target) -> [u8] {
@@ -91,4 +92,89 @@ pub proof fn quoted_record_reads_back(record: [u8]) {
     prove cell[at + 2..] == rest
     prove cell[..at + 1] == record[..at + 1]
   }
+}
+
+// An export's bytes, and what its header says about its columns.
+pub data Export { contents: List<u8>, layout: Layout }
+
+pub spec fn Export.header(self) -> [u8] { @contents[..(@contents.find('\n') else -1) + 1] }
+
+// Returns a finished file: its heading, and then what each of the export's records adds to it.
+pub spec fn Export.file(self, target: Target) -> [u8] {
+  opaque
+  heading(@header(), target) + @additions(@header().size, 2, target)
+}
+
+// Returns what the records from this position on add to a file, in order.
+pub spec fn Export.additions(self, position: Int, line_number: Int, target: Target) -> [u8] {
+  opaque
+
+  decreases max(@contents.size - position, 0)
+
+  if not (0 <= position < @contents.size <= 1 << 48) { return [] }
+  record = records.next(@contents[position..], true, @layout) else return []
+  addition(record, line_number, target)
+    + @additions(position + record.bytes.size, line_number + record.line_count, target)
+}
+
+pub spec fn Export.has_record_at(self, position: Int, line_number: Int, record: Record) -> Bool {
+  every target: Target {
+    @additions(position, line_number, target)
+      == addition(record, line_number, target)
+        + @additions(position + record.bytes.size, line_number + record.line_count, target)
+  }
+}
+
+// A record that's found in the part of the export that has arrived is one of the whole export's.
+pub proof fn found_record_is_next(
+  export: Export,
+  position: Size,
+  line_number: Int,
+  pending: [u8],
+  is_all: Bool,
+) {
+  require position + pending.size <= export.contents.size <= 1 << 48
+  require pending == export.contents[position..position + pending.size]
+  require if is_all { position + pending.size == export.contents.size }
+  claim if records.next(pending, is_all, export.layout) is some(record) {
+    export.has_record_at(position, line_number, record)
+  }
+
+  records.more_input_changes_nothing(pending, export.contents[position..], true, export.layout)
+}
+
+// Returns true if all that a file lacks, past its size in `progress`, is the `gathered` bytes and
+// then the records from `position` on.
+pub spec fn Export.is_left_to_write(
+  self,
+  progress: Checkpoint,
+  target: Target,
+  gathered: [u8],
+  position: Int,
+) -> Bool {
+  end = end_of(progress, target)
+  end <= @file(target).size
+    and @file(target)[end..] == gathered + @additions(position, progress.counts.lines + 1, target)
+}
+
+// Returns true if the finished file has these bytes next, past its size in `progress`.
+pub spec fn Export.continues_with(self, progress: Checkpoint, target: Target, bytes: [u8]) -> Bool {
+  progress.header == @header() and appears_at(@file(target), bytes, end_of(progress, target))
+}
+
+pub spec fn Export.is_described_by(self, progress: Checkpoint) -> Bool {
+  progress.header == @header()
+    and if progress.whole is some(whole) { is_fingerprint_of(whole, @contents) }
+}
+
+// Returns true if carrying on from this checkpoint would add just what each file lacks.
+pub spec fn Export.is_accurate(self, saved: Checkpoint) -> Bool {
+  @is_described_by(saved)
+    and is_fingerprint_of_start(saved.seen, @contents)
+    and every target: Target { @is_left_to_write(saved, target, [], saved.position) }
+}
+
+// Returns true if every file has its finished size.
+pub spec fn Export.is_complete(self, progress: Checkpoint) -> Bool {
+  every target: Target { end_of(progress, target) == @file(target).size }
 }

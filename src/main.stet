@@ -37,9 +37,15 @@ claim before io.Folder.save(_, path, _, _, durable) { path == "checkpoint" and d
 claim never uses io.Folder.save except [output.Output.save]
 
 // Records are written only as a batch, and no file is made but the rejects and the site files.
-claim never uses io.File.write_at except [output.Output.write]
+claim never uses io.File.write_at except [output.Output.append]
+claim never uses output.Output.append except [output.Output.write]
 claim before io.Folder.create_new(_, path, _, _, _) { rules.is_output_file(path) }
 claim before io.Folder.open_to_write(_, _, create, _, _) { not create }
+
+// All of that is done by one call of split.run, whose claims say what the files then hold.
+claim never uses output.Output.write except [split.run]
+claim never uses output.Output.save except [split.run]
+claim before split.run(_, _, _, _) { not split.run called }
 
 // The open-file limit is lowered before any file is opened.
 claim before feed.open(_) { has_lowered_limit() }
@@ -111,6 +117,9 @@ fn report(exit_code: u8, message: Str) -> u8 {
 }
 
 fn main() -> u8 {
+  // Apart from --help, it exits with 0 only if the split has finished.
+  claim if result == 0 { split.run returned _ or cli.read<Options> failed _ }
+
   options = cli.read<Options>("ringsplit") catch e { return cli.report(e) }
   counts = run(options) catch failure {
     return match failure {

@@ -158,7 +158,7 @@ pub fn Output.write(self, batch: Batch, edit progress: Checkpoint) {
   claim before Output.append(_, _, _, _) { not io.Folder.sync_all called }
 
   // Each file grows by just its part of the batch, which was written where the file had ended.
-  claim identical(progress, Checkpoint { ..old progress, sizes: progress.sizes })
+  claim if succeeds { has_grown(old progress, progress, batch) }
   claim every target: Target {
     if succeeds {
       if batch.has(target) {
@@ -170,10 +170,10 @@ pub fn Output.write(self, batch: Batch, edit progress: Checkpoint) {
   }
 
   // Nothing else is written.
-  claim before io.File.write_at(file, at, data) {
-    any target: Target {
-      is_due(old progress, target, batch.bytes_for(target), file, at, data)
-    }
+  claim before Output.append(_, target, bytes, current) {
+    bytes == batch.bytes_for(target)
+      and current.header == old progress.header
+      and is_left_alone(old progress, current, target)
   }
 
   // The sync covers each of those files, and the folders that have their names.
@@ -211,6 +211,8 @@ pub fn Output.write(self, batch: Batch, edit progress: Checkpoint) {
 // Writes the batch, and then saves a checkpoint that covers it.
 pub fn Output.commit(self, batch: Batch, edit progress: Checkpoint) {
   claim before io.Folder.save(_, _, _, _, _) { Output.write returned _ }
+  claim before Output.save(_, saved) { has_grown(old progress, saved, batch) }
+  claim if succeeds { has_grown(old progress, progress, batch) }
 
   @write(batch, edit progress)
   @save(progress)
@@ -233,20 +235,6 @@ fn path_of(target: Target) -> Text {
   }
 }
 
-// Returns true if this write is a part of appending `bytes` to the target.
-pub spec fn is_due(
-  before: Checkpoint,
-  target: Target,
-  bytes: [u8],
-  file: io.File,
-  at: Int,
-  data: [u8],
-) -> Bool {
-  is_opened_as(file, expected.path(target))
-    and ((at == 0 and data == expected.heading(before.header, target))
-      or (at == expected.end_of(before, target) and data == bytes))
-}
-
 // Returns true if `bytes` were written at the target's end, and `after` has its new size.
 spec fn is_appended(before: Checkpoint, after: Checkpoint, target: Target, bytes: [u8]) -> Bool {
   path = expected.path(target)
@@ -254,6 +242,13 @@ spec fn is_appended(before: Checkpoint, after: Checkpoint, target: Target, bytes
     and has_written(path, expected.end_of(before, target), bytes)
     and after.sizes.get(path) is some(size)
     and size == expected.end_of(before, target) + bytes.size
+}
+
+// Returns true if `after` differs only in its sizes, which have grown by the batch's.
+pub spec fn has_grown(before: Checkpoint, after: Checkpoint, batch: Batch) -> Bool {
+  identical(after, Checkpoint { ..before, sizes: after.sizes }) and every target: Target {
+    expected.end_of(after, target) == expected.end_of(before, target) + batch.bytes_for(target).size
+  }
 }
 
 spec fn is_left_alone(before: Checkpoint, after: Checkpoint, target: Target) -> Bool {
@@ -269,7 +264,9 @@ spec fn has_written(path: [u8], offset: Int, bytes: [u8]) -> Bool {
 // A new file starts with its heading.
 fn Output.append(self, target: Target, bytes: [u8], edit progress: Checkpoint) {
   claim before io.File.write_at(file, at, data) {
-    is_due(old progress, target, bytes, file, at, data)
+    is_opened_as(file, expected.path(target))
+      and ((at == 0 and data == expected.heading(old progress.header, target))
+        or (at == expected.end_of(old progress, target) and data == bytes))
   }
 
   claim if succeeds { is_appended(old progress, progress, target, bytes) }

@@ -1,10 +1,11 @@
 // One run, from the start of the export to its end.
+import io
 import ./batch { Batch }
 import ./checkpoint { Checkpoint, Counts }
-import ./expected
+import ./expected { Export }
 import ./feed { Feed }
 import ./output { Output }
-import ./records { Layout }
+import ./records { Layout, Record }
 import ./refusal { Refusal }
 import ./sites { Target }
 
@@ -12,6 +13,28 @@ pub data NoHeader {}
 
 pub fn run(edit export: Feed, output: Output, site_column: Str, checkpoint_bytes: Int) -> Counts {
   proved require export.is_unread()
+
+  // Every byte that's appended is the byte that the finished file has in that place.
+  claim before Output.append(_, target, bytes, current) {
+    every given: Export {
+      if is_given(given, (old export).name(), site_column) {
+        given.continues_with(current, target, bytes)
+      }
+    }
+  }
+
+  // Every checkpoint that's saved is accurate, as `is_given` asks of one that's loaded. So these
+  // claims hold again for the next run, wherever this one stops.
+  claim before Output.save(_, saved) {
+    every given: Export {
+      if is_given(given, (old export).name(), site_column) { given.is_accurate(saved) }
+    }
+  }
+
+  // It succeeds only once every file has been written to its end.
+  claim every given: Export {
+    if succeeds and is_given(given, (old export).name(), site_column) { has_completed(given) }
+  }
 
   var progress = if output.load_checkpoint() is some(saved) {
     resume(edit export, output, site_column, saved)
@@ -22,8 +45,24 @@ pub fn run(edit export: Feed, output: Output, site_column: Str, checkpoint_bytes
   layout = records.read_header(progress.header, site_column)
 
   var batch = Batch()
+  prove every given: Export {
+    if is_given(given, export.name(), site_column) {
+      is_ready(given, export, progress)
+        and progress.header == given.header()
+        and given.layout == layout
+    }
+  }
+
+  prove every target: Target { batch.bytes_for(target).is_empty() }
   loop {
-    if sort_next_record(edit export, false, layout, edit batch, edit progress.counts) {
+    invariant export.name() == (old export).name()
+    invariant every given: Export {
+      if is_given(given, export.name(), site_column) {
+        given.layout == layout and is_on_track(given, export, batch, progress)
+      }
+    }
+
+    if sort_next_record(edit export, false, layout, edit batch, edit progress) {
       if batch.size >= checkpoint_bytes { commit(export, output, edit batch, edit progress) }
     } else if export.has_ended {
       break
@@ -43,6 +82,31 @@ fn finish(
   take batch: Batch,
   take progress: Checkpoint,
 ) -> Counts {
+  proved require export.has_ended
+  claim before Output.append(_, target, bytes, current) {
+    every given: Export {
+      if given.layout == layout and is_on_track(given, old export, old batch, old progress) {
+        given.continues_with(current, target, bytes)
+      }
+    }
+  }
+
+  claim before Output.save(_, saved) {
+    every given: Export {
+      if given.layout == layout and is_on_track(given, old export, old batch, old progress) {
+        given.is_accurate(saved)
+      }
+    }
+  }
+
+  claim every given: Export {
+    if succeeds
+        and given.layout == layout
+        and is_on_track(given, old export, old batch, old progress) {
+      has_completed(given)
+    }
+  }
+
   if progress.whole is some(whole) and whole != export.seen() { fail Refusal.export_changed_late }
 
   // A pipe that stops in the middle of a line may have lost its writer. The last checkpoint then
@@ -51,7 +115,22 @@ fn finish(
     and not export.pending().is_empty()
     and not export.pending().ends_with("\n")
   if may_be_cut { commit(export, output, edit batch, edit progress) }
-  while sort_next_record(edit export, true, layout, edit batch, edit progress.counts) {}
+  while sort_next_record(edit export, true, layout, edit batch, edit progress) {
+    invariant export.has_ended
+    invariant every given: Export {
+      if given.layout == layout and is_on_track(given, old export, old batch, old progress) {
+        is_on_track(given, export, batch, progress)
+      }
+    }
+  }
+
+  prove export.pending().is_empty()
+  prove every given: Export {
+    if given.layout == layout and is_on_track(given, old export, old batch, old progress) {
+      is_on_track(given, export, batch, progress) and export.position() == given.contents.size
+    }
+  }
+
   if may_be_cut {
     output.write(batch, edit progress)
     Log.line("ringsplit: the last line has no ending; if the pipe was cut short, run it again")
@@ -65,6 +144,16 @@ fn finish(
 
 fn begin(edit export: Feed, output: Output, site_column: Str) -> Checkpoint {
   proved require export.is_unread()
+  claim export.name() == (old export).name()
+  claim before Output.save(_, saved) {
+    every given: Export {
+      if (old export).holds(given.contents) { given.is_accurate(saved) }
+    }
+  }
+
+  claim every given: Export {
+    if succeeds and export.holds(given.contents) { is_ready(given, export, result) }
+  }
 
   header = export.read_line() else fail NoHeader {}
   layout = records.read_header(header, site_column)
@@ -90,6 +179,20 @@ fn resume(
   take saved: Checkpoint,
 ) -> Checkpoint {
   proved require export.is_unread()
+  claim export.name() == (old export).name()
+  claim before Output.save(_, again) {
+    every given: Export {
+      if (old export).holds(given.contents) and given.is_accurate(old saved) {
+        given.is_accurate(again)
+      }
+    }
+  }
+
+  claim every given: Export {
+    if succeeds and export.holds(given.contents) and given.is_accurate(old saved) {
+      is_ready(given, export, result)
+    }
+  }
 
   if export.stat is some(file) and output.owns(file) { fail Refusal.export_in_output }
   export.catch_up(saved)
@@ -118,37 +221,128 @@ fn sort_next_record(
   is_all: Bool,
   layout: Layout,
   edit batch: Batch,
-  edit counts: Counts,
+  edit progress: Checkpoint,
 ) -> Bool {
+  proved require export.has_ended or not is_all
+
   // The bytes that leave the export are the ones that join the batch, and they're counted once.
   claim if records.next((old export).pending(), is_all, layout) is some(record) {
     result
       and export.position() == (old export).position() + record.bytes.size
       and (old export).pending() == record.bytes + export.pending()
-      and counts.lines == old counts.lines + record.line_count
-      and counts.filed + counts.rejected == old counts.filed + old counts.rejected + 1
-      and (counts.filed == old counts.filed) == (expected.reason_to_reject(record) is not none)
+      and is_counted(record, old progress.counts, progress.counts)
       and every target: Target {
         batch.bytes_for(target)
-          == (old batch).bytes_for(target) + expected.addition(record, old counts.lines + 1, target)
+          == (old batch).bytes_for(target)
+            + expected.addition(record, old progress.counts.lines + 1, target)
       }
   } else {
     not result
       and export.position() == (old export).position()
       and export.pending() == (old export).pending()
       and identical(batch, old batch)
-      and counts == old counts
+      and identical(progress, old progress)
+  }
+
+  claim export.name() == (old export).name() and export.has_ended == old export.has_ended
+  claim identical(progress, Checkpoint { ..old progress, counts: progress.counts })
+  claim every given: Export {
+    if given.layout == layout and is_on_track(given, old export, old batch, old progress) {
+      is_on_track(given, export, batch, progress)
+    }
   }
 
   record = records.next(export.pending(), is_all, layout) else return false
-  if batch.add(record, counts.lines + 1) is none { counts.filed += 1 } else { counts.rejected += 1 }
-  counts.lines += record.line_count
+  prove every given: Export {
+    if given.layout == layout and export.is_reading(given.contents) {
+      given.has_record_at(export.position(), progress.counts.lines + 1, record)
+    }
+  } by {
+    expected.found_record_is_next(
+      given,
+      export.position(),
+      progress.counts.lines + 1,
+      export.pending(),
+      is_all,
+    )
+  }
+
+  if batch.add(record, progress.counts.lines + 1) is none {
+    progress.counts.filed += 1
+  } else {
+    progress.counts.rejected += 1
+  }
+
+  progress.counts.lines += record.line_count
   export.skip(record.bytes.size)
   true
 }
 
 fn commit(export: Feed, output: Output, edit batch: Batch, edit progress: Checkpoint) {
+  claim before Output.append(_, target, bytes, current) {
+    every given: Export {
+      if is_on_track(given, export, old batch, old progress) {
+        given.continues_with(current, target, bytes)
+      }
+    }
+  }
+
+  claim before Output.save(_, saved) {
+    every given: Export {
+      if is_on_track(given, export, old batch, old progress) { given.is_accurate(saved) }
+    }
+  }
+
+  claim every given: Export {
+    if succeeds and is_on_track(given, export, old batch, old progress) {
+      is_on_track(given, export, batch, progress)
+    }
+  }
+
+  claim every given: Export {
+    if succeeds
+        and is_on_track(given, export, old batch, old progress)
+        and export.position() == given.contents.size {
+      has_completed(given)
+    }
+  }
+
   progress.seen = export.seen()
   progress.position = export.position()
   output.commit(replace(edit batch, Batch()), edit progress)
+}
+
+spec fn is_counted(record: Record, before: Counts, after: Counts) -> Bool {
+  rejected = if expected.reason_to_reject(record) is none { 0 } else { 1 }
+  after.lines == before.lines + record.line_count
+    and after.rejected == before.rejected + rejected
+    and after.filed == before.filed + 1 - rejected
+}
+
+spec fn is_ready(given: Export, export: Feed, progress: Checkpoint) -> Bool {
+  export.is_reading(given.contents)
+    and export.position() == progress.position
+    and given.is_accurate(progress)
+}
+
+// Returns true if each file lacks just its part of the batch, and then of the records to come.
+spec fn is_on_track(given: Export, export: Feed, batch: Batch, progress: Checkpoint) -> Bool {
+  opaque
+  export.is_reading(given.contents) and given.is_described_by(progress) and every target: Target {
+    given.is_left_to_write(progress, target, batch.bytes_for(target), export.position())
+  }
+}
+
+// Returns true if `given` is the export that's being read, and any checkpoint that was loaded is
+// accurate for it.
+spec fn is_given(given: Export, name: Str, site_column: Str) -> Bool {
+  io.holds(name, given.contents)
+    and (records.read_header(given.header(), site_column) returns layout and layout == given.layout)
+    and every Output.load_checkpoint(_) returned loaded {
+      if loaded is some(saved) { given.is_accurate(saved) }
+    }
+}
+
+spec fn has_completed(given: Export) -> Bool {
+  any Output.write(_, _, written) returned _ { given.is_complete(written) }
 }
