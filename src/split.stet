@@ -107,6 +107,11 @@ fn finish(
     }
   }
 
+  // An export that ends otherwise than an earlier run saw it end is never taken as finished.
+  claim if old progress.whole is some(whole) and whole != (old export).seen() {
+    fails Refusal.export_changed_late
+  }
+
   if progress.whole is some(whole) and whole != export.seen() { fail Refusal.export_changed_late }
 
   // A pipe that stops in the middle of a line may have lost its writer. The last checkpoint then
@@ -155,6 +160,8 @@ fn begin(edit export: Feed, output: Output, site_column: Str) -> Checkpoint {
     if succeeds and export.holds(given.contents) { is_ready(given, export, result) }
   }
 
+  claim if succeeds { Feed.survey returned result.whole and has_saved(result) }
+
   header = export.read_line() else fail NoHeader {}
   layout = records.read_header(header, site_column)
   whole = export.survey()
@@ -191,6 +198,14 @@ fn resume(
   claim every given: Export {
     if succeeds and export.holds(given.contents) and given.is_accurate(old saved) {
       is_ready(given, export, result)
+    }
+  }
+
+  // If the whole export can be read ahead, its fingerprint is on the disk before work goes on.
+  claim if succeeds {
+    any Feed.survey(_) returned found {
+      result.whole == (found else old saved.whole)
+        and (result.whole == old saved.whole or has_saved(result))
     }
   }
 
@@ -345,4 +360,8 @@ spec fn is_given(given: Export, name: Str, site_column: Str) -> Bool {
 
 spec fn has_completed(given: Export) -> Bool {
   any Output.write(_, _, written) returned _ { given.is_complete(written) }
+}
+
+spec fn has_saved(progress: Checkpoint) -> Bool {
+  any Output.save(_, saved) returned _ { identical(saved, progress) }
 }
