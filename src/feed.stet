@@ -151,9 +151,10 @@ pub fn Feed.survey(edit self) -> Fingerprint? {
   }
 
   if @reader.size() is none { return none }
-  (start, pending_size) = (@position(), @pending().size)
+  start = @position()
+  hashed = copy @pending()
   var ahead = copy @hasher
-  @skip(pending_size)
+  @skip(hashed.size)
   while @fill(1) > 0 {
     invariant @name() == (old self).name()
     invariant every contents: List<u8> {
@@ -167,7 +168,10 @@ pub fn Feed.survey(edit self) -> Fingerprint? {
   }
 
   is_back = @reader.seek(start) catch cause { fail Unreadable { cause } }
-  if not is_back or @fill(pending_size) < pending_size { fail Refusal.export_changed_late }
+  _ = @fill(hashed.size)
+
+  // These bytes won't be hashed again, so a change to them has to be noticed here.
+  if not is_back or not @pending().starts_with(hashed) { fail Refusal.export_changed_late }
   @hash_pending()
   ahead.fingerprint()
 }
