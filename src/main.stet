@@ -28,6 +28,8 @@ claim before io.Folder.remove(_, path, _) {
   any output.Output.load_checkpoint(_) returned some(saved) { not saved.sizes.has(path) }
 }
 
+claim before io.Folder.remove(_, path, _) { output.is_own_path(path) }
+
 claim before output.Output.load_checkpoint(_) { not output.Output.load_checkpoint called }
 
 // A checkpoint is saved only with sizes that have just been synced, and only where it's loaded

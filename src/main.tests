@@ -187,6 +187,27 @@ test "a rollback spares the export, and files that can't be a site's" with scena
   })
 }
 
+test "the rejects file is checked as a site's file is" with scenarios {
+  with_tool(() => {
+    interrupt()
+    expect_refusal("out/rejects.csv out", "", "the export can't be among the site files")
+
+    remove_file("out/rejects.csv")
+    main_host().run_function(() => file_details.make_symlink("../in", "out/rejects.csv"))
+    expect_refusal("in out", "", "won't resume: rejects.csv is missing, or isn't a regular file")
+  })
+}
+
+test "a checkpoint that can't be read isn't taken for none" with scenarios {
+  with_tool(() => {
+    write_file("out/checkpoint/inside", "")
+    before = all_files()
+    expect run_command("in out")
+      == failure(3, "\"out/checkpoint\": it's a folder; put that right and run it again")
+    expect all_files() == before
+  })
+}
+
 const long_export: Text = "site\n" + "A\nB\n".repeat(25_000)
 
 // Fills the disk after a few checkpoints, before the run has come to the file's end.

@@ -23,6 +23,12 @@ pub fn open(path: Path) -> Output {
 
 // Returns true if a rollback could cut or remove this file.
 pub fn Output.owns(self, file: io.Stat) -> Bool {
+  claim if succeeds {
+    any Output.find_files(_) returned files {
+      result == any _, stat in files { stat.device == file.device and stat.inode == file.inode }
+    }
+  }
+
   @find_files().any((_, stat) => stat.is_same_file(file))
 }
 
@@ -33,6 +39,8 @@ pub fn Output.load_checkpoint(self) -> Checkpoint? {
       path == "checkpoint" and checkpoint.decode(saved) == loaded
     }
   }
+
+  claim if succeeds and result is none { io.Folder.read failed io.Error { reason: :missing, .. } }
 
   saved = @folder.read(checkpoint_file) catch io.Error { reason: :missing, .. } { return none }
   checkpoint.decode(saved) else fail Refusal.damaged_checkpoint
@@ -54,6 +62,7 @@ pub fn Output.roll_back(self, remembered: Sizes) {
   // Every file has passed its check before any is cut or removed.
   claim before io.File.resize(_, _) { has_planned(remembered) }
   claim before io.Folder.remove(_, path, _) { has_planned(remembered) and not remembered.has(path) }
+  claim before io.Folder.remove(_, path, _) { is_own_path(path) }
   claim before io.File.resize(file, size) { is_remembered_size(remembered, file, size) }
 
   // It succeeds only with every remembered file at its remembered size, and no other file left.
@@ -138,17 +147,45 @@ fn sizes_of(files: Map<Text, io.Stat>) -> Sizes {
 
 // Lists only the files that this program could have made.
 fn Output.find_files(self) -> Map<Text, io.Stat> {
+  claim if succeeds {
+    every path, stat in result { stat.kind is :file and is_own_path(path) }
+  }
+
+  // It overlooks none of the site files that the folder lists.
+  claim if succeeds {
+    every io.Folder.list(_, _) returned entries {
+      every entry in entries { is_found(result, entry) }
+    }
+  }
+
   var found = Map<Text, io.Stat>()
   if @folder.stat(rejects_file) is some(stat) and stat.kind is :file { found[rejects_file] = stat }
 
   if not @folder.exists(sites_folder) { return found }
-  for entry in @folder.list(sites_folder) {
+  entries = @folder.list(sites_folder)
+  for index, entry in entries {
+    invariant every path, stat in found { stat.kind is :file and is_own_path(path) }
+    invariant every earlier in entries[..index] { is_found(found, earlier) }
+
     if entry.stat.kind is :file and sites.is_file_name(entry.name) {
       found["{sites_folder}/{entry.name}"] = entry.stat
     }
   }
 
   found
+}
+
+pub spec fn is_own_path(path: [u8]) -> Bool {
+  path == "rejects.csv".bytes
+    or (path.strip_prefix("sites/") is some(name)
+      and name.strip_suffix(".csv") is some(code)
+      and sites.is_safe(code))
+}
+
+spec fn is_found(found: Map<Text, io.Stat>, entry: io.Entry) -> Bool {
+  if entry.stat.kind is :file and sites.is_file_name(entry.name) {
+    found.has("sites/".bytes + entry.name.bytes)
+  }
 }
 
 // Appends the batch to its files, one open file at a time, and makes them durable.

@@ -19,7 +19,7 @@ pub fn plan(remembered: Sizes, found: Sizes) -> Plan {
   }
 
   claim if succeeds {
-    every path in result.removals { not remembered.has(path) }
+    every path in result.removals { found.has(path) and not remembered.has(path) }
   }
 
   // Nothing that was written after the checkpoint is left.

@@ -19,6 +19,10 @@ pub fn is_safe(code: [u8]) -> Bool {
 
   claim if result { 1 <= code.size <= 251 and code[0] != '.' and code[0] != '-' }
 
+  claim if result {
+    every byte in code { byte.is_letter() or byte.is_digit() or "-_.".has(byte) }
+  }
+
   // An ordinary code is never refused.
   claim if 1 <= code.size <= 251 and code.all(byte => byte.is_letter() or byte.is_digit()) {
     result
@@ -33,4 +37,10 @@ pub fn parse(bytes: [u8]) -> Code? { Code.of(try bytes.utf8()) }
 
 pub fn file_name(code: Code) -> Text { "{code}{suffix}" }
 
-pub fn is_file_name(name: Str) -> Bool { name.strip_suffix(suffix) is some(code) and is_safe(code) }
+pub fn is_file_name(name: Str) -> Bool {
+  // A rollback overlooks no site's file, and takes nothing else for one.
+  claim every code: Code { result or name != code.bytes + ".csv".bytes }
+  claim if result { name.strip_suffix(".csv") is some(code) and is_safe(code) }
+
+  name.strip_suffix(suffix) is some(code) and is_safe(code)
+}
