@@ -58,6 +58,11 @@ pub fn Batch.add(edit self, record: Record, line_number: Int) -> Reason? {
       == (old self).bytes_for(target) + expected.addition(record, line_number, target)
   }
 
+  // The size counts all that's gathered, so rejects too bring on the next checkpoint.
+  claim @size
+    == old @size
+      + if result is none { record.bytes.size } else { @rejects.size - old @rejects.size }
+
   cell = record.site_cell else return @reject(record, line_number, :unclosed_quote)
   code = sites.parse(cell) else return @reject(
     record,

@@ -24,6 +24,33 @@ test "the site column can have another name" with scenarios {
   })
 }
 
+test "a split resumes whichever column has the site" with scenarios {
+  with_tool(() => {
+    column = each("a", "b", "c", "d")
+    for _ in 0..2 {
+      expect run_command("- out --site-column {column}", input: "a,b,c,d\na,b,c,d\n").exit_code == 0
+      expect read_file("out/sites/{column}.csv") == "a,b,c,d\na,b,c,d\n"
+    }
+
+    for other in ["a", "b", "c", "d"].filter(name => name != column) {
+      expect_refusal(
+        "- out --site-column {other}",
+        "a,b,c,d\na,b,c,d\n",
+        "won't resume: the output folder was made with another site column",
+      )
+    }
+  })
+}
+
+test "a wrong command line exits with 2, and writes nothing" with scenarios {
+  with_tool(() => {
+    before = all_files()
+    command = each("in", "in out --checkpoint-bytes 0", "in out --max-open-files 11", "in out --x")
+    expect run_command(command).exit_code == 2
+    expect all_files() == before
+  })
+}
+
 test "an export with no records leaves only an empty rejects file" with scenarios {
   with_tool(() => {
     expect run_command("- out", input: "site\n")
@@ -82,6 +109,17 @@ test "a checkpoint, and the records that it covers, survive a power cut" with sc
     saved = checkpoint.decode(read_file_bytes("out/checkpoint") else []) else panic("it's whole")
     expect saved.position == 9 and saved.seen.size == 10 and saved.counts.filed == 2
     expect saved.sizes["sites/B.csv"] == 7 and read_file("out/sites/B.csv") == "site\nB\n"
+  })
+}
+
+test "rejects alone bring on a checkpoint" with scenarios {
+  with_tool(() => {
+    start_command("- out --checkpoint-bytes 40").type_text("site\n/\n/\n")
+    wait(1s)
+    power_loss()
+
+    saved = checkpoint.decode(read_file_bytes("out/checkpoint") else []) else panic("it's whole")
+    expect saved.counts.rejected == 2
   })
 }
 
@@ -301,6 +339,18 @@ test "a file that's shortened during a run isn't padded" with scenarios {
     run.type_text("A\n")
     expect run.wait_for_exit(1m) == 3
     expect read_file("out/sites/A.csv") == "site"
+  })
+}
+
+test "a file that's added to during a run isn't written over" with scenarios {
+  with_tool(() => {
+    run = start_command("- out --checkpoint-bytes 1")
+    run.type_text("site\nA\n")
+    wait(1s)
+    write_file("out/sites/A.csv", "site\nA\nsomeone else's\n")
+    run.type_text("A\n")
+    expect run.wait_for_exit(1m) == 3
+    expect read_file("out/sites/A.csv") == "site\nA\nsomeone else's\n"
   })
 }
 

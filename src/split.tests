@@ -86,6 +86,19 @@ test "whatever fails, a pipe's split ends as an uninterrupted one does" with sce
   check_recovery("- out --checkpoint-bytes 20", export)
 }
 
+test "whatever fails, a file can take over from a pipe that was cut" with scenarios {
+  with_export(export, () => {
+    // It's cut inside a cell that has a line break, so that record is rejected at first.
+    size = export.find_bytes("old") else panic("it's in the export")
+    expect run_command("- out", input: export[..size]).stdout == "1 record filed, 2 rejected\n"
+    is_finished = simulate(() => run_command("in out --checkpoint-bytes 20").exit_code == 0)
+
+    if not is_finished { expect run_command("in out").stdout == success.stdout }
+    power_loss()
+    expect split_files() == finished_files
+  })
+}
+
 test "whatever fails during a rollback, what it took away stays away" with scenarios {
   with_export("", () => {
     // The pipe is cut inside a site code, so its last record goes to the wrong site at first.

@@ -17,3 +17,25 @@ for limit, options in [(16, []), (12, ["--max-open-files", "12"])]:
     run.stdin.close()
     assert run.wait() == 0
     exports.check(folder, expected)
+
+# A hard limit that is lower already is kept, and not raised to the default.
+run = subprocess.Popen(
+    [os.environ["PROGRAM"], "-", "out-inherited"],
+    stdin=subprocess.PIPE,
+    preexec_fn=lambda: resource.setrlimit(resource.RLIMIT_NOFILE, (13, 13)),
+)
+run.stdin.write(export)
+assert resource.prlimit(run.pid, resource.RLIMIT_NOFILE) == (13, 13)
+run.stdin.close()
+assert run.wait() == 0
+
+# Inherited files count against the limit. If that stops a run, the next one finishes.
+export, expected = exports.make(5000, 100)
+inherited = [os.open(os.devnull, os.O_RDONLY) for _ in range(6)]
+command = [os.environ["PROGRAM"], "-", "out-crowded"]
+run = subprocess.run(
+    command + ["--max-open-files", "12"], input=export, pass_fds=inherited, stderr=subprocess.PIPE
+)
+assert run.returncode == 3 and b"a higher --max-open-files" in run.stderr, run
+subprocess.run(command, input=export, check=True)
+exports.check("out-crowded", expected)
