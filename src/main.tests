@@ -238,6 +238,8 @@ test "the rejects file is checked as a site's file is" with scenarios {
 
 test "a checkpoint that can't be read isn't taken for none" with scenarios {
   with_tool(() => {
+    interrupt()
+    remove_file("out/checkpoint")
     write_file("out/checkpoint/inside", "")
     before = all_files()
     expect run_command("in out")
