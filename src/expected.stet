@@ -14,17 +14,7 @@ pub spec fn path(target: Target) -> [u8] {
 }
 
 // No site shares a file with another, or with the rejects.
-pub proof fn paths_differ(a: Target, b: Target) {
-  claim a == b or path(a) != path(b)
-
-  if a is :site(first) and b is :site(second) {
-    prove path(a)[6..path(a).size - 4] == first.bytes
-    prove path(b)[6..path(b).size - 4] == second.bytes
-  }
-
-  prove (path(a)[0] == 'r') == (a is :rejects)
-  prove (path(b)[0] == 'r') == (b is :rejects)
-}
+pub proof fn paths_differ(a: Target, b: Target) { claim a == b or path(a) != path(b) }
 
 // Whatever its code, a site's file is directly inside the folder of site files.
 pub proof fn site_stays_inside(code: sites.Code) {
@@ -80,17 +70,7 @@ pub proof fn quoted_record_reads_back(record: [u8]) {
 
   if record.find_bytes("\"") is some(at) {
     quoted_record_reads_back(record[at + 1..])
-    rest = record[at + 1..].replace("\"", "\"\"")
-    cell = record.replace("\"", "\"\"")
-    prove cell == record[..at] + "\"\"".bytes + rest
-    prove every index in 0..at { record[index] != '"' } by {
-      prove not appears_at(record, "\"", index)
-    }
-
-    prove appears_at(cell, "\"", at)
-    prove cell.find_bytes("\"") == at
-    prove cell[at + 2..] == rest
-    prove cell[..at + 1] == record[..at + 1]
+    prove appears_at(record.replace("\"", "\"\""), "\"", at)
   }
 }
 
@@ -140,6 +120,7 @@ pub proof fn found_record_is_next(
     export.has_record_at(position, line_number, record)
   }
 
+  // Before the end, this is the reason.
   records.more_input_changes_nothing(pending, export.contents[position..], true, export.layout)
 }
 

@@ -164,7 +164,6 @@ fn Output.find_files(self) -> Map<Text, io.Stat> {
   if not @folder.exists(sites_folder) { return found }
   entries = @folder.list(sites_folder)
   for index, entry in entries {
-    invariant every path, stat in found { stat.kind is :file and is_own_path(path) }
     invariant every earlier in entries[..index] { is_found(found, earlier) }
 
     if entry.stat.kind is :file and sites.is_file_name(entry.name) {
