@@ -140,6 +140,7 @@ pub spec fn Export.is_left_to_write(
 
 // Returns true if the finished file has these bytes next, past its size in `progress`.
 pub spec fn Export.continues_with(self, progress: Checkpoint, target: Target, bytes: [u8]) -> Bool {
+  opaque
   progress.header == @header() and appears_at(@file(target), bytes, end_of(progress, target))
 }
 

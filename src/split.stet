@@ -1,7 +1,7 @@
 // One run, from the start of the export to its end.
 import io
 import ./batch { Batch }
-import ./checkpoint { Checkpoint, Counts }
+import ./checkpoint { Checkpoint, Counts, Fingerprint }
 import ./expected { Export }
 import ./feed { Feed }
 import ./output { Output }
@@ -36,6 +36,10 @@ pub fn run(edit export: Feed, output: Output, site_column: Str, checkpoint_bytes
     if succeeds and is_given(given, (old export).name(), site_column) { has_completed(given) }
   }
 
+  // Once the whole export's fingerprint is known, every checkpoint has it, and it has to be met.
+  claim before Output.save(_, saved) { agrees_with_known(saved.whole) }
+  claim if succeeds { agrees_with_known(export.seen()) }
+
   var progress = if output.load_checkpoint() is some(saved) {
     resume(edit export, output, site_column, saved)
   } else {
@@ -54,11 +58,52 @@ pub fn run(edit export: Feed, output: Output, site_column: Str, checkpoint_bytes
   }
 
   prove every target: Target { batch.bytes_for(target).is_empty() }
+  prove every given: Export {
+    if is_given(given, export.name(), site_column) { is_on_track(given, export, batch, progress) }
+  }
+
+  sort_to_end(edit export, output, layout, checkpoint_bytes, edit batch, edit progress)
+  finish(edit export, output, layout, batch, progress)
+}
+
+// Reads the rest of the export, and commits each batch that grows to `checkpoint_bytes`.
+fn sort_to_end(
+  edit export: Feed,
+  output: Output,
+  layout: Layout,
+  checkpoint_bytes: Int,
+  edit batch: Batch,
+  edit progress: Checkpoint,
+) {
+  claim before Output.append(_, target, bytes, current) {
+    every given: Export {
+      if began_on_track(given, layout, old export, old batch, old progress) {
+        given.continues_with(current, target, bytes)
+      }
+    }
+  }
+
+  claim before Output.save(_, saved) {
+    saved.whole == old progress.whole and every given: Export {
+      if began_on_track(given, layout, old export, old batch, old progress) {
+        given.is_accurate(saved)
+      }
+    }
+  }
+
+  claim if succeeds {
+    export.has_ended and progress.whole == old progress.whole and every given: Export {
+      if began_on_track(given, layout, old export, old batch, old progress) {
+        is_on_track(given, export, batch, progress)
+      }
+    }
+  }
+
   loop {
-    invariant export.name() == (old export).name()
+    invariant export.name() == (old export).name() and progress.whole == old progress.whole
     invariant every given: Export {
-      if is_given(given, export.name(), site_column) {
-        given.layout == layout and is_on_track(given, export, batch, progress)
+      if began_on_track(given, layout, old export, old batch, old progress) {
+        is_on_track(given, export, batch, progress)
       }
     }
 
@@ -70,8 +115,6 @@ pub fn run(edit export: Feed, output: Output, site_column: Str, checkpoint_bytes
       export.read_more()
     }
   }
-
-  finish(edit export, output, layout, batch, progress)
 }
 
 // Sorts the records that could only be told apart once the export had ended.
@@ -112,6 +155,10 @@ fn finish(
     fails Refusal.export_changed_late
   }
 
+  claim before Output.save(_, saved) {
+    old progress.whole is none or saved.whole == old progress.whole
+  }
+
   if progress.whole is some(whole) and whole != export.seen() { fail Refusal.export_changed_late }
 
   // A pipe that stops in the middle of a line may have lost its writer. The last checkpoint then
@@ -121,7 +168,8 @@ fn finish(
     and not export.pending().ends_with("\n")
   if may_be_cut { commit(export, output, edit batch, edit progress) }
   while sort_next_record(edit export, true, layout, edit batch, edit progress) {
-    invariant export.has_ended
+    invariant export.has_ended and export.seen() == (old export).seen()
+    invariant progress.whole == old progress.whole
     invariant every given: Export {
       if given.layout == layout and is_on_track(given, old export, old batch, old progress) {
         is_on_track(given, export, batch, progress)
@@ -160,7 +208,9 @@ fn begin(edit export: Feed, output: Output, site_column: Str) -> Checkpoint {
     if succeeds and export.holds(given.contents) { is_ready(given, export, result) }
   }
 
-  claim if succeeds { Feed.survey returned result.whole and has_saved(result) }
+  claim if succeeds {
+    Feed.survey called and agrees_with_known(result.whole) and has_saved(result)
+  }
 
   header = export.read_line() else fail NoHeader {}
   layout = records.read_header(header, site_column)
@@ -208,6 +258,8 @@ fn resume(
         and (result.whole == old saved.whole or has_saved(result))
     }
   }
+
+  claim if succeeds { agrees_with_known(result.whole) }
 
   if export.stat is some(file) and output.owns(file) { fail Refusal.export_in_output }
   export.catch_up(saved)
@@ -260,6 +312,7 @@ fn sort_next_record(
   }
 
   claim export.name() == (old export).name() and export.has_ended == old export.has_ended
+  claim export.seen() == (old export).seen()
   claim identical(progress, Checkpoint { ..old progress, counts: progress.counts })
   claim every given: Export {
     if given.layout == layout and is_on_track(given, old export, old batch, old progress) {
@@ -322,6 +375,9 @@ fn commit(export: Feed, output: Output, edit batch: Batch, edit progress: Checkp
     }
   }
 
+  claim before Output.save(_, saved) { saved.whole == old progress.whole }
+  claim if succeeds { progress.whole == old progress.whole }
+
   progress.seen = export.seen()
   progress.position = export.position()
   output.commit(replace(edit batch, Batch()), edit progress)
@@ -348,6 +404,19 @@ spec fn is_on_track(given: Export, export: Feed, batch: Batch, progress: Checkpo
   }
 }
 
+// The same for an earlier state, where every read since then has agreed with `given`.
+spec fn began_on_track(
+  given: Export,
+  layout: Layout,
+  export: Feed,
+  batch: Batch,
+  progress: Checkpoint,
+) -> Bool {
+  export.holds(given.contents)
+    and given.layout == layout
+    and is_on_track(given, export, batch, progress)
+}
+
 // Returns true if `given` is the export that's being read, and any checkpoint that was loaded is
 // accurate for it.
 spec fn is_given(given: Export, name: Str, site_column: Str) -> Bool {
@@ -364,4 +433,12 @@ spec fn has_completed(given: Export) -> Bool {
 
 spec fn has_saved(progress: Checkpoint) -> Bool {
   any Output.save(_, saved) returned _ { identical(saved, progress) }
+}
+
+// Returns true if `whole` is any fingerprint of the whole export that was loaded or worked out.
+spec fn agrees_with_known(whole: Fingerprint?) -> Bool {
+  (every Feed.survey(_) returned found { found is none or found == whole })
+    and every Output.load_checkpoint(_) returned loaded {
+      if loaded is some(saved) { saved.whole is none or saved.whole == whole }
+    }
 }
