@@ -63,6 +63,9 @@ pub fn run(edit export: Feed, output: Output, site_column: Str, checkpoint_bytes
   }
 
   sort_to_end(edit export, output, layout, checkpoint_bytes, edit batch, edit progress)
+
+  // This step keeps the search short.
+  prove agrees_with_known(progress.whole)
   finish(edit export, output, layout, batch, progress)
 }
 
@@ -155,6 +158,7 @@ fn finish(
     fails Refusal.export_changed_late
   }
 
+  claim export.seen() == (old export).seen()
   claim before Output.save(_, saved) {
     old progress.whole is none or saved.whole == old progress.whole
   }
