@@ -40,6 +40,8 @@
 - A folder that has `sites` or `rejects.csv` but no checkpoint is refused, and so is one that another
   run is using. A resume is also refused if the checkpoint is damaged, the site column is another one,
   or the export is itself one of the site files.
+- If an export file is edited during a run, the run either splits it as it was when first read, or
+  stops with an error.
 - Running it on a finished folder checks the export and the sizes again, cuts back any file that has
   grown, and prints the same totals.
 - No link inside the output folder is followed.

@@ -38,25 +38,61 @@ so prefer a file. NOTES.md has the details. On a four-core machine, a 4.5 GB exp
 records and 10,000 sites took about 35 seconds and 190 MB of memory.
 
 ## What's proved
-- A record that's taken from the input is its next bytes, unchanged, and any bytes that remain at the
-  end still yield a record.
-- In memory, a record with a safe code is added after its own site's earlier records and nowhere
-  else. Any other record adds only to the rejects.
-- A safe code has no slash, space or control character, and doesn't start with a dot or a dash.
-- Given the files' sizes, the plan for a rollback refuses exactly when a remembered file is short or
-  missing. Otherwise it cuts each grown file to its remembered size, removes each new one, and does
-  nothing else.
-- A rollback cuts and removes nothing until that plan has been made, and the check of the export's
-  already-read part has passed.
-- A batch's checkpoint is saved only after its appends, and then a sync, have succeeded.
+src/expected.stet says what each finished file holds: its heading, and then its records in the
+export's order. The claims are about the calls that the program makes, for an export that stays as it
+is during the run. What the disk then does with those calls is only tested.
+
+**Splitting**
+- A run that starts afresh, or from an accurate checkpoint, writes only the bytes that the finished
+  files have, each in its own place. It succeeds only once every file has its finished size.
+- Every checkpoint that such a run saves is accurate: carrying on from it adds just what each file
+  lacks. A checkpoint reads back as it was saved.
+- Each record goes unchanged to its own site's file, or else to the rejects, with its line, its reason
+  and its text. The quoting of that text can't break out of its cell, and reads back as it was.
+- The records are the export's bytes with none left over, however the input arrives in pieces. A
+  complete line with no quotes is one record, and its site is the cell in the site column.
+- A file's size in the checkpoint grows by just the bytes that were written at its old size. The
+  checkpoint is saved only after those files and their folders have been synced.
+
+**Resuming**
+- Nothing is cut or removed until all of these have passed, against the checkpoint that was loaded:
+  - The part of the export that had been read has the same fingerprint.
+  - So has the whole export, if it's a file and its fingerprint was known.
+  - The site column is the same.
+  - The export isn't one of the output files that were found.
+  - Each remembered file was found, and is no shorter than remembered.
+- A file is cut only to its size in the checkpoint. It's removed only if the checkpoint doesn't have
+  it and it's named `rejects.csv` or `sites/CODE.csv`. The rollback succeeds only when each grown or
+  new file that it found has been dealt with, and a sync has followed.
+- A fingerprint is the size and the XXH64 hash of the export's real bytes. A file's is saved before
+  any of its records is written, even if a pipe began the split. No run succeeds if the export ends
+  with another one.
+
+**Limits**
+- The only files that are made for records are `rejects.csv` and `sites/CODE.csv`, and no two sites
+  have the same path. A safe code has only ASCII letters, digits, `-`, `_` and `.`, and doesn't start
+  with a dot or a dash.
+- The open-file limit is lowered before the export or the folder is opened.
+
+## What's checked at run time
+- The kernel enforces the open-file limit, and the runtime keeps the program to the export and the
+  folder, in which it follows no link.
+- Before each append, the file has to have the size that the run expects, or be new.
+- A checkpoint has to match its checksum.
 
 ## What's only tested
-- Where records end, which cell is the site's, and the wording of a reject.
-- That the checks notice a changed export or a damaged checkpoint. They use a 64-bit hash, which
-  catches accidents and not forgery.
-- Reading the files' sizes, writing the right bytes to each file, and syncing the right files.
-- That the finished files match an uninterrupted run's. The tests simulate kills, power cuts and
-  disk errors, also during a recovery, and the scripts in test/ kill the built program.
-- The open-file limit, with thousands of sites. The kernel enforces it at run time.
+- That the finished files match an uninterrupted run's. The proofs cover one run at a time. Joining
+  them takes a disk that keeps what was synced and saves a checkpoint atomically. The tests simulate
+  kills, power cuts and disk errors, also during a recovery, and the scripts in test/ kill the built
+  program.
+- That a pipe which was cut mid-line can be fed again in full. The proof takes it for the whole export.
+- That a good run does finish, the totals that it prints, and which exit code an error gets.
+- Finding the site column in the header, and the end and the site of a record that has quotes or no
+  line ending. The proofs take those as the program finds them.
+- That a code with a `-`, `_` or `.` is accepted, and that a site with no records gets no file.
+- Finding the output files and their sizes, telling a file from a pipe, and keeping a second run out.
+- That a changed export or a damaged checkpoint has another hash. It has 64 bits, and catches
+  accidents but not forgery.
+- That thousands of sites fit within the open-file limit.
 
 A site file that was edited without becoming shorter isn't noticed.

@@ -32,7 +32,7 @@ claim before io.Folder.remove(_, path, _) { output.is_own_path(path) }
 
 claim before output.Output.load_checkpoint(_) { not output.Output.load_checkpoint called }
 
-// A checkpoint is saved only with sizes that have just been synced, and only where it's loaded
+// A checkpoint is saved only with sizes that have been synced, and only where it's loaded
 // from.
 claim before output.Output.save(_, progress) { rules.are_synced(progress.sizes) }
 claim before io.Folder.save(_, path, _, _, durable) { path == "checkpoint" and durable }
@@ -119,7 +119,7 @@ fn report(exit_code: u8, message: Str) -> u8 {
 }
 
 fn main() -> u8 {
-  // Apart from --help, it exits with 0 only if the split has finished.
+  // Once the command line has been accepted, it exits with 0 only if the split has finished.
   claim if result == 0 { split.run returned _ or cli.read<Options> failed _ }
 
   options = cli.read<Options>("ringsplit") catch e { return cli.report(e) }
