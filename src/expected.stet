@@ -151,6 +151,7 @@ pub spec fn Export.is_described_by(self, progress: Checkpoint) -> Bool {
 
 // Returns true if carrying on from this checkpoint would add just what each file lacks.
 pub spec fn Export.is_accurate(self, saved: Checkpoint) -> Bool {
+  opaque
   @is_described_by(saved)
     and is_fingerprint_of_start(saved.seen, @contents)
     and every target: Target { @is_left_to_write(saved, target, [], saved.position) }
