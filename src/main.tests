@@ -356,6 +356,18 @@ test "a file that's added to during a run isn't written over" with scenarios {
   })
 }
 
+test "a file that's lost after its last record doesn't pass for finished" with scenarios {
+  with_tool(() => {
+    run = start_command("- out --checkpoint-bytes 1")
+    run.type_text("site\nA\n")
+    wait(1s)
+    remove_file("out/sites/A.csv")
+    run.type_text("B\n")
+    run.close_input()
+    expect run.wait_for_exit(1m) == 3
+  })
+}
+
 test "two sites never share a file on a disk that ignores case" with scenarios {
   with_tool(() => {
     main_host().edit_disk(disk => disk.ignores_case = true)
