@@ -368,6 +368,24 @@ test "a file that's lost after its last record doesn't pass for finished" with s
   })
 }
 
+test "no run succeeds once a file's size has been changed under it" with scenarios {
+  with_tool(() => {
+    run = start_command("- out --checkpoint-bytes 1")
+    run.type_text("site\nA\nB\n/\n")
+    wait(1s)
+    path = each("out/sites/A.csv", "out/sites/B.csv", "out/rejects.csv")
+    had = read_file(path) else panic("it has been written")
+    remove_file(path)
+    left: Text? = each(none, "", had[..had.size - 1], "{had}x")
+    if left is some(contents) { write_file(path, contents) }
+
+    run.type_text(each("", "A\n", "C\n", "A", "C"))
+    run.close_input()
+    expect run.wait_for_exit(1m) == 3
+    expect run.stderr().contains(path) and not run.stderr().contains("no ending")
+  })
+}
+
 test "two sites never share a file on a disk that ignores case" with scenarios {
   with_tool(() => {
     main_host().edit_disk(disk => disk.ignores_case = true)

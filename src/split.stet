@@ -36,6 +36,9 @@ pub fn run(edit export: Feed, output: Output, site_column: Str, checkpoint_bytes
     if succeeds and is_given(given, (old export).name(), site_column) { has_completed(given) }
   }
 
+  // And only if the folder, when it's looked at after the last write, has them at those sizes.
+  claim if succeeds { has_found_all_written() }
+
   // Once the whole export's fingerprint is known, every checkpoint has it, and it has to be met.
   claim before Output.save(_, saved) { agrees_with_known(saved.whole) }
   claim if succeeds { agrees_with_known(export.seen()) }
@@ -152,6 +155,8 @@ fn finish(
       has_completed(given)
     }
   }
+
+  claim if succeeds { has_found_all_written() }
 
   // An export that ends otherwise than an earlier run saw it end is never taken as finished.
   claim if old progress.whole is some(whole) and whole != (old export).seen() {
@@ -433,6 +438,13 @@ spec fn is_given(given: Export, name: Str, site_column: Str) -> Bool {
 
 spec fn has_completed(given: Export) -> Bool {
   any Output.write(_, _, written) returned _ { given.is_complete(written) }
+}
+
+spec fn has_found_all_written() -> Bool {
+  (after Output.write(_, _, _) returned _ { Output.find_files returned _ })
+    and last Output.write(_, _, written) returned _
+    and last Output.find_files(_) returned files
+    and every path, size in written.sizes { files.has(path) and files[path].size == size }
 }
 
 spec fn has_saved(progress: Checkpoint) -> Bool {
