@@ -42,6 +42,8 @@
   or the export is itself one of the site files.
 - If an export file is edited during a run, the run either splits it as it was when first read, or
   stops with an error.
+- If an output file is removed or changes size during a run, the run stops with exit code 3, at that
+  file's next append or else at the end.
 - Running it on a finished folder checks the export and the sizes again, cuts back any file that has
   grown, and prints the same totals.
 - No link inside the output folder is followed.

@@ -44,7 +44,8 @@ is during the run. What the disk then does with those calls is only tested.
 
 **Splitting**
 - A run that starts afresh, or from an accurate checkpoint, writes only the bytes that the finished
-  files have, each in its own place. It succeeds only once every file has its finished size.
+  files have, each in its own place. It succeeds only once every file has been written to its end.
+- No run succeeds unless a listing of the folder, after the last write, has each file at its size.
 - Every checkpoint that such a run saves is accurate: carrying on from it adds just what each file
   lacks. A checkpoint reads back as it was saved.
 - Each record goes unchanged to its own site's file, or else to the rejects, with its line, its reason

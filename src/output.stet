@@ -254,6 +254,22 @@ pub fn Output.commit(self, batch: Batch, edit progress: Checkpoint) {
   @save(progress)
 }
 
+// Fails unless each of these files is in the folder, with just this size.
+pub fn Output.check_sizes(self, sizes: Sizes) {
+  claim if succeeds { has_found(sizes) }
+
+  files = @find_files()
+  for path, size in sizes {
+    stat = files.get(path) else fail @folder.error(path, :missing)
+    if stat.size != size { fail @folder.error(path, :changed) }
+  }
+}
+
+pub spec fn has_found(sizes: Sizes) -> Bool {
+  last Output.find_files(_) returned files
+    and every path, size in sizes { files.has(path) and files[path].size == size }
+}
+
 // Atomically replaces the checkpoint. The files that it covers have to be synced already.
 pub fn Output.save(self, progress: Checkpoint) {
   claim before io.Folder.save(_, _, data, _, _) { data == checkpoint.encode(progress) }

@@ -195,10 +195,15 @@ fn finish(
 
   if may_be_cut {
     output.write(batch, edit progress)
-    Log.line("ringsplit: the last line has no ending; if the pipe was cut short, run it again")
   } else {
     progress.whole = export.seen()
     commit(export, output, edit batch, edit progress)
+  }
+
+  // An append checks its own file, but one that had no more records could have been lost since.
+  output.check_sizes(progress.sizes)
+  if may_be_cut {
+    Log.line("ringsplit: the last line has no ending; if the pipe was cut short, run it again")
   }
 
   progress.counts
@@ -443,8 +448,7 @@ spec fn has_completed(given: Export) -> Bool {
 spec fn has_found_all_written() -> Bool {
   (after Output.write(_, _, _) returned _ { Output.find_files returned _ })
     and last Output.write(_, _, written) returned _
-    and last Output.find_files(_) returned files
-    and every path, size in written.sizes { files.has(path) and files[path].size == size }
+    and output.has_found(written.sizes)
 }
 
 spec fn has_saved(progress: Checkpoint) -> Bool {
