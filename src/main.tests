@@ -302,6 +302,17 @@ test "a pipe that falls short of the first run's file doesn't pass for finished"
   })
 }
 
+test "the right export still resumes after a pipe with a newer one was refused" with scenarios {
+  with_tool(() => {
+    interrupt_file_run()
+    newer = long_export + "C\n".repeat(25_000)
+    expect run_command("- out --checkpoint-bytes 20000", input: newer).exit_code == 1
+
+    expect run_command("in out").stdout == "50,000 records filed, 0 rejected\n"
+    expect read_file("out/sites/C.csv") is none
+  })
+}
+
 test "a finished export can't be added to" with scenarios {
   with_tool(() => {
     expect run_command(each("in out", "- out"), input: export) == success
