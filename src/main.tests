@@ -313,6 +313,26 @@ test "the right export still resumes after a pipe with a newer one was refused" 
   })
 }
 
+test "however a pipe differs from the first run's file, its refusal costs no work" with scenarios {
+  with_tool(() => {
+    interrupt_file_run()
+    before = read_file_bytes("out/checkpoint")
+    at = each(10_001, 70_001, long_export.size - 2)
+    rest = long_export[at + 2..]
+    other = long_export[..at] + each("C\n{rest}", rest, "A\nC\n{rest}", "", "C")
+    spacing = each(20_000, 1_000_000)
+    expect run_command("- out --checkpoint-bytes {spacing}", input: other).exit_code == 1
+    expect read_file_bytes("out/checkpoint") == before
+
+    expect run_command("- out", input: long_export).exit_code == 0
+    expect split_files() == [
+      ("out/rejects.csv", "line,reason,record\n"),
+      ("out/sites/A.csv", "site\n" + "A\n".repeat(25_000)),
+      ("out/sites/B.csv", "site\n" + "B\n".repeat(25_000)),
+    ]
+  })
+}
+
 test "a finished export can't be added to" with scenarios {
   with_tool(() => {
     expect run_command(each("in out", "- out"), input: export) == success

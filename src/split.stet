@@ -43,6 +43,11 @@ pub fn run(edit export: Feed, output: Output, site_column: Str, checkpoint_bytes
   claim before Output.save(_, saved) { agrees_with_known(saved.whole) }
   claim if succeeds { agrees_with_known(export.seen()) }
 
+  // A run that's refused leaves none of its export's records in the checkpoint.
+  claim if fails Refusal(_) and Output.save called {
+    last Output.save(_, saved) returned _ and is_starting_point(saved)
+  }
+
   var progress = if output.load_checkpoint() is some(saved) {
     resume(edit export, output, site_column, saved)
   } else {
@@ -453,6 +458,17 @@ spec fn has_found_all_written() -> Bool {
 
 spec fn has_saved(progress: Checkpoint) -> Bool {
   any Output.save(_, saved) returned _ { identical(saved, progress) }
+}
+
+// Returns true if `saved` has got no further than the checkpoint that was loaded, or the header.
+spec fn is_starting_point(saved: Checkpoint) -> Bool {
+  every Output.load_checkpoint(_) returned loaded {
+    if loaded is some(found) {
+      identical(saved, Checkpoint { ..found, whole: saved.whole })
+    } else {
+      saved.position == saved.header.size and saved.sizes.is_empty()
+    }
+  }
 }
 
 // Returns true if `whole` is any fingerprint of the whole export that was loaded or worked out.
