@@ -6,8 +6,8 @@
 - **How much of a change can be seen in a pipe?** A pipe can be read only once, so before cutting
   anything the program can compare only the part that it had read by the checkpoint. A file is
   compared in full. If an earlier run read a file, a pipe that differs only further on is caught at
-  its end, with exit code 1. Its records may be in a checkpoint by then, and if they were wrong, the
-  split has to start again in a new folder. If every run read a pipe, such a change can't be seen,
+  its end, with exit code 1. The checkpoint then goes back to where that run began, so the right
+  export can still be resumed. If every run read a pipe, such a change can't be seen,
   and the result is the split of the export that was fed last.
 - **Did a pipe end, or did its writer die?** The two look alike. A pipe that ends with a line break
   is taken as the whole export, so a longer one is then refused as changed. One that ends in the

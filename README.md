@@ -68,6 +68,7 @@ is during the run. What the disk then does with those calls is only tested.
 - A fingerprint is the size and the XXH64 hash of the export's real bytes. A file's is saved before
   any of its records is written, even if a pipe began the split. No run succeeds if the export ends
   with another one.
+- A run that's refused leaves none of its own records in the checkpoint.
 
 **Limits**
 - The only files that are made for records are `rejects.csv` and `sites/CODE.csv`, and no two sites

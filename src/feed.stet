@@ -74,6 +74,7 @@ pub fn Feed.read_more(edit self) {
 pub fn Feed.read_line(edit self) -> List<u8>? {
   proved require @is_unread()
   claim @name() == (old self).name()
+  claim if succeeds and result is some(line) { @position() == line.size }
   claim every contents: List<u8> {
     if succeeds and @holds(contents) {
       @is_reading(contents)

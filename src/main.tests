@@ -333,6 +333,20 @@ test "however a pipe differs from the first run's file, its refusal costs no wor
   })
 }
 
+test "a file that's edited during a run can be put back, and split" with scenarios {
+  with_tool(() => {
+    write_file("in", long_export)
+    run = start_command("in out --checkpoint-bytes 5000")
+    while read_file("out/sites/A.csv") is none { wait(1ms) }
+    main_host().run_function(() => io.open_to_write("in").write_at(90_001, "C"))
+    expect run.wait_for_exit(1m) == 1
+
+    write_file("in", long_export)
+    expect run_command("in out").stdout == "50,000 records filed, 0 rejected\n"
+    expect read_file("out/sites/C.csv") is none
+  })
+}
+
 test "a finished export can't be added to" with scenarios {
   with_tool(() => {
     expect run_command(each("in out", "- out"), input: export) == success

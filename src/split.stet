@@ -70,7 +70,15 @@ pub fn run(edit export: Feed, output: Output, site_column: Str, checkpoint_bytes
     if is_given(given, export.name(), site_column) { is_on_track(given, export, batch, progress) }
   }
 
+  start = progress
   sort_to_end(edit export, output, layout, checkpoint_bytes, edit batch, edit progress)
+
+  // Only now can a pipe, or a file that was edited under this run, be told from the right export.
+  // Any checkpoint that this run has saved may have wrong records, so they're all taken back.
+  if progress.whole is some(whole) and whole != export.seen() {
+    output.save(start)
+    fail Refusal.export_changed_late
+  }
 
   // This step keeps the search short.
   prove agrees_with_known(progress.whole)
@@ -137,6 +145,7 @@ fn finish(
   take progress: Checkpoint,
 ) -> Counts {
   proved require export.has_ended
+  proved require progress.whole is none or progress.whole == export.seen()
   claim before Output.append(_, target, bytes, current) {
     every given: Export {
       if given.layout == layout and is_on_track(given, old export, old batch, old progress) {
@@ -163,17 +172,10 @@ fn finish(
 
   claim if succeeds { has_found_all_written() }
 
-  // An export that ends otherwise than an earlier run saw it end is never taken as finished.
-  claim if old progress.whole is some(whole) and whole != (old export).seen() {
-    fails Refusal.export_changed_late
-  }
-
   claim export.seen() == (old export).seen()
   claim before Output.save(_, saved) {
     old progress.whole is none or saved.whole == old progress.whole
   }
-
-  if progress.whole is some(whole) and whole != export.seen() { fail Refusal.export_changed_late }
 
   // A pipe that stops in the middle of a line may have lost its writer. The last checkpoint then
   // goes before the remaining bytes, so that the full export can still take their place.
@@ -231,6 +233,10 @@ fn begin(edit export: Feed, output: Output, site_column: Str) -> Checkpoint {
     Feed.survey called and agrees_with_known(result.whole) and has_saved(result)
   }
 
+  claim if succeeds {
+    result.position == result.header.size and result.sizes.is_empty()
+  }
+
   header = export.read_line() else fail NoHeader {}
   layout = records.read_header(header, site_column)
   whole = export.survey()
@@ -279,6 +285,9 @@ fn resume(
   }
 
   claim if succeeds { agrees_with_known(result.whole) }
+  claim if succeeds {
+    identical(result, Checkpoint { ..old saved, whole: result.whole })
+  }
 
   if export.stat is some(file) and output.owns(file) { fail Refusal.export_in_output }
   export.catch_up(saved)
