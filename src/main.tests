@@ -71,6 +71,14 @@ test "an export that can't be used writes nothing" with scenarios {
   })
 }
 
+test "an export whose lines end in CR isn't taken for one long header" with scenarios {
+  with_tool(() => {
+    before = all_files()
+    expect run_command("- out", input: "ring,site,note\r1,A,x\r2,B,y\r\n").exit_code == 2
+    expect all_files() == before
+  })
+}
+
 test "someone else's files are left alone" with scenarios {
   with_tool(() => {
     write_file(each("out/rejects.csv", "out/sites/A.csv"), "precious")
