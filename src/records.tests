@@ -81,7 +81,15 @@ test "the header names the site column" {
   expect read_header("ring,site,date\n", "site") == layout
   expect read_header("\"a,b\", Site ,\r\n", "site") == layout
   expect read_header(concat([byte_order_mark, "\"site\"\n"]), "site").site_column == 0
+  expect read_header("ring,site,date\r\r\n", "site") == layout
   expect read_header("ring,place\n", "site") fails :no_column
   expect read_header("site,SITE\n", "site") fails :repeated_column
   expect read_header("site,\"ring\n", "site") fails :unclosed_quote
+}
+
+// Whatever is taken for the header is never filed or rejected, so it mustn't have a record in it.
+test "a header that's accepted has just one line" (pieces: List<Piece>) {
+  header = "site,{text_of(pieces).replace("\n", "")}\n"  // Each CR LF becomes a lone CR.
+  _ = read_header(header, "site") catch _ { return }
+  expect header.split_in(ascii_set("\r\n")).filter(line => not line.is_blank()).size == 1
 }
