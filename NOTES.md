@@ -26,8 +26,8 @@
 
 ## Other rules
 - Cells are separated by commas, and lines end in LF or CR LF. Any ASCII-compatible encoding will do.
-- The header is one whole line. The site column's name is matched ignoring ASCII case and spaces around
-  it, and has to appear just once.
+- The header is one whole line, and is refused if a lone CR breaks it. The site column's name is matched
+  ignoring ASCII case and any spaces outside its quotes, and has to appear just once.
 - A site code may be quoted. It isn't trimmed, and its case matters. On a disk that ignores case, two
   codes that differ only in case stop the run.
 - A blank line, or one that's too short to have a site cell, is rejected as missing its site code.

@@ -20,6 +20,7 @@ pub table HeaderProblem | message: Str {
   no_column             | "no column"
   repeated_column       | "more than one column"
   unclosed_quote        | "an unclosed quote, so there's no telling which column is"
+  lone_cr               | "a line that ends in CR alone, so there's no telling which column is"
 }
 
 // Returns the position just past the quote that closes the one at `start`.
@@ -82,6 +83,9 @@ fn unquoted(cell: [u8]) -> [u8] {
 // Finds the site column in the header line, ignoring ASCII case and the spaces around each name.
 pub fn read_header(header: [u8], column_name: Str) -> Layout {
   line = without_ending(header.strip_prefix(byte_order_mark) else header)
+
+  // An export whose lines end in CR would otherwise lose its records to the header.
+  if line.trim_end().has('\r') { fail HeaderProblem.lone_cr }
   var names = List<[u8]>(), at: Size = 0
   while at <= line.size {
     end = cell_end(line, at) else fail HeaderProblem.unclosed_quote
