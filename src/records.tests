@@ -42,6 +42,7 @@ test "a quote that isn't closed costs only its own line" {
 test "a record's end is sought only so far" {
   filler = "x".repeat(max_continuation_bytes - 3)
   expect sites_of("1,A,\"\n{filler}\"\n2,B,x\n") == ["A", "B"]
+  expect sites_of("1,A,\"\n{filler}x\"\n2,B,x\n") == ["A", "B"]
   expect sites_of("1,A,\"\n{filler}xx\"\n2,B,x\n") == ["?", "", "B"]
   expect next("1,A,\"\n{filler}", false, layout) is none
   expect next("1,A,\"\n{filler}xxxx", false, layout) is some(record) and record.site_cell is none
