@@ -48,6 +48,16 @@ test "a record's end is sought only so far" {
   expect next("1,A,\"\n{filler}xxxx", false, layout) is some(record) and record.site_cell is none
 }
 
+test "near the limit, a record is whole just if it fits, whatever follows it" {
+  excess = each(-3..=3)
+  ending = each("\"\n", "\"\r\n")
+  record = "1,A,\"\n" + "x".repeat(max_continuation_bytes + excess - ending.size) + ending
+  input = record + each("", "\n", "2,B,x\n")
+  found = next(input, true, layout) else panic("the input isn't empty")
+  expect (found.bytes.size, found.site_cell is none)
+    == if excess <= 0 { (record.size, false) } else { ("1,A,\"\n".size, true) }
+}
+
 table Piece | text: Str {
   letter    | "a"
   comma     | ","
