@@ -191,7 +191,7 @@ pub fn next(input: [u8], is_all: Bool, layout: Layout) -> Record? {
   if reaches_end and not is_all { return none }
   if scan_row(window, layout.site_column, layout.cell_count) is some(row) {
     bytes = window[..row.size]
-    if row.cell_count == layout.cell_count and (row.size < window.size or reaches_end) {
+    if row.cell_count == layout.cell_count and (bytes.ends_with("\n") or reaches_end) {
       return Record {
         bytes,
         line_count: bytes.count(byte => byte == '\n'),
