@@ -3,16 +3,36 @@
 ## Open questions about the spec
 - **What does an export look like?** The spec doesn't say. It's taken to be CSV with a header line,
   in which one column holds the site code. Each site file starts with that header.
+- **Should a row that doesn't fit the header be rejected?** Today its site is whatever is in the site
+  column's place, so each of these is misfiled with no warning. Rejecting every row that has another
+  number of cells than the header would catch the first three, but also reject harmless ones.
+  - Under `ring,species,site`, the row `1,Tit,Blue,FAIR` goes to `Blue.csv`.
+  - Records that are separated by a lone CR are one row, and all go to the first one's site.
+  - A row that has too few cells and a quoted line break is torn. Its first line is rejected, and the
+    rest is read as records of its own.
+  - A stray quote, such as a ditto mark, joins its row to those below it if another ends the same
+    column within 1 MiB. That's valid CSV, and they all go to the first one's site.
+  - A repeated header, as in two exports joined together, goes to `site.csv`.
 - **How much of a change can be seen in a pipe?** A pipe can be read only once, so before cutting
   anything the program can compare only the part that it had read by the checkpoint. A file is
-  compared in full. If an earlier run read a file, a pipe that differs only further on is caught at
-  its end, with exit code 1. The checkpoint then goes back to where that run began, so the right
-  export can still be resumed. If every run read a pipe, such a change can't be seen,
-  and the result is the split of the export that was fed last.
-- **Did a pipe end, or did its writer die?** The two look alike. A pipe that ends with a line break
-  is taken as the whole export, so a longer one is then refused as changed. One that ends in the
-  middle of a line is split as it stands, with a warning, and feeding the full export later replaces
-  the cut record and carries on.
+  compared in full. To do that for a pipe, it would have to copy it to the disk first.
+  - If an earlier run read a file, a pipe that differs only further on is caught at its end, with exit
+    code 1. The checkpoint then goes back to where that run began, so the right export can still be
+    resumed. But if that run is interrupted first, its wrong records may stay in the checkpoint, and
+    the split has to start again in a new folder. The same goes for a file that's edited during a run.
+  - If every run read a pipe, such a change can't be seen, and the result is the split of the export
+    that was fed last.
+- **Is the export complete?** Nothing in it says so, and each of these ends with exit code 0. To be
+  sure, the program would have to be told the export's size or its number of records.
+  - A pipe that ends with a line break, even inside a quoted cell, is taken as the whole export. If its
+    writer had died, the full export is then refused as changed.
+  - One that ends in the middle of a line is split as it stands, with a warning, so `S12` cut from
+    `S123` goes to `S12.csv`. Feeding the full export later replaces the cut record and carries on.
+  - A file that's still being written is split as far as it went when it was opened, with no warning,
+    and the finished file is then refused as changed.
+- **Should a site file's contents be checked too?** The spec asks only about its size. An edit that
+  doesn't shorten a file goes unnoticed by a resume. Noticing it would take a hash of each file in the
+  checkpoint, and reading them all back.
 
 ## Rules that must always hold
 1. Every record lands exactly once, unchanged and in the export's order: in its own site's file, or
@@ -20,7 +40,8 @@
 2. However often a run is killed, loses power or fills the disk, the finished files are byte for byte
    those of an uninterrupted run.
 3. A checkpoint never promises bytes that aren't safely on the disk.
-4. If the export has changed, or a file is shorter than remembered, nothing is cut or removed.
+4. If the export has changed, or a file is shorter than remembered, nothing is cut or removed. For a
+   pipe, that goes only as far as the question above says.
 5. No site code can make the program write outside the folder of site files.
 6. Only a handful of files are ever open, however many sites there are.
 
@@ -42,6 +63,8 @@
   or the export is itself one of the site files.
 - If an export file is edited during a run, the run either splits it as it was when first read, or
   stops with an error.
+- If a pipe ends before the file that an earlier run read, it counts as changed, and the next run
+  starts where this one did.
 - If an output file is removed or changes size during a run, the run stops with exit code 3, at that
   file's next append or else at the end.
 - Running it on a finished folder checks the export and the sizes again, cuts back any file that has

@@ -23,18 +23,19 @@ Keep nothing of your own in `sites/`: a resume removes any `CODE.csv` that it do
 | Option | Default | Meaning |
 |-|-|-|
 | `--site-column NAME` | `site` | The heading of the column that has the site code |
-| `--checkpoint-bytes N` | 64 MiB | How much to gather before each write and checkpoint. Memory peaks at about three times this |
+| `--checkpoint-bytes N` | 64 MiB | How much to gather before each write and checkpoint. Memory peaks at about three times this, unless one line is longer |
 | `--max-open-files N` | 16 | The open-file limit that it sets on itself, at least 12 |
 
 | Exit code | Meaning |
 |-|-|
 | 0 | Finished, with or without rejects. Send the files out only after this |
-| 1 | Refused: the export has changed, a file is short or missing, or the folder can't be used |
-| 2 | The command line is wrong, or the export can't be read or has no site column |
-| 3 | An output file couldn't be used, as on a full disk. Put that right and run it again |
+| 1 | Refused: the export has changed, a file is short or missing, or the folder is in use or can't be resumed |
+| 2 | The command line is wrong, or the export can't be read or has no usable header |
+| 3 | The folder or a file in it couldn't be used, as on a full disk, or a file changed size during the run. Put that right and run it again |
 
 A file is compared in full before a resume. A pipe can be compared only as far as it had been read,
-so prefer a file. NOTES.md has the details. On a four-core machine, a 4.5 GB export of 60 million
+so prefer a file. An export that's cut short, or is still being written, can pass for a whole one, so
+check the totals. NOTES.md has the details. On a four-core machine, a 4.5 GB export of 60 million
 records and 10,000 sites took about 35 seconds and 190 MB of memory.
 
 ## What's proved
@@ -88,9 +89,10 @@ is during the run. What the disk then does with those calls is only tested.
   kills, power cuts and disk errors, also during a recovery, and the scripts in test/ kill the built
   program.
 - That a pipe which was cut mid-line can be fed again in full. The proof takes it for the whole export.
-- That a good run does finish, the totals that it prints, and which exit code an error gets.
-- Finding the site column in the header, and the end and the site of a record that has quotes or no
-  line ending. The proofs take those as the program finds them.
+- That a good run does finish, how often it saves a checkpoint, the totals that it prints, and which
+  exit code an error gets.
+- Checking the header and finding its site column, and the end and the site of a record that has quotes
+  or no line ending. The proofs take those as the program finds them.
 - That a code with a `-`, `_` or `.` is accepted, and that a site with no records gets no file.
 - Finding the output files and their sizes, telling a file from a pipe, and keeping a second run out.
 - That a changed export or a damaged checkpoint has another hash. It has 64 bits, and catches
