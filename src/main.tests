@@ -17,6 +17,34 @@ test "splits a file or a pipe" with scenarios {
   })
 }
 
+test "a row that doesn't fit the header is rejected" with scenarios {
+  with_tool(() => {
+    header = "ring,species,site,age\n"
+    write_file(
+      "in",
+      header
+        + "R1,Robin,FAIR,4\nR2,Tit,Blue,FAIR,4\nR3,FAIR,4\nR4,\"Gull, Herring\",FAIR,3\n"
+        + "ring,species,site,age\r\nR5,Wren,FAIR,2,\nR6,Wren\nR7,Tit,Great Tit,SPURN,1\n",
+    )
+    expect run_command("in out") == CommandResult { stdout: "2 records filed, 6 rejected\n" }
+
+    rejects = """
+      line,reason,record
+      3,wrong number of cells,"R2,Tit,Blue,FAIR,4"
+      4,wrong number of cells,"R3,FAIR,4"
+      6,repeated header,"ring,species,site,age"
+      7,wrong number of cells,"R5,Wren,FAIR,2,"
+      8,missing site code,"R6,Wren"
+      9,wrong number of cells,"R7,Tit,Great Tit,SPURN,1"
+
+      """
+    expect split_files() == [
+      ("out/rejects.csv", rejects),
+      ("out/sites/FAIR.csv", header + "R1,Robin,FAIR,4\nR4,\"Gull, Herring\",FAIR,3\n"),
+    ]
+  })
+}
+
 test "the site column can have another name" with scenarios {
   with_tool(() => {
     expect run_command("- out --site-column place", input: "site,place\nA,B\n").exit_code == 0
