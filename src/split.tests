@@ -1,4 +1,5 @@
 // These tests compare the real main's files with a simple model's, and interrupt it in every way.
+import csv
 import tasks
 import server/scenarios { main_host, power_loss, read_file, run_command }
 import ./main as program
@@ -58,6 +59,87 @@ test "matches a simple model, even after a full disk" (rows: List<Row>, spacing:
     main_host().edit_disk(disk => disk.free_bytes = 1_000_000)
     expect run_command("in out").exit_code == 0
     expect split_files() == expected
+  })
+}
+
+table Cell | text: Str | value: Str {
+  code     | "A"       | "A"
+  quoted   | "\"B\""   | "B"
+  heading  | "site"    | "site"
+  empty    | ""        | ""
+  comma    | "\"A,B\"" | "A,B"
+}
+
+type Line = cells(List<Cell>) | header(has_mark: Bool)
+type Column = Int where 0 <= it <= 2
+
+fn mark(is_wanted: Bool) -> Str {
+  if is_wanted { "\u{feff}" } else { "" }
+}
+
+fn ending(is_crlf: Bool) -> Str {
+  if is_crlf { "\r\n" } else { "\n" }
+}
+
+// Returns the first reason to reject a row that isn't the header, or none if it's to be filed.
+fn model_reason(cells: [Cell], site_column: Int, width: Int) -> Str? {
+  site = cells.get(site_column) else Cell.empty
+  if site is :empty { return "missing site code" }
+  if cells.size != width { return "wrong number of cells" }
+  if site is :comma { "unsafe site code" } else { none }
+}
+
+test "a row of any width is filed, or rejected for the first reason that applies" (
+  before: Column,
+  after: Column,
+  style: (Bool, Bool),
+  lines: List<(Line, Bool)>,
+) with scenarios {
+  names = "x,".repeat(before) + "site" + ",y".repeat(after)
+  first_line = "{mark(style.0)}{names}{ending(style.1)}"
+  var text = copy first_line, files = Map<Text, Text>()
+  files["out/rejects.csv"] = "line,reason,record\n"
+  for index, (line, is_crlf) in lines {
+    row = match line {
+      :cells(cells) => cells.map(cell => cell.text).join(",")
+      :header(has_mark) => "{mark(has_mark)}{names}"
+    }
+
+    text.add(row + ending(is_crlf))
+    var reason: Str? = "repeated header"
+    if line is :cells(cells) and row != names {
+      reason = model_reason(cells, before, before + 1 + after)
+      if reason is none {
+        files.get_or_insert("out/sites/{cells[before].value}.csv", first_line)
+          .add(row + ending(is_crlf))
+      }
+    }
+
+    if reason is some(why) {
+      files["out/rejects.csv"].add("{index + 2},{why},\"{row.replace("\"", "\"\"")}\"\n")
+    }
+  }
+
+  with_export(text, () => {
+    expect run_command("in out").exit_code == 0
+    expect split_files() == files.map((path, contents) => (path, contents)).sorted()
+  })
+}
+
+// This asks nothing of the rejects, and has a CSV library read the site files as their owners
+// would.
+test "a site's file has only its own rows, each as wide as the header" (rows: List<List<Cell>>)
+    with scenarios {
+  var text: Text = header
+  for cells in rows { text.add("{cells.map(cell => cell.text).join(",")}\n") }
+
+  with_export(text + header, () => {
+    expect run_command("in out").exit_code == 0
+    for (path, contents) in split_files().filter(((path, _)) => path.starts_with("out/sites/")) {
+      for row in csv.rows(contents, ',')[1..] {
+        expect row.size == 3 and path == "out/sites/{row[1]}.csv" and row[0] != "ring"
+      }
+    }
   })
 }
 
