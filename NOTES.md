@@ -1,18 +1,9 @@
 # Notes
 
 ## Open questions about the spec
-- **What does an export look like?** The spec doesn't say. It's taken to be CSV with a header line,
-  in which one column holds the site code. Each site file starts with that header.
-- **Should a row that doesn't fit the header be rejected?** Today its site is whatever is in the site
-  column's place, so each of these is misfiled with no warning. Rejecting every row that has another
-  number of cells than the header would catch the first three, but also reject harmless ones.
-  - Under `ring,species,site`, the row `1,Tit,Blue,FAIR` goes to `Blue.csv`.
-  - Records that are separated by a lone CR are one row, and all go to the first one's site.
-  - A row that has too few cells and a quoted line break is torn. Its first line is rejected, and the
-    rest is read as records of its own.
-  - A stray quote, such as a ditto mark, joins its row to those below it if another ends the same
-    column within 1 MiB. That's valid CSV, and they all go to the first one's site.
-  - A repeated header, as in two exports joined together, goes to `site.csv`.
+- **Should a row of the wrong width that has a quoted line break be rejected whole?** It can't be told
+  from a quote that's never closed, so its first line is rejected as one, and the rest is read as records
+  of its own. A piece that happens to fit the header is then filed.
 - **How much of a change can be seen in a pipe?** A pipe can be read only once, so before cutting
   anything the program can compare only the part that it had read by the checkpoint. A file is
   compared in full. To do that for a pipe, it would have to copy it to the disk first.
@@ -44,6 +35,7 @@
    pipe, that goes only as far as the question above says.
 5. No site code can make the program write outside the folder of site files.
 6. Only a handful of files are ever open, however many sites there are.
+7. No record reaches a site's file unless it has as many cells as the header.
 
 ## Other rules
 - Cells are separated by commas, and lines end in LF or CR LF. Any ASCII-compatible encoding will do.
@@ -51,7 +43,13 @@
   ignoring ASCII case and any spaces outside its quotes, and has to appear just once.
 - A site code may be quoted. It isn't trimmed, and its case matters. On a disk that ignores case, two
   codes that differ only in case stop the run.
-- A blank line, or one that's too short to have a site cell, is rejected as missing its site code.
+- A record is rejected for the first of these reasons that applies:
+  1. `unclosed quote`, as below.
+  2. `repeated header`: it has the header's bytes, ignoring the line ending and a leading byte order
+     mark of each.
+  3. `missing site code`: its site cell is blank, or the line is too short to have one.
+  4. `wrong number of cells`: it has more or fewer than the header. Empty cells at the end count.
+  5. `unsafe site code`.
 - A quoted cell may have line breaks, if its record then has as many cells as the header and ends
   within 1 MiB of its first line. Otherwise that first line alone is rejected as an unclosed quote,
   since it would spoil its site's file, and the following lines are read as records of their own.

@@ -1,8 +1,9 @@
 # ringsplit
 
-Splits a huge CSV export of bird ringing records into one file for each site, with at most 16 files
-open. After a kill, a power cut or a full disk, run the same command again. It cuts the files back to
-its last checkpoint and carries on, and ends with the same bytes as an uninterrupted run.
+Splits a huge export of bird ringing records, in CSV with a header, into one file for each site, with
+at most 16 files open. After a kill, a power cut or a full disk, run the same command again. It cuts
+the files back to its last checkpoint and carries on, and ends with the same bytes as an uninterrupted
+run.
 
 ## Running it
 
@@ -14,7 +15,7 @@ its last checkpoint and carries on, and ends with the same bytes as an uninterru
 | In the folder | What it holds |
 |-|-|
 | `sites/CODE.csv` | The export's header, and then that site's records, unchanged and in order |
-| `rejects.csv` | `line,reason,record` for a `missing site code`, an `unsafe site code` or an `unclosed quote` |
+| `rejects.csv` | `line,reason,record` for an `unclosed quote`, a `repeated header`, a `missing site code`, the `wrong number of cells` or an `unsafe site code` |
 | `checkpoint` | How far the work has got. Without it, the folder can't be resumed |
 
 A safe code is up to 251 ASCII letters, digits, `-`, `_` and `.`, and starts with a letter or a digit.
@@ -38,6 +39,10 @@ so prefer a file. An export that's cut short, or is still being written, can pas
 check the totals. NOTES.md has the details. On a four-core machine, a 4.5 GB export of 60 million
 records and 10,000 sites took about 35 seconds and 190 MB of memory.
 
+## Limits
+- Stray quotes that make valid CSV are taken as written. Two ditto marks in one column join the rows
+  from one to the other into one record, which goes to a single site.
+
 ## What's proved
 src/expected.stet says what each finished file holds: its heading, and then its records in the
 export's order. The claims are about the calls that the program makes, for an export that stays as it
@@ -51,8 +56,10 @@ is during the run. What the disk then does with those calls is only tested.
   lacks. A checkpoint reads back as it was saved.
 - Each record goes unchanged to its own site's file, or else to the rejects, with its line, its reason
   and its text. The quoting of that text can't break out of its cell, and reads back as it was.
+- No record goes to a site's file unless it has as many cells as the header.
 - The records are the export's bytes with none left over, however the input arrives in pieces. A
-  complete line with no quotes is one record, and its site is the cell in the site column.
+  complete line with no quotes is one record, its site is the cell in the site column, and it has one
+  more cell than commas.
 - A file's size in the checkpoint grows by just the bytes that were written at its old size. The
   checkpoint is saved only after those files and their folders have been synced.
 
@@ -71,7 +78,7 @@ is during the run. What the disk then does with those calls is only tested.
   with another one.
 - A run that's refused leaves none of its own records in the checkpoint.
 
-**Limits**
+**Files**
 - The only files that are made for records are `rejects.csv` and `sites/CODE.csv`, and no two sites
   have the same path. A safe code has only ASCII letters, digits, `-`, `_` and `.`, and doesn't start
   with a dot or a dash.
@@ -91,8 +98,9 @@ is during the run. What the disk then does with those calls is only tested.
 - That a pipe which was cut mid-line can be fed again in full. The proof takes it for the whole export.
 - That a good run does finish, how often it saves a checkpoint, the totals that it prints, and which
   exit code an error gets.
-- Checking the header and finding its site column, and the end and the site of a record that has quotes
-  or no line ending. The proofs take those as the program finds them.
+- Checking the header, counting its cells, finding its site column and recognizing a repeat of it. So
+  are the end, the site and the cell count of a record that has quotes or no line ending. The proofs
+  take those as the program finds them.
 - That a code with a `-`, `_` or `.` is accepted, and that a site with no records gets no file.
 - Finding the output files and their sizes, telling a file from a pipe, and keeping a second run out.
 - That a changed export or a damaged checkpoint has another hash. It has 64 bits, and catches

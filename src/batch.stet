@@ -1,15 +1,17 @@
 // Sorts records by site in memory. Writing a batch then opens each site's file just once, so one
 // open file is enough however the sites are interleaved.
 import ./expected
-import ./records { Record }
+import ./records { Layout, Record }
 import ./sites { Target }
 
 pub const rejects_header = "line,reason,record\n"
 
-pub table Reason | text: Str {
-  missing_site   | "missing site code"
-  unsafe_site    | "unsafe site code"
-  unclosed_quote | "unclosed quote"
+pub table Reason   | text: Str {
+  unclosed_quote   | "unclosed quote"
+  repeated_header  | "repeated header"
+  missing_site     | "missing site code"
+  wrong_cell_count | "wrong number of cells"
+  unsafe_site      | "unsafe site code"
 }
 
 pub type Batch {
@@ -33,9 +35,13 @@ pub spec fn Batch.bytes_for(self, target: Target) -> [u8] {
 }
 
 // Adds the record to its site's bytes, or else to the rejects, in which case it returns the reason.
-pub fn Batch.add(edit self, record: Record, line_number: Int) -> Reason? {
-  // A record is rejected just if it has no safe site code.
-  claim (result is none) == (record.site_cell is some(cell) and sites.is_safe(cell))
+pub fn Batch.add(edit self, record: Record, layout: Layout, line_number: Int) -> Reason? {
+  // A record is filed just if it has a safe site code and the header's width, and isn't the header.
+  claim (result is none)
+    == (record.site_cell is some(cell)
+      and sites.is_safe(cell)
+      and record.cell_count == layout.cell_count
+      and not layout.is_header(record))
 
   // An accepted record goes after its own site's earlier records, and nowhere else.
   claim every code: sites.Code {
@@ -55,7 +61,7 @@ pub fn Batch.add(edit self, record: Record, line_number: Int) -> Reason? {
   // A reject's row has its line, its reason and the record itself.
   claim every target: Target {
     @bytes_for(target)
-      == (old self).bytes_for(target) + expected.addition(record, line_number, target)
+      == (old self).bytes_for(target) + expected.addition(record, layout, line_number, target)
   }
 
   // The size counts all that's gathered, so rejects too bring on the next checkpoint.
@@ -64,11 +70,13 @@ pub fn Batch.add(edit self, record: Record, line_number: Int) -> Reason? {
       + if result is none { record.bytes.size } else { @rejects.size - old @rejects.size }
 
   cell = record.site_cell else return @reject(record, line_number, :unclosed_quote)
-  code = sites.parse(cell) else return @reject(
-    record,
-    line_number,
-    if cell.trim().is_empty() { :missing_site } else { :unsafe_site },
-  )
+  if layout.is_header(record) { return @reject(record, line_number, :repeated_header) }
+  if cell.trim().is_empty() { return @reject(record, line_number, :missing_site) }
+  if record.cell_count != layout.cell_count {
+    return @reject(record, line_number, :wrong_cell_count)
+  }
+
+  code = sites.parse(cell) else return @reject(record, line_number, :unsafe_site)
 
   @by_site.get_or_insert(code, []).extend(record.bytes)
   @size += record.bytes.size

@@ -34,21 +34,31 @@ pub spec fn end_of(progress: Checkpoint, target: Target) -> Int {
 }
 
 // Returns what a record that starts on this line adds to a file. It adds to just one.
-pub spec fn addition(record: Record, line_number: Int, target: Target) -> [u8] {
-  match target {
-    :site(code) => if record.site_cell == code.bytes { record.bytes } else { [] }
-    :rejects => if reason_to_reject(record) is some(reason) {
-      reject_row(record, line_number, reason)
-    } else {
-      []
-    }
+pub spec fn addition(record: Record, layout: Layout, line_number: Int, target: Target) -> [u8] {
+  if reason_to_reject(record, layout) is some(reason) {
+    if target is :rejects { reject_row(record, line_number, reason) } else { [] }
+  } else {
+    if target is :site(code) and record.site_cell == code.bytes { record.bytes } else { [] }
   }
 }
 
-pub spec fn reason_to_reject(record: Record) -> [u8]? {
+// Whatever the reasons to reject are, a site never gets a record whose cells are out of place.
+pub proof fn site_gets_only_rows_that_fit(
+  record: Record,
+  layout: Layout,
+  line_number: Int,
+  code: sites.Code,
+) {
+  claim addition(record, layout, line_number, :site(code)).is_empty()
+    or record.cell_count == layout.cell_count
+}
+
+pub spec fn reason_to_reject(record: Record, layout: Layout) -> [u8]? {
   cell = record.site_cell else return "unclosed quote".bytes
-  if sites.is_safe(cell) { return none }
-  if cell.trim().is_empty() { "missing site code".bytes } else { "unsafe site code".bytes }
+  if layout.is_header(record) { return "repeated header".bytes }
+  if cell.trim().is_empty() { return "missing site code".bytes }
+  if record.cell_count != layout.cell_count { return "wrong number of cells".bytes }
+  if sites.is_safe(cell) { none } else { "unsafe site code".bytes }
 }
 
 pub spec fn reject_row(record: Record, line_number: Int, reason: [u8]) -> [u8] {
@@ -93,14 +103,14 @@ pub spec fn Export.additions(self, position: Int, line_number: Int, target: Targ
 
   if not (0 <= position < @contents.size <= 1 << 48) { return [] }
   record = records.next(@contents[position..], true, @layout) else return []
-  addition(record, line_number, target)
+  addition(record, @layout, line_number, target)
     + @additions(position + record.bytes.size, line_number + record.line_count, target)
 }
 
 pub spec fn Export.has_record_at(self, position: Int, line_number: Int, record: Record) -> Bool {
   every target: Target {
     @additions(position, line_number, target)
-      == addition(record, line_number, target)
+      == addition(record, @layout, line_number, target)
         + @additions(position + record.bytes.size, line_number + record.line_count, target)
   }
 }

@@ -55,15 +55,16 @@ test "the site column can have another name" with scenarios {
 test "a split resumes whichever column has the site" with scenarios {
   with_tool(() => {
     column = each("a", "b", "c", "d")
+    input = "a,b,c,d\nA,B,C,D\n"
     for _ in 0..2 {
-      expect run_command("- out --site-column {column}", input: "a,b,c,d\na,b,c,d\n").exit_code == 0
-      expect read_file("out/sites/{column}.csv") == "a,b,c,d\na,b,c,d\n"
+      expect run_command("- out --site-column {column}", input: input).exit_code == 0
+      expect read_file("out/sites/{column.upper_ascii()}.csv") == input
     }
 
     for other in ["a", "b", "c", "d"].filter(name => name != column) {
       expect_refusal(
         "- out --site-column {other}",
-        "a,b,c,d\na,b,c,d\n",
+        input,
         "won't resume: the output folder was made with another site column",
       )
     }

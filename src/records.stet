@@ -8,11 +8,16 @@ const max_continuation_bytes = 1 << 20
 const cell_endings = ascii_set(",\n")
 const byte_order_mark: [u8; 3] = [0xef, 0xbb, 0xbf]
 
-pub data Layout { site_column: Size, cell_count: Size }
+pub data Layout {
+  header: List<u8>,  // Without its line ending or a byte order mark.
+  site_column: Size,
+  cell_count: Size,
+}
 
 pub data Record {
   bytes: [u8],  // With its line ending.
   line_count: Size,
+  cell_count: Size,  // 0 if a quote isn't closed.
   site_cell: [u8]?,  // Empty if the record lacks that cell, and none if a quote isn't closed.
 }
 
@@ -75,6 +80,8 @@ pub fn without_ending(bytes: [u8]) -> [u8] {
   line.strip_suffix("\r") else line
 }
 
+fn bare(line: [u8]) -> [u8] { without_ending(line.strip_prefix(byte_order_mark) else line) }
+
 fn unquoted(cell: [u8]) -> [u8] {
   inner = cell.strip_prefix("\"") else return cell
   inner.strip_suffix("\"") else cell
@@ -82,7 +89,7 @@ fn unquoted(cell: [u8]) -> [u8] {
 
 // Finds the site column in the header line, ignoring ASCII case and the spaces around each name.
 pub fn read_header(header: [u8], column_name: Str) -> Layout {
-  line = without_ending(header.strip_prefix(byte_order_mark) else header)
+  line = bare(header)
 
   // An export whose lines end in CR would otherwise lose its records to the header.
   if line.trim_end().has('\r') { fail HeaderProblem.lone_cr }
@@ -99,8 +106,11 @@ pub fn read_header(header: [u8], column_name: Str) -> Layout {
     fail HeaderProblem.repeated_column
   }
 
-  Layout { site_column, cell_count: names.size }
+  Layout { header: line, site_column, cell_count: names.size }
 }
+
+// A second header is what's left where two exports were joined.
+pub fn Layout.is_header(self, record: Record) -> Bool { bare(record.bytes) == @header }
 
 // Returns a cell of a line that has no quotes, or nothing if the line is too short to have it.
 spec fn plain_cell(line: [u8], column: Int) -> [u8] {
@@ -110,6 +120,8 @@ spec fn plain_cell(line: [u8], column: Int) -> [u8] {
   comma = line.find(',') else return if column == 0 { without_ending(line) } else { [] }
   if column == 0 { line[..comma] } else { plain_cell(line[comma + 1..], column - 1) }
 }
+
+spec fn commas_in(text: [u8]) -> Int { text.count(byte => byte == ',') }
 
 spec fn is_plain_line(text: [u8]) -> Bool { text.find('\n') == text.size - 1 and not text.has('"') }
 
@@ -121,12 +133,15 @@ fn scan_row(text: [u8], site_column: Size, max_cells: Int) -> Row? {
   claim if result is some(row) { row.size <= text.size and (row.size > 0 or text.is_empty()) }
   claim if result is some(row) { row.size == text.size or text[row.size - 1] == '\n' }
   claim if is_plain_line(text) and max_cells > text.size {
-    result is some(row) and row.site_cell == plain_cell(text, site_column)
+    result is some(row)
+      and row.site_cell == plain_cell(text, site_column)
+      and row.cell_count == commas_in(text) + 1
   }
 
   var at: Size = 0, site_cell = text[..0]
   for column in 0..max_cells {
     invariant column <= at <= text.size
+    invariant if is_plain_line(text) { column == commas_in(text[..at]) }
     invariant if is_plain_line(text) {
       if column <= site_column {
         site_cell.is_empty()
@@ -171,18 +186,25 @@ pub fn next(input: [u8], is_all: Bool, layout: Layout) -> Record? {
     }
   }
 
-  // A line that has no quotes is one record, whose site is the cell under the site's heading.
+  // A line that has no quotes is one record, whose site is the cell under the site's heading. Each
+  // comma starts another cell, even an empty one.
   claim if input.find('\n') is some(end) and not input[..end + 1].has('"') {
     result is some(record)
       and record.bytes == input[..end + 1]
       and record.site_cell == plain_cell(input[..end + 1], layout.site_column)
+      and record.cell_count == commas_in(input[..end + 1]) + 1
   }
 
   line_feed = input.find('\n')
   if input.is_empty() or (line_feed is none and not is_all) { return none }
   line = if line_feed is some(at) { input[..at + 1] } else { input }
   if scan_row(line, layout.site_column, line.size + 1) is some(row) {
-    return Record { bytes: line, line_count: 1, site_cell: row.site_cell }
+    return Record {
+      bytes: line,
+      line_count: 1,
+      cell_count: row.cell_count,
+      site_cell: row.site_cell,
+    }
   }
 
   // A quote is still open at the line's end. Either its cell has line breaks, or it's a stray.
@@ -195,12 +217,13 @@ pub fn next(input: [u8], is_all: Bool, layout: Layout) -> Record? {
       return Record {
         bytes,
         line_count: bytes.count(byte => byte == '\n'),
+        cell_count: row.cell_count,
         site_cell: row.site_cell,
       }
     }
   }
 
-  Record { bytes: line, line_count: 1, site_cell: none }
+  Record { bytes: line, line_count: 1, cell_count: 0, site_cell: none }
 }
 
 // A record that's been found stays the same, however much more of the export arrives.

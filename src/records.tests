@@ -1,6 +1,6 @@
 import csv
 
-const layout = Layout { site_column: 1, cell_count: 3 }
+const layout = Layout { header: copy "ring,site,date".bytes, site_column: 1, cell_count: 3 }
 
 // Returns the text and the site cell of each record, with "?" for the site if a quote isn't closed.
 fn split_all(text: Str) -> List<(Text, Text)> {
@@ -90,9 +90,11 @@ test "what a CSV library writes is read back" (rows: List<(List<Piece>, List<Pie
 
 test "the header names the site column" {
   expect read_header("ring,site,date\n", "site") == layout
-  expect read_header("\"a,b\", Site ,\r\n", "site") == layout
+  expect read_header("\"a,b\", Site ,\r\n", "site")
+    == Layout { ..layout, header: copy "\"a,b\", Site ,".bytes }
   expect read_header(concat([byte_order_mark, "\"site\"\n"]), "site").site_column == 0
-  expect read_header("ring,site,date\r\r\n", "site") == layout
+  expect read_header("ring,site,date\r\r\n", "site")
+    == Layout { ..layout, header: copy "ring,site,date\r".bytes }
   expect read_header("ring,place\n", "site") fails :no_column
   expect read_header("site,SITE\n", "site") fails :repeated_column
   expect read_header("site,\"ring\n", "site") fails :unclosed_quote

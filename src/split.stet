@@ -325,11 +325,11 @@ fn sort_next_record(
     result
       and export.position() == (old export).position() + record.bytes.size
       and (old export).pending() == record.bytes + export.pending()
-      and is_counted(record, old progress.counts, progress.counts)
+      and is_counted(record, layout, old progress.counts, progress.counts)
       and every target: Target {
         batch.bytes_for(target)
           == (old batch).bytes_for(target)
-            + expected.addition(record, old progress.counts.lines + 1, target)
+            + expected.addition(record, layout, old progress.counts.lines + 1, target)
       }
   } else {
     not result
@@ -363,7 +363,7 @@ fn sort_next_record(
     )
   }
 
-  if batch.add(record, progress.counts.lines + 1) is none {
+  if batch.add(record, layout, progress.counts.lines + 1) is none {
     progress.counts.filed += 1
   } else {
     progress.counts.rejected += 1
@@ -411,8 +411,8 @@ fn commit(export: Feed, output: Output, edit batch: Batch, edit progress: Checkp
   output.commit(replace(edit batch, Batch()), edit progress)
 }
 
-spec fn is_counted(record: Record, before: Counts, after: Counts) -> Bool {
-  rejected = if expected.reason_to_reject(record) is none { 0 } else { 1 }
+spec fn is_counted(record: Record, layout: Layout, before: Counts, after: Counts) -> Bool {
+  rejected = if expected.reason_to_reject(record, layout) is none { 0 } else { 1 }
   after.lines == before.lines + record.line_count
     and after.rejected == before.rejected + rejected
     and after.filed == before.filed + 1 - rejected
