@@ -404,6 +404,28 @@ test "a pipe that was cut in the middle of a line can be fed again in full" with
   })
 }
 
+const four_records = "ring,site,note\nR1,S123,\nR2,S123,\"net 3,\nwet\"\nR3,,\nR4,S9,\n"
+
+test "a cut pipe doesn't pass for the records that were expected" with scenarios {
+  with_tool(() => {
+    expect run_command("- out --expect-records 4", input: "ring,site,note\nR1,S123,\n")
+      == failure(2, "wrong number of records: expected 4, found 1")
+
+    cut_run =
+      run_command("- out --expect-records 4", input: "ring,site,note\nR1,S123,\nR2,S123,\"net 3,\n")
+    expect cut_run.exit_code == 2 and cut_run.stdout == ""
+    expect cut_run.stderr.contains("expected 4, found 2")
+
+    write_file("in", four_records)
+    expect run_command("in out --expect-records 4").stdout == "3 records filed, 1 rejected\n"
+    expect read_file("out/sites/S123.csv") == "ring,site,note\nR1,S123,\nR2,S123,\"net 3,\nwet\"\n"
+
+    wrong_run = run_command("in out --expect-records 3")
+    expect wrong_run.exit_code == 2 and wrong_run.stdout == ""
+    expect wrong_run.stderr.contains("expected 3, found 4")
+  })
+}
+
 test "a last record with no ending lands once, however often it's fed" with scenarios {
   with_tool(() => {
     write_file("in", "site\nA\nA")
