@@ -74,7 +74,14 @@ test "a split resumes whichever column has the site" with scenarios {
 test "a wrong command line exits with 2, and writes nothing" with scenarios {
   with_tool(() => {
     before = all_files()
-    command = each("in", "in out --checkpoint-bytes 0", "in out --max-open-files 11", "in out --x")
+    command = each(
+      "in",
+      "in out --checkpoint-bytes 0",
+      "in out --max-open-files 11",
+      "in out --x",
+      "in out --expect-records -1",
+      "in out --expect-records 1.5",
+    )
     expect run_command(command).exit_code == 2
     expect all_files() == before
   })
@@ -423,6 +430,73 @@ test "a cut pipe doesn't pass for the records that were expected" with scenarios
     wrong_run = run_command("in out --expect-records 3")
     expect wrong_run.exit_code == 2 and wrong_run.stdout == ""
     expect wrong_run.stderr.contains("expected 3, found 4")
+  })
+}
+
+test "wherever a counted pipe is cut, the full export finishes the same folder" with scenarios {
+  with_tool(() => {
+    // A cut in the last record leaves the count right.
+    size = each(0..=(export.find_bytes("6,C") else panic("it's in the export")))
+    options = "--expect-records 6 --checkpoint-bytes {each(1, 1000)}"
+    cut_run = run_command("- out {options}", input: export[..size])
+    expect cut_run.exit_code == 2 and cut_run.stdout == ""
+    expect cut_run.stderr.contains(if export[..size].has('\n') { "expected 6" } else { "header" })
+
+    expect run_command("{each("in", "-")} out {options}", input: export).stdout == success.stdout
+    expect split_files() == finished_files
+  })
+}
+
+type Excess = Int where -2 <= it <= 2
+
+test "a run succeeds just if its own count is right, whatever earlier runs expected" (
+  records: List<Bool>,
+  has_last_ending: Bool,
+  runs: List<(Bool, Excess?)>,
+) with scenarios {
+  lines = "site\n" + records.map(is_safe => if is_safe { "A\n" } else { "/\n" }).join("")
+  text = if has_last_ending or records.is_empty() { lines[..] } else { lines.trim_end() }
+  with_tool(() => {
+    write_file("in", text)
+    expect run_command("in plain").exit_code == 0
+    var is_finished = false
+    for (is_pipe, excess) in runs.first_items(4) {
+      count = max(records.size + (excess else 0), 0)
+      option = if excess is none { "" } else { " --expect-records {count}" }
+      run = run_command("{if is_pipe { "-" } else { "in" }} out{option}", input: text)
+      if count == records.size {
+        expect run.exit_code == 0
+        is_finished = true
+      } else {
+        expect run.exit_code == 2 and run.stdout == ""
+        expect run.stderr.contains("expected {count}, found {records.size}\n")
+      }
+
+      // A wrong count doesn't spoil a folder that had finished.
+      if is_finished {
+        for path in ["rejects.csv", "sites/A.csv"] {
+          expect read_file("out/{path}") == read_file("plain/{path}")
+        }
+      }
+    }
+  })
+}
+
+test "a change still outranks a wrong count, once the whole export is known" with scenarios {
+  with_tool(() => {
+    (first, exit_code) = each(("- out --expect-records 6", 0), ("in out --expect-records 7", 2))
+    expect run_command(first, input: export).exit_code == exit_code
+    other = each("{export}7,D,x\n", export.replace("6,C,z\n", ""))
+    write_file("in", other)
+    expect_refusal("{each("in", "-")} out --expect-records {each(5, 6, 7)}", other, changed)
+  })
+}
+
+test "a counted pipe that falls short of the first run's file is a change" with scenarios {
+  with_tool(() => {
+    interrupt_file_run()
+    short = long_export[..long_export.size - 2]
+    expect run_command("- out --expect-records {each(49_999, 50_000)}", input: short).exit_code == 1
   })
 }
 

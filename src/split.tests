@@ -181,6 +181,20 @@ test "whatever fails, a file can take over from a pipe that was cut" with scenar
   })
 }
 
+test "whatever fails, the full export can follow a pipe that was short of its count"
+    with scenarios {
+  with_export(export, () => {
+    // It's cut at a line break inside a cell, so its last line looks like a record.
+    size = export.find_bytes("cold") else panic("it's in the export")
+    command = "- out --expect-records 6 --checkpoint-bytes 20"
+    expect simulate(() => run_command(command, input: export[..size]).exit_code) != 0
+
+    expect run_command(command, input: export).stdout == success.stdout
+    power_loss()
+    expect split_files() == finished_files
+  })
+}
+
 test "whatever fails during a rollback, what it took away stays away" with scenarios {
   with_export("", () => {
     // The pipe is cut inside a site code, so its last record goes to the wrong site at first.
