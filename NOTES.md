@@ -4,23 +4,9 @@
 - **Should a row of the wrong width that has a quoted line break be rejected whole?** It can't be told
   from a quote that's never closed, so its first line is rejected as one, and the rest is read as records
   of its own. A piece that happens to fit the header is then filed.
-- **How much of a change can be seen in a pipe?** A pipe can be read only once, so before cutting
-  anything the program can compare only the part that it had read by the checkpoint. A file is
-  compared in full. To do that for a pipe, it would have to copy it to the disk first.
-  - If an earlier run read a file, a pipe that differs only further on is caught at its end, with exit
-    code 1. The checkpoint then goes back to where that run began, so the right export can still be
-    resumed. But if that run is interrupted first, its wrong records may stay in the checkpoint, and
-    the split has to start again in a new folder. The same goes for a file that's edited during a run.
-  - If every run read a pipe, such a change can't be seen, and the result is the split of the export
-    that was fed last.
-- **Is the export complete?** Nothing in it says so, and each of these ends with exit code 0. To be
-  sure, the program would have to be told the export's size or its number of records.
-  - A pipe that ends with a line break, even inside a quoted cell, is taken as the whole export. If its
-    writer had died, the full export is then refused as changed.
-  - One that ends in the middle of a line is split as it stands, with a warning, so `S12` cut from
-    `S123` goes to `S12.csv`. Feeding the full export later replaces the cut record and carries on.
-  - A file that's still being written is split as far as it went when it was opened, with no warning,
-    and the finished file is then refused as changed.
+- **Should a counted pipe that's cut even shorter than the last one exit with 2?** If it ends within
+  what an earlier run had read, it can't be told from a changed export, so it's refused with exit code
+  1 before it's counted. The folder is untouched, and the full export still finishes it.
 - **Should a site file's contents be checked too?** The spec asks only about its size. An edit that
   doesn't shorten a file goes unnoticed by a resume. Noticing it would take a hash of each file in the
   checkpoint, and reading them all back.
@@ -32,10 +18,12 @@
    those of an uninterrupted run.
 3. A checkpoint never promises bytes that aren't safely on the disk.
 4. If the export has changed, or a file is shorter than remembered, nothing is cut or removed. For a
-   pipe, that goes only as far as the question above says.
+   pipe, that goes only as far as the limits in README.md say.
 5. No site code can make the program write outside the folder of site files.
 6. Only a handful of files are ever open, however many sites there are.
 7. No record reaches a site's file unless it has as many cells as the header.
+8. With `--expect-records N`, exit code 0 means that exactly N records have landed, in the same files
+   as an uninterrupted run's.
 
 ## Other rules
 - Cells are separated by commas, and lines end in LF or CR LF. Any ASCII-compatible encoding will do.
@@ -63,6 +51,9 @@
   stops with an error.
 - If a pipe ends before the file that an earlier run read, it counts as changed, and the next run
   starts where this one did.
+- A run with the wrong count writes the records that it read, and a later run can still replace those
+  at the end. A folder that had finished stays as it was. A changed export outranks a wrong count, and
+  an export that's cut inside its header is reported as having none.
 - If an output file is removed or changes size during a run, the run stops with exit code 3, at that
   file's next append or else at the end.
 - Running it on a finished folder checks the export and the sizes again, cuts back any file that has

@@ -24,6 +24,7 @@ Keep nothing of your own in `sites/`: a resume removes any `CODE.csv` that it do
 | Option | Default | Meaning |
 |-|-|-|
 | `--site-column NAME` | `site` | The heading of the column that has the site code |
+| `--expect-records N` | none | Finish only if the filed and rejected records add up to N. After a wrong count, run it again with the full export, the right number or none |
 | `--checkpoint-bytes N` | 64 MiB | How much to gather before each write and checkpoint. Memory peaks at about three times this, unless one line is longer |
 | `--max-open-files N` | 16 | The open-file limit that it sets on itself, at least 12 |
 
@@ -31,17 +32,34 @@ Keep nothing of your own in `sites/`: a resume removes any `CODE.csv` that it do
 |-|-|
 | 0 | Finished, with or without rejects. Send the files out only after this |
 | 1 | Refused: the export has changed, a file is short or missing, or the folder is in use or can't be resumed |
-| 2 | The command line is wrong, or the export can't be read or has no usable header |
+| 2 | The command line is wrong, or the export can't be read, has no usable header or hasn't the expected number of records |
 | 3 | The folder or a file in it couldn't be used, as on a full disk, or a file changed size during the run. Put that right and run it again |
 
-A file is compared in full before a resume. A pipe can be compared only as far as it had been read,
-so prefer a file. An export that's cut short, or is still being written, can pass for a whole one, so
-check the totals. NOTES.md has the details. On a four-core machine, a 4.5 GB export of 60 million
-records and 10,000 sites took about 35 seconds and 190 MB of memory.
+On a four-core machine, a 4.5 GB export of 60 million records and 10,000 sites took about 35 seconds
+and 190 MB of memory.
 
 ## Limits
 - Stray quotes that make valid CSV are taken as written. Two ditto marks in one column join the rows
   from one to the other into one record, which goes to a single site.
+- Nothing in an export says that it's whole, so give `--expect-records`. If only pipes have fed the
+  folder, the full export can then follow one that was cut. After a file that was cut, it needs a new
+  folder.
+- A cut which leaves the count right isn't noticed, such as one inside the last record. After such a
+  cut, or any cut without the option, each of these exits with 0:
+  - A pipe that ends with a line break, even inside a quoted cell, is taken as the whole export. The
+    full export is then refused as changed.
+  - One that ends in the middle of a line is split as it stands, with a warning, so `S12` cut from
+    `S123` goes to `S12.csv`. Feeding the full export later replaces the cut record and carries on.
+  - A file that's still being written is split as far as it went when it was opened, and the finished
+    file is then refused as changed.
+- A pipe is never copied to the disk, so before a resume cuts anything, it's compared only as far as
+  it had been read. A file is compared in full, so prefer one.
+  - If an earlier run read a file, a pipe that differs only further on is caught at its end, with exit
+    code 1. The checkpoint then goes back to where that run began, so the right export can still be
+    resumed. But if that run is interrupted first, its wrong records may stay in the checkpoint, and
+    the split has to start again in a new folder. The same goes for a file that's edited during a run.
+  - If every run read a pipe, such a change can't be seen, and the result is the split of the export
+    that was fed last.
 
 ## What's proved
 src/expected.stet says what each finished file holds: its heading, and then its records in the
@@ -52,6 +70,8 @@ is during the run. What the disk then does with those calls is only tested.
 - A run that starts afresh, or from an accurate checkpoint, writes only the bytes that the finished
   files have, each in its own place. It succeeds only once every file has been written to its end.
 - No run succeeds unless a listing of the folder, after the last write, has each file at its size.
+- When such a run succeeds, its filed and rejected records add up to the number in the export. With
+  `--expect-records N`, no split ends in exit code 0 unless they add up to N.
 - Every checkpoint that such a run saves is accurate: carrying on from it adds just what each file
   lacks. A checkpoint reads back as it was saved.
 - Each record goes unchanged to its own site's file, or else to the rejects, with its line, its reason
@@ -95,8 +115,9 @@ is during the run. What the disk then does with those calls is only tested.
   them takes a disk that keeps what was synced and saves a checkpoint atomically. The tests simulate
   kills, power cuts and disk errors, also during a recovery, and the scripts in test/ kill the built
   program.
-- That a pipe which was cut mid-line can be fed again in full. The proof takes it for the whole export.
-- That a good run does finish, how often it saves a checkpoint, the totals that it prints, and which
+- That a pipe which was cut mid-line, or short of its count, can be fed again in full. The proof takes
+  it for the whole export.
+- That a good run does finish, how often it saves a checkpoint, each total that it prints, and which
   exit code an error gets.
 - Checking the header, counting its cells, finding its site column and recognizing a repeat of it. So
   are the end, the site and the cell count of a record that has quotes or no line ending. The proofs

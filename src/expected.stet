@@ -1,6 +1,6 @@
 // What the files should hold, stated plainly for the claims. None of this is built. It repeats the
 // wording of the rejects on purpose, so that a slip in the code can't change both.
-import ./checkpoint { Checkpoint }
+import ./checkpoint { Checkpoint, Counts }
 import ./hasher { is_fingerprint_of, is_fingerprint_of_start }
 import ./records { Layout, Record }
 import ./sites { Target }
@@ -107,12 +107,32 @@ pub spec fn Export.additions(self, position: Int, line_number: Int, target: Targ
     + @additions(position + record.bytes.size, line_number + record.line_count, target)
 }
 
+// Returns how many records there are from this position on.
+pub spec fn Export.records_from(self, position: Int) -> Int {
+  opaque
+
+  decreases max(@contents.size - position, 0)
+
+  if not (0 <= position < @contents.size <= 1 << 48) { return 0 }
+  record = records.next(@contents[position..], true, @layout) else return 0
+  1 + @records_from(position + record.bytes.size)
+}
+
+pub spec fn Export.is_counted_up_to(self, position: Int, counts: Counts) -> Bool {
+  counts.filed + counts.rejected + @records_from(position) == @records_from(@header().size)
+}
+
+pub spec fn Export.is_totaled_by(self, counts: Counts) -> Bool {
+  counts.filed + counts.rejected == @records_from(@header().size)
+}
+
 pub spec fn Export.has_record_at(self, position: Int, line_number: Int, record: Record) -> Bool {
-  every target: Target {
-    @additions(position, line_number, target)
-      == addition(record, @layout, line_number, target)
-        + @additions(position + record.bytes.size, line_number + record.line_count, target)
-  }
+  @records_from(position) == 1 + @records_from(position + record.bytes.size)
+    and every target: Target {
+      @additions(position, line_number, target)
+        == addition(record, @layout, line_number, target)
+          + @additions(position + record.bytes.size, line_number + record.line_count, target)
+    }
 }
 
 // A record that's found in the part of the export that has arrived is one of the whole export's.
@@ -164,6 +184,7 @@ pub spec fn Export.is_accurate(self, saved: Checkpoint) -> Bool {
   opaque
   @is_described_by(saved)
     and is_fingerprint_of_start(saved.seen, @contents)
+    and @is_counted_up_to(saved.position, saved.counts)
     and every target: Target { @is_left_to_write(saved, target, [], saved.position) }
 }
 

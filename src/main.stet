@@ -47,7 +47,7 @@ claim before io.Folder.open_to_write(_, _, create, _, _) { not create }
 // All of that is done by one call of split.run, whose claims say what the files then hold.
 claim never uses output.Output.write except [split.run]
 claim never uses output.Output.save except [split.run]
-claim before split.run(_, _, _, _) { not split.run called }
+claim before split.run(_, _, _, _, _) { not split.run called }
 
 // The open-file limit is lowered before any file is opened.
 claim before feed.open(_) { has_lowered_limit() }
@@ -83,11 +83,20 @@ spec fn has_lowered_limit() -> Bool {
   }
 }
 
+spec fn has_met_expected_count() -> Bool {
+  any cli.read<Options>(_, _, _, _, _) returned options {
+    any split.run(_, _, _, _, _) returned counts {
+      if options.expect_records is some(count) { counts.filed + counts.rejected == count }
+    }
+  }
+}
+
 const exit_refused = 1
 const exit_bad_input = 2
 const exit_write_failed = 3
 
 type Spacing = Int where it >= 1, "must be at least 1"
+type RecordCount = Int where it >= 0, "must be at least 0"
 
 // Splits a CSV export of ringing records into FOLDER/sites/CODE.csv and FOLDER/rejects.csv.
 // After a kill or a full disk, run it again with the same export to carry on.
@@ -95,6 +104,7 @@ data Options {
   export: cli.FileOrDash,  // the export, or - for standard input
   folder: cli.File,  // where to write
   site_column: Text = "site",  // the heading of the column that has the site code
+  expect_records: RecordCount?,  // finish only if the export has N records, counting rejects
   checkpoint_bytes: Spacing = 64 << 20,  // save a checkpoint after each N bytes of output
   max_open_files: open_files.Limit = open_files.default_limit,  // lower the open-file limit to N
 }
@@ -111,6 +121,7 @@ fn run(options: Options) -> Counts {
     output.open(options.folder.path()),
     options.site_column,
     options.checkpoint_bytes,
+    options.expect_records,
   )
 }
 
@@ -122,6 +133,9 @@ fn main() -> u8 {
   // Once the command line has been accepted, it exits with 0 only if the split has finished.
   claim if result == 0 { split.run returned _ or cli.read<Options> failed _ }
 
+  // And only with the number of records that it was told to expect.
+  claim if result == 0 { has_met_expected_count() or cli.read<Options> failed _ }
+
   options = cli.read<Options>("ringsplit") catch e { return cli.report(e) }
   counts = run(options) catch failure {
     return match failure {
@@ -129,6 +143,10 @@ fn main() -> u8 {
       feed.Unreadable(unreadable) =>
         report(exit_bad_input, "can't read the export: {unreadable.cause}")
       split.NoHeader(_) => report(exit_bad_input, "the export has no complete header line")
+      split.WrongCount(count) => report(
+        exit_bad_input,
+        "wrong number of records: expected {count.expected}, found {count.found}",
+      )
       records.HeaderProblem(problem) =>
         report(exit_bad_input, "the header has {problem.message} named \"{options.site_column}\"")
       open_files.LimitNotSet(limit) =>

@@ -10,8 +10,15 @@ import ./refusal { Refusal }
 import ./sites { Target }
 
 pub data NoHeader {}
+pub data WrongCount { expected: Int, found: Int }
 
-pub fn run(edit export: Feed, output: Output, site_column: Str, checkpoint_bytes: Int) -> Counts {
+pub fn run(
+  edit export: Feed,
+  output: Output,
+  site_column: Str,
+  checkpoint_bytes: Int,
+  expected_records: Int?,
+) -> Counts {
   proved require export.is_unread()
 
   // Every byte that's appended is the byte that the finished file has in that place.
@@ -38,6 +45,15 @@ pub fn run(edit export: Feed, output: Output, site_column: Str, checkpoint_bytes
 
   // And only if the folder, when it's looked at after the last write, has them at those sizes.
   claim if succeeds { has_found_all_written() }
+
+  // Its totals count each of the export's records once, and meet any number that was expected.
+  claim every given: Export {
+    if succeeds and is_given(given, (old export).name(), site_column) {
+      given.is_totaled_by(result)
+    }
+  }
+
+  claim if succeeds and expected_records is some(count) { result.filed + result.rejected == count }
 
   // Once the whole export's fingerprint is known, every checkpoint has it, and it has to be met.
   claim before Output.save(_, saved) { agrees_with_known(saved.whole) }
@@ -82,7 +98,7 @@ pub fn run(edit export: Feed, output: Output, site_column: Str, checkpoint_bytes
 
   // This step keeps the search short.
   prove agrees_with_known(progress.whole)
-  finish(edit export, output, layout, batch, progress)
+  finish(edit export, output, layout, expected_records, batch, progress)
 }
 
 // Reads the rest of the export, and commits each batch that grows to `checkpoint_bytes`.
@@ -141,6 +157,7 @@ fn finish(
   edit export: Feed,
   output: Output,
   layout: Layout,
+  expected_records: Int?,
   take batch: Batch,
   take progress: Checkpoint,
 ) -> Counts {
@@ -166,11 +183,17 @@ fn finish(
     if succeeds
         and given.layout == layout
         and is_on_track(given, old export, old batch, old progress) {
-      has_completed(given)
+      has_completed(given) and given.is_totaled_by(result)
     }
   }
 
   claim if succeeds { has_found_all_written() }
+
+  // A wrong count fails, and what was read is never saved as the whole export.
+  claim if succeeds and expected_records is some(count) { result.filed + result.rejected == count }
+  claim if fails WrongCount(_) {
+    every Output.save(_, saved) returned _ { saved.whole == old progress.whole }
+  }
 
   claim export.seen() == (old export).seen()
   claim before Output.save(_, saved) {
@@ -178,11 +201,15 @@ fn finish(
   }
 
   // A pipe that stops in the middle of a line may have lost its writer. The last checkpoint then
-  // goes before the remaining bytes, so that the full export can still take their place.
+  // goes before the remaining bytes, so that the full export can still take their place. A
+  // wrong count is treated alike, but it's only known once those bytes have been sorted.
   may_be_cut = progress.whole is none
     and not export.pending().is_empty()
     and not export.pending().ends_with("\n")
-  if may_be_cut { commit(export, output, edit batch, edit progress) }
+  if may_be_cut or expected_records is not none {
+    commit(export, output, edit batch, edit progress)
+  }
+
   while sort_next_record(edit export, true, layout, edit batch, edit progress) {
     invariant export.has_ended and export.seen() == (old export).seen()
     invariant progress.whole == old progress.whole
@@ -200,7 +227,14 @@ fn finish(
     }
   }
 
-  if may_be_cut {
+  found = progress.counts.filed + progress.counts.rejected
+  wrong_count: WrongCount? = if expected_records is some(count) and count != found {
+    WrongCount { expected: count, found }
+  } else {
+    none
+  }
+
+  if may_be_cut or wrong_count is not none {
     output.write(batch, edit progress)
   } else {
     progress.whole = export.seen()
@@ -209,6 +243,7 @@ fn finish(
 
   // An append checks its own file, but one that had no more records could have been lost since.
   output.check_sizes(progress.sizes)
+  if wrong_count is some(failure) { fail failure }
   if may_be_cut {
     Log.line("ringsplit: the last line has no ending; if the pipe was cut short, run it again")
   }
@@ -427,9 +462,12 @@ spec fn is_ready(given: Export, export: Feed, progress: Checkpoint) -> Bool {
 // Returns true if each file lacks just its part of the batch, and then of the records to come.
 spec fn is_on_track(given: Export, export: Feed, batch: Batch, progress: Checkpoint) -> Bool {
   opaque
-  export.is_reading(given.contents) and given.is_described_by(progress) and every target: Target {
-    given.is_left_to_write(progress, target, batch.bytes_for(target), export.position())
-  }
+  export.is_reading(given.contents)
+    and given.is_described_by(progress)
+    and given.is_counted_up_to(export.position(), progress.counts)
+    and every target: Target {
+      given.is_left_to_write(progress, target, batch.bytes_for(target), export.position())
+    }
 }
 
 // The same for an earlier state, where every read since then has agreed with `given`.

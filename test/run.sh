@@ -30,6 +30,11 @@ diff -r from-file from-pipe
 expect_exit 0 "$PROGRAM" - from-redirect < export.csv
 diff -r from-file from-redirect
 
+head -3 export.csv | expect_exit 2 "$PROGRAM" - from-cut --expect-records 4
+expect_text err 'expected 4, found 2'
+cat export.csv | expect_exit 0 "$PROGRAM" - from-cut --expect-records 4
+diff -r from-file from-cut
+
 mkfifo fifo
 cat export.csv > fifo &
 expect_exit 0 "$PROGRAM" fifo from-fifo
