@@ -244,6 +244,22 @@ test "a short, missing or linked file is refused" with scenarios {
   })
 }
 
+test "a site file that was edited is refused until it's put back" with scenarios {
+  with_tool(() => {
+    write_file("in", four_records)
+    expect run_command("in out").exit_code == 0
+    right = read_file("out/sites/S123.csv") else panic("it has been written")
+    for ring in ["R100", "R7"] {
+      write_file("out/sites/S123.csv", right.replace("R1", ring))
+      expect_refusal("in out", "", "won't resume: sites/S123.csv has been changed")
+    }
+
+    write_file("out/sites/S123.csv", "{right}R9,S1")
+    expect run_command("in out --expect-records 4").stdout == "3 records filed, 1 rejected\n"
+    expect read_file("out/sites/S123.csv") == right
+  })
+}
+
 test "a damaged checkpoint or another site column is refused" with scenarios {
   with_tool(() => {
     interrupt()
