@@ -260,6 +260,63 @@ test "a site file that was edited is refused until it's put back" with scenarios
   })
 }
 
+data Edit { file: u8, place: u8, removed: ByteCount, inserted: List<u8> }
+type ByteCount = Int where 0 <= it <= 3
+
+test "a resume is refused just if an edit reaches the bytes that the checkpoint covers" (
+  change: Edit,
+  is_finished: Bool,
+  is_pipe: Bool,
+) with scenarios {
+  with_tool(() => {
+    if is_finished { expect run_command("in out") == success } else { interrupt() }
+    (path, right) = split_files()[Int(change.file) % split_files().size]
+    covered = if is_finished { right[..] } else { right.trim_suffix("torn") }
+    at = Int(change.place) % (right.size + 1)
+    rest = right.bytes[min(at + change.removed, right.size)..]
+    edited = concat([right.bytes[..at], change.inserted, rest])
+    write_file(path, edited)
+
+    command = if is_pipe { "- out" } else { "in out" }
+    if not edited.starts_with(covered) {
+      before = all_files()
+      refused = run_command(command, input: export)
+      expect refused.exit_code == 1 and refused.stderr.contains(path.trim_prefix("out/"))
+      expect all_files() == before
+      write_file(path, right)
+    }
+
+    expect run_command(command, input: export).stdout == success.stdout
+    expect split_files() == finished_files
+  })
+}
+
+test "an edit anywhere in a long file is noticed" with scenarios {
+  with_tool(() => {
+    text = "site,note\n" + "A,{"x".repeat(97)}\n".repeat(3000)
+    write_file("in", text)
+    expect run_command("in out --checkpoint-bytes 70000").exit_code == 0
+    expect run_command("in out").exit_code == 0
+
+    at = each(0, text.size / 2, text.size - 1)
+    write_file("out/sites/A.csv", "{text[..at]}#{text[at + 1..]}")
+    expect_refusal("in out", "", "won't resume: sites/A.csv has been changed")
+  })
+}
+
+test "an edit during a run is noticed by the next" with scenarios {
+  with_tool(() => {
+    run = start_command("- out --checkpoint-bytes 1")
+    run.type_text("site\nA\n")
+    wait(1s)
+    write_file("out/sites/A.csv", "site\n#\n")
+    run.type_text("A\n")
+    run.close_input()
+    _ = run.wait_for_exit(1m)
+    expect_refusal("- out", "site\nA\nA\n", "won't resume: sites/A.csv has been changed")
+  })
+}
+
 test "a damaged checkpoint or another site column is refused" with scenarios {
   with_tool(() => {
     interrupt()
