@@ -7,9 +7,6 @@
 - **Should a counted pipe that's cut even shorter than the last one exit with 2?** If it ends within
   what an earlier run had read, it can't be told from a changed export, so it's refused with exit code
   1 before it's counted. The folder is untouched, and the full export still finishes it.
-- **Should a site file's contents be checked too?** The spec asks only about its size. An edit that
-  doesn't shorten a file goes unnoticed by a resume. Noticing it would take a hash of each file in the
-  checkpoint, and reading them all back.
 
 ## Rules that must always hold
 1. Every record lands exactly once, unchanged and in the export's order: in its own site's file, or
@@ -24,6 +21,7 @@
 7. No record reaches a site's file unless it has as many cells as the header.
 8. With `--expect-records N`, exit code 0 means that exactly N records have landed, in the same files
    as an uninterrupted run's.
+9. A resume never cuts or adds to a folder whose remembered bytes have changed.
 
 ## Other rules
 - Cells are separated by commas, and lines end in LF or CR LF. Any ASCII-compatible encoding will do.
@@ -56,6 +54,6 @@
   an export that's cut inside its header is reported as having none.
 - If an output file is removed or changes size during a run, the run stops with exit code 3, at that
   file's next append or else at the end.
-- Running it on a finished folder checks the export and the sizes again, cuts back any file that has
-  grown, and prints the same totals.
+- Running it on a finished folder checks the export and the files again, cuts back any file that has
+  grown, and prints the same totals. If several files have changed, the refusal names just one.
 - No link inside the output folder is followed.

@@ -31,9 +31,13 @@ Keep nothing of your own in `sites/`: a resume removes any `CODE.csv` that it do
 | Exit code | Meaning |
 |-|-|
 | 0 | Finished, with or without rejects. Send the files out only after this |
-| 1 | Refused: the export has changed, a file is short or missing, or the folder is in use or can't be resumed |
+| 1 | Refused: the export has changed, a file is missing or has changed, or the folder is in use or can't be resumed |
 | 2 | The command line is wrong, or the export can't be read, has no usable header or hasn't the expected number of records |
 | 3 | The folder or a file in it couldn't be used, as on a full disk, or a file changed size during the run. Put that right and run it again |
+
+A resume, also of a finished folder, reads back all that the checkpoint covers. If any of it has
+changed, it names the file and touches nothing. Put that file back, and the split carries on. Bytes
+past a file's remembered size are cut off.
 
 On a four-core machine, a 4.5 GB export of 60 million records and 10,000 sites took about 35 seconds
 and 190 MB of memory.
@@ -60,6 +64,8 @@ and 190 MB of memory.
     the split has to start again in a new folder. The same goes for a file that's edited during a run.
   - If every run read a pipe, such a change can't be seen, and the result is the split of the export
     that was fed last.
+- An edit to an output file during a run may go unnoticed until the next run.
+- A folder that an earlier version began is refused with exit code 1, and left as it is. Use a new one.
 
 ## What's proved
 src/expected.stet says what each finished file holds: its heading, and then its records in the
@@ -73,7 +79,7 @@ is during the run. What the disk then does with those calls is only tested.
 - When such a run succeeds, its filed and rejected records add up to the number in the export. With
   `--expect-records N`, no split ends in exit code 0 unless they add up to N.
 - Every checkpoint that such a run saves is accurate: carrying on from it adds just what each file
-  lacks. A checkpoint reads back as it was saved.
+  lacks, and it has the CRC of the right bytes before that. A checkpoint reads back as it was saved.
 - Each record goes unchanged to its own site's file, or else to the rejects, with its line, its reason
   and its text. The quoting of that text can't break out of its cell, and reads back as it was.
 - No record goes to a site's file unless it has as many cells as the header.
@@ -90,6 +96,8 @@ is during the run. What the disk then does with those calls is only tested.
   - The site column is the same.
   - The export isn't one of the output files that were found.
   - Each remembered file was found, and is no shorter than remembered.
+  - The bytes that the checkpoint covers in each have the remembered CRC-64.
+- Nor is any record written, or any checkpoint saved, until the files have passed those last two.
 - A file is cut only to its size in the checkpoint. It's removed only if the checkpoint doesn't have
   it and it's named `rejects.csv` or `sites/CODE.csv`. The rollback succeeds only when each grown or
   new file that it found has been dealt with, and a sync has followed.
@@ -124,8 +132,7 @@ is during the run. What the disk then does with those calls is only tested.
   take those as the program finds them.
 - That a code with a `-`, `_` or `.` is accepted, and that a site with no records gets no file.
 - Finding the output files and their sizes, telling a file from a pipe, and keeping a second run out.
-- That a changed export or a damaged checkpoint has another hash. It has 64 bits, and catches
-  accidents but not forgery.
+- That a changed export, a changed output file or a damaged checkpoint has another hash or CRC. Each
+  has 64 bits, and catches accidents but not forgery.
+- Telling an earlier version's checkpoint from a damaged one.
 - That thousands of sites fit within the open-file limit.
-
-A site file that was edited without becoming shorter isn't noticed.

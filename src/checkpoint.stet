@@ -1,14 +1,15 @@
 // All that a later run needs to carry on, and its form on the disk.
 import bytes { Bytes }
 import xxh
+import ./written { Written }
 
 // Identifies the first `size` bytes of an export.
 pub data Fingerprint { size: Size, hash: u64 }
 
 pub data Counts { lines: Size = 1, filed: Size = 0, rejected: Size = 0 }  // The header is line 1.
 
-// The size of each file that has been written, by its path in the output folder.
-pub type Sizes = Map<Text, Size>
+// Each file that has been written, by its path in the output folder.
+pub type Files = Map<Text, Written>
 
 pub data Checkpoint {
   header: List<u8>,
@@ -18,25 +19,34 @@ pub data Checkpoint {
   seen: Fingerprint,
   whole: Fingerprint?,  // The entire export, once that's known. For a pipe, it's only at the end.
   counts: Counts,
-  sizes: Sizes,
+  files: Files,
 } where position <= seen.size
 
 pub Checkpoint is Bytes { is_saved = true }
 
 const checksum_bytes = 8
 
+// This seeds the checksum, so that a checkpoint's version is known before its body is read. Those
+// of version 0 had no CRCs, and their folders may have misfiled rows.
+const version = 1
+
 // A damaged size would cut good records off a file, so a checksum comes first.
 pub fn encode(checkpoint: Checkpoint) -> List<u8> {
   body = bytes.encode(checkpoint)
-  concat([xxh.xxh64(body).le_bytes(), body])
+  concat([xxh.xxh64(body, version).le_bytes(), body])
 }
 
-// Returns none if the checkpoint is damaged.
+// Returns none if the checkpoint is damaged, or is of an earlier version.
 pub fn decode(saved: [u8]) -> Checkpoint? {
+  bytes.try_decode<Checkpoint>(try body_of(saved, version))
+}
+
+pub fn is_of_earlier_version(saved: [u8]) -> Bool { body_of(saved, 0) is not none }
+
+fn body_of(saved: [u8], seed: u64) -> [u8]? {
   checksum = try saved.le64(0)
   body = saved[checksum_bytes..]
-  if checksum != xxh.xxh64(body) { return none }
-  bytes.try_decode<Checkpoint>(body)
+  if checksum == xxh.xxh64(body, seed) { body } else { none }
 }
 
 pub proof fn reads_back(checkpoint: Checkpoint) { claim decode(encode(checkpoint)) == checkpoint }

@@ -4,6 +4,7 @@ import ./checkpoint { Checkpoint, Counts }
 import ./hasher { is_fingerprint_of, is_fingerprint_of_start }
 import ./records { Layout, Record }
 import ./sites { Target }
+import ./written { crc_after }
 
 pub spec fn path(target: Target) -> [u8] {
   opaque
@@ -30,7 +31,12 @@ pub spec fn heading(header: [u8], target: Target) -> [u8] {
 
 // Returns where a file's next record goes. That's after its heading, if it has yet to be made.
 pub spec fn end_of(progress: Checkpoint, target: Target) -> Int {
-  progress.sizes.get(path(target)) else heading(progress.header, target).size
+  progress.files.get(path(target))?.size else heading(progress.header, target).size
+}
+
+// Returns the CRC that's remembered for the bytes before that place.
+pub spec fn crc_of(progress: Checkpoint, target: Target) -> u64 {
+  progress.files.get(path(target))?.crc else crc_after(0, heading(progress.header, target))
 }
 
 // Returns what a record that starts on this line adds to a file. It adds to just one.
@@ -155,7 +161,7 @@ pub proof fn found_record_is_next(
 }
 
 // Returns true if all that a file lacks, past its size in `progress`, is the `gathered` bytes and
-// then the records from `position` on.
+// then the records from `position` on, and its CRC there is that of the bytes before them.
 pub spec fn Export.is_left_to_write(
   self,
   progress: Checkpoint,
@@ -165,6 +171,7 @@ pub spec fn Export.is_left_to_write(
 ) -> Bool {
   end = end_of(progress, target)
   end <= @file(target).size
+    and crc_of(progress, target) == crc_after(0, @file(target)[..end])
     and @file(target)[end..] == gathered + @additions(position, progress.counts.lines + 1, target)
 }
 

@@ -20,21 +20,21 @@ claim before io.Folder.remove(_, _, _) { has_passed_checks() }
 // A file is cut only to the size that the checkpoint has for it, and removed only if it has none.
 claim before io.File.resize(file, size) {
   any output.Output.load_checkpoint(_) returned some(saved) {
-    output.is_remembered_size(saved.sizes, file, size)
+    output.is_remembered_size(saved.files, file, size)
   }
 }
 
 claim before io.Folder.remove(_, path, _) {
-  any output.Output.load_checkpoint(_) returned some(saved) { not saved.sizes.has(path) }
+  any output.Output.load_checkpoint(_) returned some(saved) { not saved.files.has(path) }
 }
 
 claim before io.Folder.remove(_, path, _) { output.is_own_path(path) }
 
 claim before output.Output.load_checkpoint(_) { not output.Output.load_checkpoint called }
 
-// A checkpoint is saved only with sizes that have been synced, and only where it's loaded
+// A checkpoint is saved only with files that have been synced, and only where it's loaded
 // from.
-claim before output.Output.save(_, progress) { rules.are_synced(progress.sizes) }
+claim before output.Output.save(_, progress) { rules.are_synced(progress.files) }
 claim before io.Folder.save(_, path, _, _, durable) { path == "checkpoint" and durable }
 claim never uses io.Folder.save except [output.Output.save]
 

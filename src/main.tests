@@ -1,4 +1,5 @@
 // These tests run the real main on a simulated machine.
+import codec
 import file_details
 import server/scenarios {
   CommandResult, main_host, remove_file, power_loss, read_file, read_file_bytes, run_command,
@@ -152,7 +153,7 @@ test "a checkpoint, and the records that it covers, survive a power cut" with sc
 
     saved = checkpoint.decode(read_file_bytes("out/checkpoint") else []) else panic("it's whole")
     expect saved.position == 9 and saved.seen.size == 10 and saved.counts.filed == 2
-    expect saved.sizes["sites/B.csv"] == 7 and read_file("out/sites/B.csv") == "site\nB\n"
+    expect saved.files["sites/B.csv"].size == 7 and read_file("out/sites/B.csv") == "site\nB\n"
   })
 }
 
@@ -327,6 +328,24 @@ test "a damaged checkpoint or another site column is refused" with scenarios {
     )
     write_file("out/checkpoint", "not a checkpoint")
     expect_refusal("in out", "", "won't resume: the checkpoint is damaged")
+  })
+}
+
+// The version before CRCs saved this, for the example in README.md.
+test "a folder that an earlier version began is refused" with scenarios {
+  saved = codec.from_hex(
+    "80fc622c43ae029787e8302f72618b2f96c8a145dd7ae24a72696e672c736974650a8214b9fcfa1fed6ac656"
+      + "80fb41d7182b018214b9fcfa1fed6ac65680fb41d7182b664b72656a656374732e63737618304e7369746573"
+      + "2f464149522e637376181a4f73697465732f535055524e2e63737613182b838207389ed8c7030105"
+  ) else panic("it's hex")
+  with_tool(() => {
+    write_file("out/checkpoint", saved)
+    write_file("out/sites/FAIR.csv", "ring,site\nR1,FAIR\nR4,FAIR\ntorn")
+    expect_refusal(
+      "- out",
+      "ring,site\nR1,FAIR\nR2,SPURN\nR3,../x\nR4,FAIR\n",
+      "won't resume: an earlier version began this split, so use a new folder",
+    )
   })
 }
 

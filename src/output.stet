@@ -1,12 +1,14 @@
 // The output folder. Every change to a file is made here. Paths are relative to the folder, which
 // they can't leave, and no link below it is followed.
 import io
+import system
 import ./batch { Batch, rejects_header }
-import ./checkpoint { Checkpoint, Sizes }
+import ./checkpoint { Checkpoint, Files }
 import ./expected
 import ./refusal { Refusal }
-import ./rollback
+import ./rollback { Sizes }
 import ./sites { Target }
+import ./written { Written, crc_after }
 
 const sites_folder = "sites"
 const rejects_file = "rejects.csv"
@@ -43,6 +45,7 @@ pub fn Output.load_checkpoint(self) -> Checkpoint? {
   claim if succeeds and result is none { io.Folder.read failed io.Error { reason: :missing, .. } }
 
   saved = @folder.read(checkpoint_file) catch io.Error { reason: :missing, .. } { return none }
+  if checkpoint.is_of_earlier_version(saved) { fail Refusal.earlier_version }
   checkpoint.decode(saved) else fail Refusal.damaged_checkpoint
 }
 
@@ -58,20 +61,21 @@ pub fn Output.begin(self, first: Checkpoint) {
 }
 
 // Takes the files back to the sizes that a checkpoint remembers, and removes those that it doesn't.
-pub fn Output.roll_back(self, remembered: Sizes) {
+pub fn Output.roll_back(self, remembered: Files) {
   // Every file has passed its check before any is cut or removed.
-  claim before io.File.resize(_, _) { has_planned(remembered) }
-  claim before io.Folder.remove(_, path, _) { has_planned(remembered) and not remembered.has(path) }
+  claim before io.File.resize(_, _) { has_checked(remembered) }
+  claim before io.Folder.remove(_, path, _) { has_checked(remembered) and not remembered.has(path) }
   claim before io.Folder.remove(_, path, _) { is_own_path(path) }
   claim before io.File.resize(file, size) { is_remembered_size(remembered, file, size) }
+  claim if succeeds { has_checked(remembered) }
 
   // It succeeds only with every remembered file at its remembered size, and no other file left.
   claim if succeeds {
     any Output.find_files(_) returned files {
-      (every path, size in remembered { files.has(path) and files[path].size >= size })
+      (every path, kept in remembered { files.has(path) and files[path].size >= kept.size })
         and every path, stat in files {
-          if remembered.get(path) is some(size) {
-            stat.size == size or Output.cut(path: path, size: size) returned _
+          if remembered.get(path) is some(kept) {
+            stat.size == kept.size or Output.cut(path: path, size: kept.size) returned _
           } else {
             io.Folder.remove(path: path) returned _
           }
@@ -90,6 +94,8 @@ pub fn Output.roll_back(self, remembered: Sizes) {
 
   files = @find_files()
   plan = rollback.plan(remembered, sizes_of(files))
+  for path, kept in remembered { @check_contents(path, kept) }
+
   for index, path in plan.removals {
     invariant every removed in plan.removals[..index] { io.Folder.remove(path: removed) returned _ }
 
@@ -108,13 +114,39 @@ pub fn Output.roll_back(self, remembered: Sizes) {
   @folder.sync_all(remembered.keys() + ["", sites_folder])
 }
 
-// Returns true if the sizes of the files that were found have passed their check.
-pub spec fn has_planned(remembered: Sizes) -> Bool {
-  any rollback.plan(checked, _) returned _ { identical(checked, remembered) }
+// Fails unless the file still begins with the bytes that were written to it.
+fn Output.check_contents(self, path: Str, kept: Written) {
+  claim never uses files except [files.read]
+  claim every contents: List<u8> {
+    if io.holds(@folder.name_of(path), contents) and not fails io.Error(_) {
+      succeeds == kept.is_start_of(contents)
+    }
+  }
+
+  var reader = @folder.open(path).into_reader(), found = Written {}
+  while found.size < kept.size and reader.fill(1) > 0 {
+    invariant reader.name == @folder.name_of(path) and reader.end == system.no_limit
+    invariant found.size == reader.position() <= kept.size
+    invariant every contents: List<u8> {
+      if io.holds(@folder.name_of(path), contents) { found.is_start_of(contents) }
+    }
+
+    piece = reader.buffered().first_items(kept.size - found.size)
+    found.add(piece)
+    reader.skip(piece.size)
+  }
+
+  if found != kept { fail Refusal.changed_file(path) }
 }
 
-pub spec fn is_remembered_size(remembered: Sizes, file: io.File, size: Int) -> Bool {
-  any path, kept in remembered { is_opened_as(file, path) and kept == size }
+// Returns true if the sizes and the contents of the files that were found have passed their checks.
+pub spec fn has_checked(remembered: Files) -> Bool {
+  (any rollback.plan(checked, _) returned _ { identical(checked, remembered) })
+    and every path, kept in remembered { Output.check_contents(path: path, kept: kept) returned _ }
+}
+
+pub spec fn is_remembered_size(remembered: Files, file: io.File, size: Int) -> Bool {
+  any path, kept in remembered { is_opened_as(file, path) and kept.size == size }
 }
 
 spec fn is_opened_as(file: io.File, path: [u8]) -> Bool {
@@ -224,7 +256,7 @@ pub fn Output.write(self, batch: Batch, edit progress: Checkpoint) {
   var changed: List<Text> = ["", sites_folder, rejects_file]  // The folders may have new names.
   @append(:rejects, batch.rejects, edit progress)
   for code, bytes in batch.by_site {
-    invariant identical(progress, Checkpoint { ..old progress, sizes: progress.sizes })
+    invariant identical(progress, Checkpoint { ..old progress, files: progress.files })
     invariant changed.has("") and changed.has("sites")
     invariant every target: Target {
       if batch.has(target) and not (target is :site(later) and _rest.has(later)) {
@@ -254,20 +286,20 @@ pub fn Output.commit(self, batch: Batch, edit progress: Checkpoint) {
   @save(progress)
 }
 
-// Fails unless each of these files is in the folder, with just this size.
-pub fn Output.check_sizes(self, sizes: Sizes) {
-  claim if succeeds { has_found(sizes) }
+// Fails unless each of these files is in the folder, with just the size that was written.
+pub fn Output.check_sizes(self, written: Files) {
+  claim if succeeds { has_found(written) }
 
   files = @find_files()
-  for path, size in sizes {
+  for path, kept in written {
     stat = files.get(path) else fail @folder.error(path, :missing)
-    if stat.size != size { fail @folder.error(path, :changed) }
+    if stat.size != kept.size { fail @folder.error(path, :changed) }
   }
 }
 
-pub spec fn has_found(sizes: Sizes) -> Bool {
+pub spec fn has_found(written: Files) -> Bool {
   last Output.find_files(_) returned files
-    and every path, size in sizes { files.has(path) and files[path].size == size }
+    and every path, kept in written { files.has(path) and files[path].size == kept.size }
 }
 
 // Atomically replaces the checkpoint. The files that it covers have to be synced already.
@@ -287,24 +319,27 @@ fn path_of(target: Target) -> Text {
   }
 }
 
-// Returns true if `bytes` were written at the target's end, and `after` has its new size.
+// Returns true if `bytes` were written at the target's end, and `after` has its new size and CRC.
 spec fn is_appended(before: Checkpoint, after: Checkpoint, target: Target, bytes: [u8]) -> Bool {
   path = expected.path(target)
-  (before.sizes.has(path) or has_written(path, 0, expected.heading(before.header, target)))
+  (before.files.has(path) or has_written(path, 0, expected.heading(before.header, target)))
     and has_written(path, expected.end_of(before, target), bytes)
-    and after.sizes.get(path) is some(size)
-    and size == expected.end_of(before, target) + bytes.size
+    and after.files.get(path) is some(kept)
+    and kept.size == expected.end_of(before, target) + bytes.size
+    and kept.crc == crc_after(expected.crc_of(before, target), bytes)
 }
 
-// Returns true if `after` differs only in its sizes, which have grown by the batch's.
+// Returns true if `after` differs only in its files, which have grown by the batch.
 pub spec fn has_grown(before: Checkpoint, after: Checkpoint, batch: Batch) -> Bool {
-  identical(after, Checkpoint { ..before, sizes: after.sizes }) and every target: Target {
+  identical(after, Checkpoint { ..before, files: after.files }) and every target: Target {
     expected.end_of(after, target) == expected.end_of(before, target) + batch.bytes_for(target).size
+      and expected.crc_of(after, target)
+        == crc_after(expected.crc_of(before, target), batch.bytes_for(target))
   }
 }
 
 spec fn is_left_alone(before: Checkpoint, after: Checkpoint, target: Target) -> Bool {
-  after.sizes.get(expected.path(target)) == before.sizes.get(expected.path(target))
+  after.files.get(expected.path(target)) == before.files.get(expected.path(target))
 }
 
 spec fn has_written(path: [u8], offset: Int, bytes: [u8]) -> Bool {
@@ -322,7 +357,7 @@ fn Output.append(self, target: Target, bytes: [u8], edit progress: Checkpoint) {
   }
 
   claim if succeeds { is_appended(old progress, progress, target, bytes) }
-  claim identical(progress, Checkpoint { ..old progress, sizes: progress.sizes })
+  claim identical(progress, Checkpoint { ..old progress, files: progress.files })
   claim every other: Target {
     other == target or is_left_alone(old progress, progress, other)
   } by {
@@ -331,22 +366,22 @@ fn Output.append(self, target: Target, bytes: [u8], edit progress: Checkpoint) {
 
   // Insisting on a new name stops two sites from sharing a file on a disk that ignores case.
   path = path_of(target)
-  is_new = not progress.sizes.has(path)
+  is_new = not progress.files.has(path)
   file = if is_new {
     @folder.create_new(path, replacing: none)
   } else {
     @folder.open_to_write(path, create: false)
   }
 
-  edit size = progress.sizes.get_or_insert(path, 0)
-  if file.size() != size { fail file.error(:changed) }
+  edit kept = progress.files.get_or_insert(path, Written {})
+  if file.size() != kept.size { fail file.error(:changed) }
   if is_new {
     heading: [u8] = if target is :rejects { rejects_header.bytes } else { progress.header }
     file.write_at(0, heading)
-    size = heading.size
+    kept.add(heading)
   }
 
-  file.write_at(size, bytes)
-  size += bytes.size
+  file.write_at(kept.size, bytes)
+  kept.add(bytes)
   file.close()
 }

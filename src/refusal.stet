@@ -5,11 +5,13 @@ pub type Refusal =
   | foreign_file(path: Text)
   | export_in_output
   | damaged_checkpoint
+  | earlier_version
   | export_changed
   | export_changed_late
   | other_site_column
   | missing_file(path: Text)
   | short_file(path: Text, size: Size, remembered: Size)
+  | changed_file(path: Text)
 
 pub fn Refusal.message(self) -> Text {
   match self {
@@ -17,11 +19,13 @@ pub fn Refusal.message(self) -> Text {
     :foreign_file(path) => "{path} is already there, so use another output folder"
     :export_in_output => "the export can't be among the site files"
     :damaged_checkpoint => "won't resume: the checkpoint is damaged"
+    :earlier_version => "won't resume: an earlier version began this split, so use a new folder"
     :export_changed => "won't resume: this isn't the export that the output folder was made from"
     :export_changed_late => "not finished: the export ended early, or its later part has changed"
     :other_site_column => "won't resume: the output folder was made with another site column"
     :missing_file(path) => "won't resume: {path} is missing, or isn't a regular file"
     :short_file(path, size, remembered) =>
       "won't resume: {path} has {size} bytes, and had {remembered} at the checkpoint"
+    :changed_file(path) => "won't resume: {path} has been changed"
   }
 }

@@ -1,18 +1,18 @@
 // Terms for the claims at the top of main.stet, which are about all the calls that a run has made.
-import ./checkpoint { Checkpoint, Sizes }
+import ./checkpoint { Checkpoint, Files }
 import ./expected
 import ./feed { Feed }
 import ./output { Output }
 import ./records
 import ./sites { Target }
 
-// Returns true if the export, the site column and the files' sizes have all passed their checks
+// Returns true if the export, the site column and the files have all passed their checks
 // against this checkpoint.
 pub spec fn is_cleared_to_resume(saved: Checkpoint, column_name: Str) -> Bool {
   is_same_export(saved)
     and is_export_outside_output()
     and is_same_column(saved, column_name)
-    and output.has_planned(saved.sizes)
+    and output.has_checked(saved.files)
 }
 
 spec fn is_same_export(saved: Checkpoint) -> Bool {
@@ -32,11 +32,11 @@ spec fn is_same_column(saved: Checkpoint, column_name: Str) -> Bool {
   }
 }
 
-// Returns true if there are no files yet, or a write or a rollback has left them at these sizes.
-pub spec fn are_synced(sizes: Sizes) -> Bool {
-  sizes.is_empty()
-    or (any Output.write(_, _, written) returned _ { identical(written.sizes, sizes) })
-    or any Output.roll_back(_, restored) returned _ { identical(restored, sizes) }
+// Returns true if there are no files yet, or a write or a rollback has left them as these.
+pub spec fn are_synced(files: Files) -> Bool {
+  files.is_empty()
+    or (any Output.write(_, _, written) returned _ { identical(written.files, files) })
+    or any Output.roll_back(_, restored) returned _ { identical(restored, files) }
 }
 
 pub spec fn is_output_file(path: [u8]) -> Bool {

@@ -4,7 +4,7 @@ import ./batch { Batch }
 import ./checkpoint { Checkpoint, Counts, Fingerprint }
 import ./expected { Export }
 import ./feed { Feed }
-import ./output { Output }
+import ./output { Output, has_checked }
 import ./records { Layout, Record }
 import ./refusal { Refusal }
 import ./sites { Target }
@@ -58,6 +58,10 @@ pub fn run(
   // Once the whole export's fingerprint is known, every checkpoint has it, and it has to be met.
   claim before Output.save(_, saved) { agrees_with_known(saved.whole) }
   claim if succeeds { agrees_with_known(export.seen()) }
+
+  // A resume adds nothing until every remembered file has passed its checks.
+  claim before Output.write(_, _, _) { has_checked_loaded() }
+  claim before Output.save(_, _) { has_checked_loaded() }
 
   // A run that's refused leaves none of its export's records in the checkpoint.
   claim if fails Refusal(_) and Output.save called {
@@ -242,7 +246,7 @@ fn finish(
   }
 
   // An append checks its own file, but one that had no more records could have been lost since.
-  output.check_sizes(progress.sizes)
+  output.check_sizes(progress.files)
   if wrong_count is some(failure) { fail failure }
   if may_be_cut {
     Log.line("ringsplit: the last line has no ending; if the pipe was cut short, run it again")
@@ -269,7 +273,7 @@ fn begin(edit export: Feed, output: Output, site_column: Str) -> Checkpoint {
   }
 
   claim if succeeds {
-    result.position == result.header.size and result.sizes.is_empty()
+    result.position == result.header.size and result.files.is_empty()
   }
 
   header = export.read_line() else fail NoHeader {}
@@ -282,7 +286,7 @@ fn begin(edit export: Feed, output: Output, site_column: Str) -> Checkpoint {
     seen: export.seen(),
     whole,
     counts: Counts {},
-    sizes: Map(),
+    files: Map(),
   }
 
   output.begin(first)
@@ -319,7 +323,10 @@ fn resume(
     }
   }
 
-  claim if succeeds { agrees_with_known(result.whole) }
+  claim if succeeds {
+    agrees_with_known(result.whole) and has_checked(old saved.files)
+  }
+
   claim if succeeds {
     identical(result, Checkpoint { ..old saved, whole: result.whole })
   }
@@ -337,7 +344,7 @@ fn resume(
     fail Refusal.other_site_column
   }
 
-  output.roll_back(saved.sizes)
+  output.roll_back(saved.files)
 
   // This run may stop before its first batch is saved, and the next one still has to know the file.
   if not was_whole_known and saved.whole is not none { output.save(saved) }
@@ -500,7 +507,13 @@ spec fn has_completed(given: Export) -> Bool {
 spec fn has_found_all_written() -> Bool {
   (after Output.write(_, _, _) returned _ { Output.find_files returned _ })
     and last Output.write(_, _, written) returned _
-    and output.has_found(written.sizes)
+    and output.has_found(written.files)
+}
+
+spec fn has_checked_loaded() -> Bool {
+  any Output.load_checkpoint(_) returned loaded {
+    if loaded is some(saved) { has_checked(saved.files) }
+  }
 }
 
 spec fn has_saved(progress: Checkpoint) -> Bool {
@@ -513,7 +526,7 @@ spec fn is_starting_point(saved: Checkpoint) -> Bool {
     if loaded is some(found) {
       identical(saved, Checkpoint { ..found, whole: saved.whole })
     } else {
-      saved.position == saved.header.size and saved.sizes.is_empty()
+      saved.position == saved.header.size and saved.files.is_empty()
     }
   }
 }

@@ -56,3 +56,13 @@ assert subprocess.run([PROGRAM, "changed.csv", "full"]).returncode == 1
 assert sizes("full") == before
 
 finish("full")
+
+# An edit that keeps a file's size is found among thousands of files.
+with open("full/sites/S1500.csv", "r+b") as file:
+    file.write(b"R")
+run = subprocess.run([PROGRAM, "export.csv", "full"] + OPTIONS, stderr=subprocess.PIPE)
+assert run.returncode == 1 and b"sites/S1500.csv" in run.stderr, run
+
+with open("full/sites/S1500.csv", "r+b") as file:
+    file.write(b"r")
+finish("full")
