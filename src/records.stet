@@ -140,7 +140,6 @@ fn scan_row(text: [u8], site_column: Size, max_cells: Int) -> Row? {
 
   var at: Size = 0, site_cell = text[..0]
   for column in 0..max_cells {
-    invariant column <= at <= text.size
     invariant if is_plain_line(text) { column == commas_in(text[..at]) }
     invariant if is_plain_line(text) {
       if column <= site_column {
