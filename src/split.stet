@@ -231,6 +231,15 @@ fn finish(
     }
   }
 
+  // This step keeps the search short.
+  prove every given: Export {
+    if given.layout == layout and is_on_track(given, old export, old batch, old progress) {
+      every target: Target {
+        expected.end_of(progress, target) + batch.bytes_for(target).size == given.file(target).size
+      }
+    }
+  }
+
   found = progress.counts.filed + progress.counts.rejected
   wrong_count: WrongCount? = if expected_records is some(count) and count != found {
     WrongCount { expected: count, found }
