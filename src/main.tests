@@ -539,6 +539,17 @@ test "wherever a counted pipe is cut, the full export finishes the same folder" 
   })
 }
 
+test "a counted pipe that's cut shorter than the last is refused, and costs no work"
+    with scenarios {
+  with_tool(() => {
+    command = "- out --expect-records 6"
+    expect run_command(command, input: export[..50]).exit_code == 2
+    expect_refusal(command, export[..21], changed)
+    expect run_command(command, input: export).stdout == success.stdout
+    expect split_files() == finished_files
+  })
+}
+
 type Excess = Int where -2 <= it <= 2
 
 test "a run succeeds just if its own count is right, whatever earlier runs expected" (
