@@ -45,6 +45,8 @@ and 190 MB of memory.
 ## Limits
 - Stray quotes that make valid CSV are taken as written. Two ditto marks in one column join the rows
   from one to the other into one record, which goes to a single site.
+- A row of the wrong width that has a quoted line break is taken for an unclosed quote. Its first line
+  is rejected, and its other lines are read as records of their own.
 - Nothing in an export says that it's whole, so give `--expect-records`. If only pipes have fed the
   folder, the full export can then follow one that was cut. After a file that was cut, it needs a new
   folder.
@@ -127,9 +129,9 @@ is during the run. What the disk then does with those calls is only tested.
   it for the whole export.
 - That a good run does finish, how often it saves a checkpoint, each total that it prints, and which
   exit code an error gets.
-- Checking the header, counting its cells, finding its site column and recognizing a repeat of it. So
-  are the end, the site and the cell count of a record that has quotes or no line ending. The proofs
-  take those as the program finds them.
+- Checking the header, counting its cells, finding its site column and recognizing a repeat of it,
+  and finding the end, the site and the cell count of a record that has quotes or no line ending. The
+  proofs take those as the program finds them.
 - That a code with a `-`, `_` or `.` is accepted, and that a site with no records gets no file.
 - Finding the output files and their sizes, telling a file from a pipe, and keeping a second run out.
 - That a changed export, a changed output file or a damaged checkpoint has another hash or CRC. Each
