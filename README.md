@@ -46,10 +46,13 @@ and 190 MB of memory.
 - Stray quotes that make valid CSV are taken as written. Two ditto marks in one column join the rows
   from one to the other into one record, which goes to a single site.
 - A row of the wrong width that has a quoted line break is taken for an unclosed quote. Its first line
-  is rejected, and its other lines are read as records of their own.
+  is rejected, and its other lines are read as records of their own. A piece that happens to fit the
+  header is then filed.
 - Nothing in an export says that it's whole, so give `--expect-records`. If only pipes have fed the
   folder, the full export can then follow one that was cut. After a file that was cut, it needs a new
   folder.
+- A counted pipe that's cut even shorter than an earlier one can't be told from a changed export, so it
+  exits with 1, and not 2. The folder is untouched, and the full export still finishes it.
 - A cut which leaves the count right isn't noticed, such as one inside the last record. After such a
   cut, or any cut without the option, each of these exits with 0:
   - A pipe that ends with a line break, even inside a quoted cell, is taken as the whole export. The
