@@ -80,7 +80,9 @@ pub fn without_ending(bytes: [u8]) -> [u8] {
   line.strip_suffix("\r") else line
 }
 
-fn bare(line: [u8]) -> [u8] { without_ending(line.strip_prefix(byte_order_mark) else line) }
+pub fn without_mark(text: [u8]) -> [u8] { text.strip_prefix(byte_order_mark) else text }
+
+fn bare(line: [u8]) -> [u8] { without_ending(without_mark(line)) }
 
 fn unquoted(cell: [u8]) -> [u8] {
   inner = cell.strip_prefix("\"") else return cell

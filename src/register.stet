@@ -1,0 +1,12 @@
+// What the scheme's register of sites means. Two registers mean the same just if they're equal.
+import ./sites { Code }
+
+const padding = ascii_set(" \t")
+
+// Each code that's listed, old or current, in capitals, and the current site that it belongs to.
+pub data Register { site_by_code: Map<List<u8>, Code> }
+
+pub fn trimmed(cell: [u8]) -> [u8] { cell.trim_chars(padding) }
+
+// Returns the form in which codes are compared.
+pub fn key_of(cell: [u8]) -> List<u8> { trimmed(cell).upper_ascii() }

@@ -1,0 +1,116 @@
+// Reads the register's CSV, and follows each old code to its current site.
+import ./records { HeaderProblem, Layout }
+import ./register { Register, key_of, trimmed }
+import ./sites { Code }
+
+pub table RowProblem | message: Str {
+  unclosed_quote     | "has an unclosed quote"
+  wrong_cell_count   | "has the wrong number of cells"
+  blank_code         | "has a blank code"
+  unsafe_code        | "has an unsafe code"
+  repeated_code      | "has a repeated code"
+  unlisted_now       | "has a \"now\" that isn't listed"
+  in_loop            | "is part of a loop of old codes"
+}
+
+pub type BadRegister =
+  | header(problem: HeaderProblem, column: Text)
+  | no_rows
+  | row(line: Size, problem: RowProblem)
+
+pub fn BadRegister.message(self) -> Text {
+  match self {
+    :header(problem, column) => "the register's header has {problem.message} named \"{column}\""
+    :no_rows => "the register has no rows"
+    :row(line, problem) => "line {line} of the register {problem.message}"
+  }
+}
+
+data Row { line: Size, code: Code, now: List<u8> }  // `now` is a key, and empty for a current site.
+
+// Each row by its code's key, in the file's order.
+type Rows = Map<List<u8>, Row>
+
+fn parse(text: [u8]) -> Register {
+  rows = read_rows(text)
+  if rows.is_empty() { fail BadRegister.no_rows }
+  for _, row in rows {
+    if not row.now.is_empty() and not rows.has(row.now) {
+      fail BadRegister.row(row.line, :unlisted_now)
+    }
+  }
+
+  resolve(rows)
+}
+
+fn read_rows(text: [u8]) -> Rows {
+  var input = Input { rest: records.without_mark(text) }, rows: Rows = Map()
+  input.skip_blank_lines()
+  header = first_line(input.rest)
+  code_layout = find_column(header, "code") else fail BadRegister.header(:no_column, "code")
+  now_layout = find_column(header, "now")
+  input.skip(header.size, 1)
+
+  loop {
+    input.skip_blank_lines()
+    line = input.line
+    record = records.next(input.rest, true, code_layout) else return rows
+    cell = record.site_cell else fail BadRegister.row(line, :unclosed_quote)
+    if record.cell_count != code_layout.cell_count { fail BadRegister.row(line, :wrong_cell_count) }
+    if trimmed(cell).is_empty() { fail BadRegister.row(line, :blank_code) }
+    code = sites.parse(trimmed(cell)) else fail BadRegister.row(line, :unsafe_code)
+    if rows.has(key_of(cell)) { fail BadRegister.row(line, :repeated_code) }
+
+    rows[key_of(cell)] = Row { line, code, now: key_of(next_cell(input.rest, now_layout) else []) }
+    input.skip(record.bytes.size, record.line_count)
+  }
+}
+
+// Returns a layout that has this column in the site column's place, or none if there's no such one.
+fn find_column(header: [u8], name: Str) -> Layout? {
+  records.read_header(header, name) catch problem {
+    if problem is :no_column { return none }
+    fail BadRegister.header(problem, name)
+  }
+}
+
+fn next_cell(text: [u8], layout: Layout?) -> [u8]? {
+  records.next(text, true, try layout)?.site_cell
+}
+
+// Every `now` has to be listed. A walk stops at a code that's settled, so each is passed only once.
+fn resolve(rows: Rows) -> Register {
+  var site_by_code = Map<List<u8>, Code>()
+  for start, _ in rows {
+    var key = start[..], passed = Set<List<u8>>()
+    while not site_by_code.has(key) {
+      row = rows[key]
+      if passed.has(key) { fail BadRegister.row(row.line, :in_loop) }
+      passed.add(key)
+      if row.now.is_empty() { site_by_code[key] = row.code } else { key = row.now }
+    }
+
+    site = site_by_code[key]
+    for code in passed { site_by_code[code] = site }
+  }
+
+  Register { site_by_code }
+}
+
+// The part of the file that's still to be read, and the line that it starts on.
+data Input { rest: [u8], line: Size = 1 }
+
+fn Input.skip(edit self, size: Size, lines: Size) {
+  @rest = @rest[size..]
+  @line += lines
+}
+
+fn Input.skip_blank_lines(edit self) {
+  while not @rest.is_empty() {
+    line = first_line(@rest)
+    if not trimmed(records.without_ending(line)).is_empty() { return }
+    @skip(line.size, 1)
+  }
+}
+
+fn first_line(text: [u8]) -> [u8] { text.first_items(text.find_or_end('\n') + 1) }
