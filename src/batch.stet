@@ -2,6 +2,7 @@
 // open file is enough however the sites are interleaved.
 import ./expected
 import ./records { Layout, Record }
+import ./register { Register, trimmed }
 import ./sites { Target }
 
 pub const rejects_header = "line,reason,record\n"
@@ -12,6 +13,7 @@ pub table Reason   | text: Str {
   missing_site     | "missing site code"
   wrong_cell_count | "wrong number of cells"
   unsafe_site      | "unsafe site code"
+  unknown_site     | "unknown site code"
 }
 
 pub type Batch {
@@ -35,17 +37,23 @@ pub spec fn Batch.bytes_for(self, target: Target) -> [u8] {
 }
 
 // Adds the record to its site's bytes, or else to the rejects, in which case it returns the reason.
-pub fn Batch.add(edit self, record: Record, layout: Layout, line_number: Int) -> Reason? {
-  // A record is filed just if it has a safe site code and the header's width, and isn't the header.
+pub fn Batch.add(
+  edit self,
+  record: Record,
+  layout: Layout,
+  register: Register?,
+  line_number: Int,
+) -> Reason? {
+  // A record is filed just if it has a site and the header's width, and isn't the header.
   claim (result is none)
     == (record.site_cell is some(cell)
-      and sites.is_safe(cell)
+      and expected.has_site(cell, register)
       and record.cell_count == layout.cell_count
       and not layout.is_header(record))
 
   // An accepted record goes after its own site's earlier records, and nowhere else.
   claim every code: sites.Code {
-    if result is none and record.site_cell == code.bytes {
+    if result is none and expected.belongs_to(record, register, code) {
       @by_site.get(code) == ((old @by_site).get(code) else []) + record.bytes
     } else {
       @by_site.get(code) == (old @by_site).get(code)
@@ -61,7 +69,8 @@ pub fn Batch.add(edit self, record: Record, layout: Layout, line_number: Int) ->
   // A reject's row has its line, its reason and the record itself.
   claim every target: Target {
     @bytes_for(target)
-      == (old self).bytes_for(target) + expected.addition(record, layout, line_number, target)
+      == (old self).bytes_for(target)
+        + expected.addition(record, layout, register, line_number, target)
   }
 
   // The size counts all that's gathered, so rejects too bring on the next checkpoint.
@@ -76,11 +85,21 @@ pub fn Batch.add(edit self, record: Record, layout: Layout, line_number: Int) ->
     return @reject(record, line_number, :wrong_cell_count)
   }
 
-  code = sites.parse(cell) else return @reject(record, line_number, :unsafe_site)
+  if register is some(listed) {
+    if not sites.is_safe(trimmed(cell)) { return @reject(record, line_number, :unsafe_site) }
+    site = listed.site_of(cell) else return @reject(record, line_number, :unknown_site)
+    @file(record, site)
+  } else {
+    site = sites.parse(cell) else return @reject(record, line_number, :unsafe_site)
+    @file(record, site)
+  }
 
-  @by_site.get_or_insert(code, []).extend(record.bytes)
-  @size += record.bytes.size
   none
+}
+
+fn Batch.file(edit self, record: Record, site: sites.Code) {
+  @by_site.get_or_insert(site, []).extend(record.bytes)
+  @size += record.bytes.size
 }
 
 // The record is quoted as one cell, so that even a broken one leaves the rejects valid CSV.

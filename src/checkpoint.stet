@@ -1,6 +1,7 @@
 // All that a later run needs to carry on, and its form on the disk.
 import bytes { Bytes }
 import xxh
+import ./register { Register }
 import ./written { Written }
 
 // Identifies the first `size` bytes of an export.
@@ -20,6 +21,7 @@ pub data Checkpoint {
   whole: Fingerprint?,  // The entire export, once that's known. For a pipe, it's only at the end.
   counts: Counts,
   files: Files,
+  register: Register? = none,
 } where position <= seen.size
 
 pub Checkpoint is Bytes { is_saved = true }

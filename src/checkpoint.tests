@@ -24,7 +24,7 @@ test "a checkpoint from an earlier build of this version is still read" {
   loaded = decode(saved) else panic("it's whole")
   expect loaded.header == "ring,site\n".bytes and loaded.site_column == 1
   expect loaded.position == 43 and loaded.seen.size == 43 and loaded.whole == loaded.seen
-  expect loaded.counts == Counts { lines: 5, filed: 3, rejected: 1 }
+  expect loaded.counts == Counts { lines: 5, filed: 3, rejected: 1 } and loaded.register is none
   expect loaded.files.map((path, kept) => "{path} {kept.size}")
     == ["rejects.csv 48", "sites/FAIR.csv 26", "sites/SPURN.csv 19"]
   expect loaded.files["sites/SPURN.csv"].crc == crc.crc64(0, "ring,site\nR2,SPURN\n")

@@ -3,6 +3,7 @@
 import ./checkpoint { Checkpoint, Counts }
 import ./hasher { is_fingerprint_of, is_fingerprint_of_start }
 import ./records { Layout, Record }
+import ./register { Register, trimmed }
 import ./sites { Target }
 import ./written { crc_after }
 
@@ -40,31 +41,52 @@ pub spec fn crc_of(progress: Checkpoint, target: Target) -> u64 {
 }
 
 // Returns what a record that starts on this line adds to a file. It adds to just one.
-pub spec fn addition(record: Record, layout: Layout, line_number: Int, target: Target) -> [u8] {
-  if reason_to_reject(record, layout) is some(reason) {
+pub spec fn addition(
+  record: Record,
+  layout: Layout,
+  register: Register?,
+  line_number: Int,
+  target: Target,
+) -> [u8] {
+  if reason_to_reject(record, layout, register) is some(reason) {
     if target is :rejects { reject_row(record, line_number, reason) } else { [] }
   } else {
-    if target is :site(code) and record.site_cell == code.bytes { record.bytes } else { [] }
+    if target is :site(code) and belongs_to(record, register, code) { record.bytes } else { [] }
   }
+}
+
+pub spec fn belongs_to(record: Record, register: Register?, site: sites.Code) -> Bool {
+  record.site_cell is some(cell)
+    and if register is some(listed) { listed.site_of(cell) == site } else { cell == site.bytes }
+}
+
+pub spec fn has_site(cell: [u8], register: Register?) -> Bool {
+  require cell.size <= 1 << 48
+
+  listed = register else return sites.is_safe(cell)
+  sites.is_safe(trimmed(cell)) and listed.site_of(cell) is not none
 }
 
 // Whatever the reasons to reject are, a site never gets a record whose cells are out of place.
 pub proof fn site_gets_only_rows_that_fit(
   record: Record,
   layout: Layout,
+  register: Register?,
   line_number: Int,
   code: sites.Code,
 ) {
-  claim addition(record, layout, line_number, :site(code)).is_empty()
+  claim addition(record, layout, register, line_number, :site(code)).is_empty()
     or record.cell_count == layout.cell_count
 }
 
-pub spec fn reason_to_reject(record: Record, layout: Layout) -> [u8]? {
+pub spec fn reason_to_reject(record: Record, layout: Layout, register: Register?) -> [u8]? {
   cell = record.site_cell else return "unclosed quote".bytes
   if layout.is_header(record) { return "repeated header".bytes }
   if cell.trim().is_empty() { return "missing site code".bytes }
   if record.cell_count != layout.cell_count { return "wrong number of cells".bytes }
-  if sites.is_safe(cell) { none } else { "unsafe site code".bytes }
+  code = if register is none { cell } else { trimmed(cell) }
+  if not sites.is_safe(code) { return "unsafe site code".bytes }
+  if has_site(cell, register) { none } else { "unknown site code".bytes }
 }
 
 pub spec fn reject_row(record: Record, line_number: Int, reason: [u8]) -> [u8] {
@@ -90,8 +112,8 @@ pub proof fn quoted_record_reads_back(record: [u8]) {
   }
 }
 
-// An export's bytes, and what its header says about its columns.
-pub data Export { contents: List<u8>, layout: Layout }
+// An export's bytes, what its header says about its columns, and any register that it's split by.
+pub data Export { contents: List<u8>, layout: Layout, register: Register? }
 
 pub spec fn Export.header(self) -> [u8] { @contents[..(@contents.find('\n') else -1) + 1] }
 
@@ -109,7 +131,7 @@ pub spec fn Export.additions(self, position: Int, line_number: Int, target: Targ
 
   if not (0 <= position < @contents.size <= 1 << 48) { return [] }
   record = records.next(@contents[position..], true, @layout) else return []
-  addition(record, @layout, line_number, target)
+  addition(record, @layout, @register, line_number, target)
     + @additions(position + record.bytes.size, line_number + record.line_count, target)
 }
 
@@ -136,7 +158,7 @@ pub spec fn Export.has_record_at(self, position: Int, line_number: Int, record: 
   @records_from(position) == 1 + @records_from(position + record.bytes.size)
     and every target: Target {
       @additions(position, line_number, target)
-        == addition(record, @layout, line_number, target)
+        == addition(record, @layout, @register, line_number, target)
           + @additions(position + record.bytes.size, line_number + record.line_count, target)
     }
 }
@@ -183,6 +205,7 @@ pub spec fn Export.continues_with(self, progress: Checkpoint, target: Target, by
 
 pub spec fn Export.is_described_by(self, progress: Checkpoint) -> Bool {
   progress.header == @header()
+    and progress.register == @register
     and if progress.whole is some(whole) { is_fingerprint_of(whole, @contents) }
 }
 

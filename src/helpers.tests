@@ -1,5 +1,5 @@
 // What the tests of the whole program share: an export, and ways to look at the output folder.
-import server/scenarios { CommandResult, main_host }
+import server/scenarios { CommandResult, main_host, run_command }
 
 pub type Files = List<(Text, Text)>
 
@@ -19,6 +19,12 @@ pub const success = CommandResult { stdout: "4 records filed, 2 rejected\n" }
 
 pub fn failure(exit_code: Int, message: Str) -> CommandResult {
   CommandResult { exit_code, stderr: "ringsplit: {message}\n" }
+}
+
+pub fn expect_refusal(command: Str, input: Str, message: Str) {
+  before = all_files()
+  expect run_command(command, input: input) == failure(1, message)
+  expect all_files() == before
 }
 
 // Every file on the disk, sorted by path.

@@ -10,6 +10,7 @@ import ./open_files
 import ./output
 import ./records
 import ./refusal { Refusal }
+import ./register_file
 import ./rules
 import ./split
 
@@ -47,7 +48,7 @@ claim before io.Folder.open_to_write(_, _, create, _, _) { not create }
 // All of that is done by one call of split.run, whose claims say what the files then hold.
 claim never uses output.Output.write except [split.run]
 claim never uses output.Output.save except [split.run]
-claim before split.run(_, _, _, _, _) { not split.run called }
+claim before split.run(_, _, _, _, _, _) { not split.run called }
 
 // The open-file limit is lowered before any file is opened.
 claim before feed.open(_) { has_lowered_limit() }
@@ -85,7 +86,7 @@ spec fn has_lowered_limit() -> Bool {
 
 spec fn has_met_expected_count() -> Bool {
   any cli.read<Options>(_, _, _, _, _) returned options {
-    any split.run(_, _, _, _, _) returned counts {
+    any split.run(_, _, _, _, _, _) returned counts {
       if options.expect_records is some(count) { counts.filed + counts.rejected == count }
     }
   }
@@ -101,25 +102,32 @@ type RecordCount = Int where it >= 0, "must be at least 0"
 // Splits a CSV export of ringing records into FOLDER/sites/CODE.csv and FOLDER/rejects.csv.
 // After a kill or a full disk, run it again with the same export to carry on.
 data Options {
-  export: cli.FileOrDash,  // the export, or - for standard input
-  folder: cli.File,  // where to write
+  export: cli.FileOrDash,      // the export, or - for standard input
+  folder: cli.File,            // where to write
   site_column: Text = "site",  // the heading of the column that has the site code
+  // a CSV of the sites: a column "code", and "now" for where an old code leads
+  register: cli.File?,
   expect_records: RecordCount?,  // finish only if the export has N records, counting rejects
   checkpoint_bytes: Spacing = 64 << 20,  // save a checkpoint after each N bytes of output
   max_open_files: open_files.Limit = open_files.default_limit,  // lower the open-file limit to N
 }
 
 Options is cli.Cli {
-  export as "EXPORT", folder as "FOLDER", site_column as "--site-column NAME"
+  export as "EXPORT",
+  folder as "FOLDER",
+  site_column as "--site-column NAME",
+  register as "--register FILE"
 }
 
 fn run(options: Options) -> Counts {
   open_files.lower_limit(options.max_open_files)
+  register = options.register.map(file => register_file.load(file.path()))
   var export = feed.open(options.export.path())
   split.run(
     edit export,
     output.open(options.folder.path()),
     options.site_column,
+    register,
     options.checkpoint_bytes,
     options.expect_records,
   )
@@ -142,6 +150,7 @@ fn main() -> u8 {
       Refusal(refusal) => report(exit_refused, refusal.message())
       feed.Unreadable(unreadable) =>
         report(exit_bad_input, "can't read the export: {unreadable.cause}")
+      register_file.BadRegister(bad) => report(exit_bad_input, bad.message())
       split.NoHeader(_) => report(exit_bad_input, "the export has no complete header line")
       split.WrongCount(count) => report(
         exit_bad_input,

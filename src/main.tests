@@ -5,7 +5,9 @@ import server/scenarios {
   CommandResult, main_host, remove_file, power_loss, read_file, read_file_bytes, run_command,
   start_command, wait, write_file,
 }
-import ./helpers { all_files, export, failure, finished_files, split_files, success }
+import ./helpers {
+  all_files, expect_refusal, export, failure, finished_files, split_files, success,
+}
 
 fn with_tool(scene: fn()) {
   scenarios.run(main, autostart: false, files: [("in", export)], scene)
@@ -180,12 +182,6 @@ fn interrupt() {
   for path in ["out/sites/A.csv", "out/rejects.csv", "out/sites/C.csv"] {
     write_file(path, "{read_file(path) else ""}torn")
   }
-}
-
-fn expect_refusal(command: Str, input: Str, message: Str) {
-  before = all_files()
-  expect run_command(command, input: input) == failure(1, message)
-  expect all_files() == before
 }
 
 test "a second run cuts the files back and carries on" with scenarios {

@@ -4,11 +4,15 @@ pub type Refusal =
   | in_use
   | foreign_file(path: Text)
   | export_in_output
+  | register_in_output
   | damaged_checkpoint
   | earlier_version
   | export_changed
   | export_changed_late
   | other_site_column
+  | register_added
+  | register_dropped
+  | register_changed
   | missing_file(path: Text)
   | short_file(path: Text, size: Size, remembered: Size)
   | changed_file(path: Text)
@@ -18,11 +22,15 @@ pub fn Refusal.message(self) -> Text {
     :in_use => "another run is using the output folder"
     :foreign_file(path) => "{path} is already there, so use another output folder"
     :export_in_output => "the export can't be among the site files"
+    :register_in_output => "the register can't be among the output files"
     :damaged_checkpoint => "won't resume: the checkpoint is damaged"
     :earlier_version => "won't resume: an earlier version began this split, so use a new folder"
     :export_changed => "won't resume: this isn't the export that the output folder was made from"
     :export_changed_late => "not finished: the export ended early, or its later part has changed"
     :other_site_column => "won't resume: the output folder was made with another site column"
+    :register_added => "won't resume: the output folder was made without a register"
+    :register_dropped => "won't resume: the output folder was made with a register"
+    :register_changed => "won't resume: the register's sites or old codes have changed"
     :missing_file(path) => "won't resume: {path} is missing, or isn't a regular file"
     :short_file(path, size, remembered) =>
       "won't resume: {path} has {size} bytes, and had {remembered} at the checkpoint"

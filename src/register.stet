@@ -10,3 +10,6 @@ pub fn trimmed(cell: [u8]) -> [u8] { cell.trim_chars(padding) }
 
 // Returns the form in which codes are compared.
 pub fn key_of(cell: [u8]) -> List<u8> { trimmed(cell).upper_ascii() }
+
+// Returns none if the code isn't listed.
+pub fn Register.site_of(self, cell: [u8]) -> read Code? { @site_by_code.get(key_of(cell)) }

@@ -1,4 +1,5 @@
 // Reads the register's CSV, and follows each old code to its current site.
+import io
 import ./records { HeaderProblem, Layout }
 import ./register { Register, key_of, trimmed }
 import ./sites { Code }
@@ -14,16 +15,31 @@ pub table RowProblem | message: Str {
 }
 
 pub type BadRegister =
+  | unreadable(cause: io.Error)
   | header(problem: HeaderProblem, column: Text)
   | no_rows
   | row(line: Size, problem: RowProblem)
 
 pub fn BadRegister.message(self) -> Text {
   match self {
+    :unreadable(cause) => "can't read the register: {cause}"
     :header(problem, column) => "the register's header has {problem.message} named \"{column}\""
     :no_rows => "the register has no rows"
     :row(line, problem) => "line {line} of the register {problem.message}"
   }
+}
+
+pub data RegisterFile { register: Register, stat: io.Stat }
+
+pub fn load(path: Path) -> RegisterFile {
+  (text, stat) = {
+    file = io.open(path)
+    (file.read_all(), file.stat())
+  } catch cause {
+    fail BadRegister.unreadable(cause)
+  }
+
+  RegisterFile { register: parse(text), stat }
 }
 
 data Row { line: Size, code: Code, now: List<u8> }  // `now` is a key, and empty for a current site.

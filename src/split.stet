@@ -7,6 +7,8 @@ import ./feed { Feed }
 import ./output { Output, has_checked }
 import ./records { Layout, Record }
 import ./refusal { Refusal }
+import ./register { Register }
+import ./register_file { RegisterFile }
 import ./sites { Target }
 
 pub data NoHeader {}
@@ -16,6 +18,7 @@ pub fn run(
   edit export: Feed,
   output: Output,
   site_column: Str,
+  register_file: RegisterFile?,
   checkpoint_bytes: Int,
   expected_records: Int?,
 ) -> Counts {
@@ -24,7 +27,7 @@ pub fn run(
   // Every byte that's appended is the byte that the finished file has in that place.
   claim before Output.append(_, target, bytes, current) {
     every given: Export {
-      if is_given(given, (old export).name(), site_column) {
+      if is_given(given, (old export).name(), site_column, register_file) {
         given.continues_with(current, target, bytes)
       }
     }
@@ -34,13 +37,17 @@ pub fn run(
   // claims hold again for the next run, wherever this one stops.
   claim before Output.save(_, saved) {
     every given: Export {
-      if is_given(given, (old export).name(), site_column) { given.is_accurate(saved) }
+      if is_given(given, (old export).name(), site_column, register_file) {
+        given.is_accurate(saved)
+      }
     }
   }
 
   // It succeeds only once every file has been written to its end.
   claim every given: Export {
-    if succeeds and is_given(given, (old export).name(), site_column) { has_completed(given) }
+    if succeeds and is_given(given, (old export).name(), site_column, register_file) {
+      has_completed(given)
+    }
   }
 
   // And only if the folder, when it's looked at after the last write, has them at those sizes.
@@ -48,7 +55,7 @@ pub fn run(
 
   // Its totals count each of the export's records once, and meet any number that was expected.
   claim every given: Export {
-    if succeeds and is_given(given, (old export).name(), site_column) {
+    if succeeds and is_given(given, (old export).name(), site_column, register_file) {
       given.is_totaled_by(result)
     }
   }
@@ -69,16 +76,16 @@ pub fn run(
   }
 
   var progress = if output.load_checkpoint() is some(saved) {
-    resume(edit export, output, site_column, saved)
+    resume(edit export, output, site_column, register_file, saved)
   } else {
-    begin(edit export, output, site_column)
+    begin(edit export, output, site_column, register_file?.register)
   }
 
   layout = records.read_header(progress.header, site_column)
 
   var batch = Batch()
   prove every given: Export {
-    if is_given(given, export.name(), site_column) {
+    if is_given(given, export.name(), site_column, register_file) {
       is_ready(given, export, progress)
         and progress.header == given.header()
         and given.layout == layout
@@ -87,7 +94,9 @@ pub fn run(
 
   prove every target: Target { batch.bytes_for(target).is_empty() }
   prove every given: Export {
-    if is_given(given, export.name(), site_column) { is_on_track(given, export, batch, progress) }
+    if is_given(given, export.name(), site_column, register_file) {
+      is_on_track(given, export, batch, progress)
+    }
   }
 
   start = progress
@@ -264,17 +273,26 @@ fn finish(
   progress.counts
 }
 
-fn begin(edit export: Feed, output: Output, site_column: Str) -> Checkpoint {
+fn begin(
+  edit export: Feed,
+  output: Output,
+  site_column: Str,
+  take register: Register?,
+) -> Checkpoint {
   proved require export.is_unread()
   claim export.name() == (old export).name()
   claim before Output.save(_, saved) {
     every given: Export {
-      if (old export).holds(given.contents) { given.is_accurate(saved) }
+      if (old export).holds(given.contents) and given.register == old register {
+        given.is_accurate(saved)
+      }
     }
   }
 
   claim every given: Export {
-    if succeeds and export.holds(given.contents) { is_ready(given, export, result) }
+    if succeeds and export.holds(given.contents) and given.register == old register {
+      is_ready(given, export, result)
+    }
   }
 
   claim if succeeds {
@@ -296,6 +314,7 @@ fn begin(edit export: Feed, output: Output, site_column: Str) -> Checkpoint {
     whole,
     counts: Counts {},
     files: Map(),
+    register,
   }
 
   output.begin(first)
@@ -306,6 +325,7 @@ fn resume(
   edit export: Feed,
   output: Output,
   site_column: Str,
+  register_file: RegisterFile?,
   take saved: Checkpoint,
 ) -> Checkpoint {
   proved require export.is_unread()
@@ -341,6 +361,8 @@ fn resume(
   }
 
   if export.stat is some(file) and output.owns(file) { fail Refusal.export_in_output }
+  if register_file is some(file) and output.owns(file.stat) { fail Refusal.register_in_output }
+  compare_registers(saved.register, register_file?.register)
   export.catch_up(saved)
   was_whole_known = saved.whole is not none
   if saved.whole is some(whole) {
@@ -361,6 +383,15 @@ fn resume(
   saved
 }
 
+fn compare_registers(remembered: Register?, given: Register?) {
+  claim succeeds == (remembered == given)
+
+  if remembered == given { return }
+  if remembered is none { fail Refusal.register_added }
+  if given is none { fail Refusal.register_dropped }
+  fail Refusal.register_changed
+}
+
 // Moves a record from the export to the batch, or returns false if no whole one is pending.
 fn sort_next_record(
   edit export: Feed,
@@ -376,11 +407,16 @@ fn sort_next_record(
     result
       and export.position() == (old export).position() + record.bytes.size
       and (old export).pending() == record.bytes + export.pending()
-      and is_counted(record, layout, old progress.counts, progress.counts)
+      and is_counted(record, layout, progress.register, old progress.counts, progress.counts)
       and every target: Target {
         batch.bytes_for(target)
-          == (old batch).bytes_for(target)
-            + expected.addition(record, layout, old progress.counts.lines + 1, target)
+          == (old batch).bytes_for(target) + expected.addition(
+            record,
+            layout,
+            progress.register,
+            old progress.counts.lines + 1,
+            target,
+          )
       }
   } else {
     not result
@@ -414,7 +450,7 @@ fn sort_next_record(
     )
   }
 
-  if batch.add(record, layout, progress.counts.lines + 1) is none {
+  if batch.add(record, layout, progress.register, progress.counts.lines + 1) is none {
     progress.counts.filed += 1
   } else {
     progress.counts.rejected += 1
@@ -462,8 +498,14 @@ fn commit(export: Feed, output: Output, edit batch: Batch, edit progress: Checkp
   output.commit(replace(edit batch, Batch()), edit progress)
 }
 
-spec fn is_counted(record: Record, layout: Layout, before: Counts, after: Counts) -> Bool {
-  rejected = if expected.reason_to_reject(record, layout) is none { 0 } else { 1 }
+spec fn is_counted(
+  record: Record,
+  layout: Layout,
+  register: Register?,
+  before: Counts,
+  after: Counts,
+) -> Bool {
+  rejected = if expected.reason_to_reject(record, layout, register) is none { 0 } else { 1 }
   after.lines == before.lines + record.line_count
     and after.rejected == before.rejected + rejected
     and after.filed == before.filed + 1 - rejected
@@ -501,8 +543,9 @@ spec fn began_on_track(
 
 // Returns true if `given` is the export that's being read, and any checkpoint that was loaded is
 // accurate for it.
-spec fn is_given(given: Export, name: Str, site_column: Str) -> Bool {
+spec fn is_given(given: Export, name: Str, site_column: Str, register_file: RegisterFile?) -> Bool {
   io.holds(name, given.contents)
+    and given.register == register_file?.register
     and (records.read_header(given.header(), site_column) returns layout and layout == given.layout)
     and every Output.load_checkpoint(_) returned loaded {
       if loaded is some(saved) { given.is_accurate(saved) }

@@ -1,0 +1,111 @@
+// These tests run the real main with a register.
+import server/scenarios { read_file, run_command, write_file }
+import ./main as program
+import ./helpers { Files, all_files, expect_refusal, failure, split_files }
+
+const export = "ring,site\nR1,FAIR\nR2,fair \nR3,KILN\nR4,zz9\nR5,\" SPURN\"\nR6,../x\nR7,\n"
+  + "R8,Q1\nR9,ZZ9 \nR10,NEW,4\n"
+
+const scheme = "code,name,now\nFAIR,Fair Isle,\nSpurn,\"Spurn, the Point\",\nKILN,Kilnsea,SP1\n"
+  + "SP1,Spurn Warren,spurn\nBARD,Bardsey,\n"
+
+const rejects = """
+  line,reason,record
+  5,unknown site code,"R4,zz9"
+  7,unsafe site code,"R6,../x"
+  8,missing site code,"R7,"
+  9,unknown site code,"R8,Q1"
+  10,unknown site code,"R9,ZZ9 "
+  11,wrong number of cells,"R10,NEW,4"
+
+  """
+
+const finished_files: Files = [
+  ("out/rejects.csv", rejects),
+  ("out/sites/FAIR.csv", "ring,site\nR1,FAIR\nR2,fair \n"),
+  ("out/sites/Spurn.csv", "ring,site\nR3,KILN\nR5,\" SPURN\"\n"),
+]
+
+const totals = "4 records filed, 6 rejected\n"
+const from_file = "in out --register reg"
+const from_pipe = "- out --register reg"
+
+fn with_tool(scene: fn()) {
+  scenarios.run(program.main, autostart: false, files: [("in", export), ("reg", scheme)], scene)
+}
+
+test "a record goes to its current site, under whichever code" with scenarios {
+  with_tool(() => {
+    expect run_command(each(from_file, from_pipe), input: export).stdout == totals
+    expect split_files() == finished_files
+  })
+}
+
+test "a bad register exits with 2, before the folder is made or touched" with scenarios {
+  with_tool(() => {
+    is_resume = each(false, true)
+    if is_resume { expect run_command(from_file).exit_code == 0 }
+    (text, message) = each(
+      ("code,now\nFAIR,\nA1,B1\nB1,a1\n", "line 3 of the register is part of a loop of old codes"),
+      ("code\nFAIR\nBARD\nfair\n", "line 4 of the register has a repeated code"),
+      ("site\nFAIR\n", "the register's header has no column named \"code\""),
+      ("code\n", "the register has no rows"),
+    )
+    write_file("reg", text)
+    before = all_files()
+    expect run_command(from_file) == failure(2, message)
+    expect run_command("in out --register nowhere")
+      == failure(2, "can't read the register: \"nowhere\": no such file or folder")
+    expect all_files() == before
+  })
+}
+
+test "a register that means the same resumes the split" with scenarios {
+  with_tool(() => {
+    expect run_command(from_pipe, input: export[..each(30, export.size)]).exit_code == 0
+    write_file(
+      "reg",
+      "\u{feff}Now,CODE\r\n,BARD\r\nSPURN,kiln\r\n\r\nSpurn,SP1\r\n,Spurn \r\n,\"FAIR\"",
+    )
+    expect run_command(from_file).stdout == totals
+    expect split_files() == finished_files
+  })
+}
+
+test "any change of meaning is refused, even one that no record has met" with scenarios {
+  with_tool(() => {
+    expect run_command(from_pipe, input: export[..each(15, export.size)]).exit_code == 0
+    changed = each(
+      scheme.replace("Kilnsea,SP1", "Kilnsea,FAIR"),
+      scheme.replace("Kilnsea,SP1", "Kilnsea,"),
+      scheme.replace("KILN,Kilnsea,SP1\n", ""),
+      scheme.replace("BARD", "Bard"),
+      scheme.replace("Bardsey,", "Bardsey,FAIR"),
+      scheme.replace("BARD,Bardsey,\n", ""),
+      "{scheme}MORE,,\n",
+      "{scheme}MORE,,FAIR\n",
+    )
+    write_file("reg", changed)
+    expect_refusal(from_file, "", "won't resume: the register's sites or old codes have changed")
+  })
+}
+
+test "a register can't be added or dropped" with scenarios {
+  with_tool(() => {
+    (first, second, made) = each((from_file, "in out", "with"), ("in out", from_file, "without"))
+    expect run_command(first).exit_code == 0
+    expect_refusal(second, "", "won't resume: the output folder was made {made} a register")
+  })
+}
+
+test "a register that's among the output files is refused" with scenarios {
+  with_tool(() => {
+    expect run_command(from_file).exit_code == 0
+    path = "out/sites/register.csv"
+    write_file(path, scheme)
+    expect_refusal("in out --register {path}", "", "the register can't be among the output files")
+
+    write_file("out/register.csv", scheme)
+    expect run_command("in out --register out/register.csv").stdout == totals
+  })
+}
