@@ -97,6 +97,16 @@ pub fn Batch.add(
   none
 }
 
+// Has each of these sites' files made when the batch is written, even if it has no records.
+pub fn Batch.include(edit self, codes: [sites.Code]) {
+  claim every code in codes { @has(:site(code)) }
+  claim every target: Target { @bytes_for(target) == (old self).bytes_for(target) }
+
+  for code in codes {
+    if not @by_site.has(code) { @by_site[code] = [] }
+  }
+}
+
 fn Batch.file(edit self, record: Record, site: sites.Code) {
   @by_site.get_or_insert(site, []).extend(record.bytes)
   @size += record.bytes.size

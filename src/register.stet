@@ -13,3 +13,11 @@ pub fn key_of(cell: [u8]) -> List<u8> { trimmed(cell).upper_ascii() }
 
 // Returns none if the code isn't listed.
 pub fn Register.site_of(self, cell: [u8]) -> read Code? { @site_by_code.get(key_of(cell)) }
+
+// Returns each current site once, in byte order.
+pub fn Register.current_sites(self) -> List<Code> {
+  var current = @site_by_code.values()
+  current.sort()
+  current.dedup()
+  current
+}

@@ -22,6 +22,7 @@ const rejects = """
 
 const finished_files: Files = [
   ("out/rejects.csv", rejects),
+  ("out/sites/BARD.csv", "ring,site\n"),
   ("out/sites/FAIR.csv", "ring,site\nR1,FAIR\nR2,fair \n"),
   ("out/sites/Spurn.csv", "ring,site\nR3,KILN\nR5,\" SPURN\"\n"),
 ]
@@ -107,5 +108,13 @@ test "a register that's among the output files is refused" with scenarios {
 
     write_file("out/register.csv", scheme)
     expect run_command("in out --register out/register.csv").stdout == totals
+  })
+}
+
+test "a quiet site's file is checked as any other is" with scenarios {
+  with_tool(() => {
+    expect run_command(from_file).exit_code == 0
+    write_file("out/sites/BARD.csv", "RING,SITE\n")
+    expect_refusal(from_file, "", "won't resume: sites/BARD.csv has been changed")
   })
 }

@@ -233,6 +233,8 @@ fn finish(
     }
   }
 
+  if progress.register is some(register) { batch.include(register.current_sites()) }
+
   prove export.pending().is_empty()
   prove every given: Export {
     if given.layout == layout and is_on_track(given, old export, old batch, old progress) {
