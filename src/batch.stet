@@ -2,8 +2,9 @@
 // open file is enough however the sites are interleaved.
 import ./expected
 import ./records { Layout, Record }
-import ./register { Register, trimmed }
+import ./register { Register, key_of, trimmed }
 import ./sites { Target }
+import ./tally { Tally }
 
 pub const rejects_header = "line,reason,record\n"
 
@@ -37,12 +38,14 @@ pub spec fn Batch.bytes_for(self, target: Target) -> [u8] {
 }
 
 // Adds the record to its site's bytes, or else to the rejects, in which case it returns the reason.
+// With a register, it tallies the site or the unknown code.
 pub fn Batch.add(
   edit self,
   record: Record,
   layout: Layout,
   register: Register?,
   line_number: Int,
+  edit tally: Tally,
 ) -> Reason? {
   // A record is filed just if it has a site and the header's width, and isn't the header.
   claim (result is none)
@@ -87,7 +90,12 @@ pub fn Batch.add(
 
   if register is some(listed) {
     if not sites.is_safe(trimmed(cell)) { return @reject(record, line_number, :unsafe_site) }
-    site = listed.site_of(cell) else return @reject(record, line_number, :unknown_site)
+    site = listed.site_of(cell) else {
+      tally.add_unknown(key_of(cell), line_number)
+      return @reject(record, line_number, :unknown_site)
+    }
+
+    tally.add_filed(site)
     @file(record, site)
   } else {
     site = sites.parse(cell) else return @reject(record, line_number, :unsafe_site)

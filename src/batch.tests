@@ -5,9 +5,9 @@ fn record(text: Str, site: Str) -> Record {
 }
 
 test "records are gathered by site, in order" {
-  var batch = Batch()
+  var batch = Batch(), tally = Tally {}
   for (text, site) in [("1,A\n", "A"), ("2,B\r\n", "B"), ("3,A\n", "A")] {
-    expect batch.add(record(text, site), layout, none, 2) is none
+    expect batch.add(record(text, site), layout, none, 2, edit tally) is none
   }
 
   expect batch.by_site["A"] == "1,A\n3,A\n".bytes and batch.by_site["B"] == "2,B\r\n".bytes
@@ -15,11 +15,11 @@ test "records are gathered by site, in order" {
 }
 
 test "a reject has its line, its reason and the record" {
-  var batch = Batch()
-  expect batch.add(record("1, \r\n", " "), layout, none, 2) == :missing_site
-  expect batch.add(record("2,\"../x\"\n", "../x"), layout, none, 3) == :unsafe_site
+  var batch = Batch(), tally = Tally {}
+  expect batch.add(record("1, \r\n", " "), layout, none, 2, edit tally) == :missing_site
+  expect batch.add(record("2,\"../x\"\n", "../x"), layout, none, 3, edit tally) == :unsafe_site
   unclosed = Record { bytes: "3,\"A", line_count: 1, cell_count: 0, site_cell: none }
-  expect batch.add(unclosed, layout, none, 9) == :unclosed_quote
+  expect batch.add(unclosed, layout, none, 9, edit tally) == :unclosed_quote
   expect batch.rejects.utf8_lossy() == """
     2,missing site code,"1, "
     3,unsafe site code,"2,""../x""\"

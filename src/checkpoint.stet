@@ -2,6 +2,7 @@
 import bytes { Bytes }
 import xxh
 import ./register { Register }
+import ./tally { Tally }
 import ./written { Written }
 
 // Identifies the first `size` bytes of an export.
@@ -22,6 +23,7 @@ pub data Checkpoint {
   counts: Counts,
   files: Files,
   register: Register? = none,
+  tally: Tally = Tally {},
 } where position <= seen.size
 
 pub Checkpoint is Bytes { is_saved = true }

@@ -4,13 +4,14 @@
 import cli
 import io
 import system
-import ./checkpoint { Counts }
+import ./checkpoint { Checkpoint }
 import ./feed
 import ./open_files
 import ./output
 import ./records
 import ./refusal { Refusal }
 import ./register_file
+import ./reports
 import ./rules
 import ./split
 
@@ -86,8 +87,10 @@ spec fn has_lowered_limit() -> Bool {
 
 spec fn has_met_expected_count() -> Bool {
   any cli.read<Options>(_, _, _, _, _) returned options {
-    any split.run(_, _, _, _, _, _) returned counts {
-      if options.expect_records is some(count) { counts.filed + counts.rejected == count }
+    any split.run(_, _, _, _, _, _) returned finished {
+      if options.expect_records is some(count) {
+        finished.counts.filed + finished.counts.rejected == count
+      }
     }
   }
 }
@@ -119,7 +122,7 @@ Options is cli.Cli {
   register as "--register FILE"
 }
 
-fn run(options: Options) -> Counts {
+fn run(options: Options) -> Checkpoint {
   open_files.lower_limit(options.max_open_files)
   register = options.register.map(file => register_file.load(file.path()))
   var export = feed.open(options.export.path())
@@ -145,7 +148,7 @@ fn main() -> u8 {
   claim if result == 0 { has_met_expected_count() or cli.read<Options> failed _ }
 
   options = cli.read<Options>("ringsplit") catch e { return cli.report(e) }
-  counts = run(options) catch failure {
+  finished = run(options) catch failure {
     return match failure {
       Refusal(refusal) => report(exit_refused, refusal.message())
       feed.Unreadable(unreadable) =>
@@ -166,8 +169,10 @@ fn main() -> u8 {
     }
   }
 
+  counts = finished.counts
   Console.print(
     "{counts.filed.with_noun("record", "records")} filed, {counts.rejected.with_commas()} rejected"
   )
+  if finished.register is some(register) { Console.print(reports.totals(register, finished.tally)) }
   0
 }

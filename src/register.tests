@@ -27,7 +27,7 @@ const finished_files: Files = [
   ("out/sites/Spurn.csv", "ring,site\nR3,KILN\nR5,\" SPURN\"\n"),
 ]
 
-const totals = "4 records filed, 6 rejected\n"
+const totals = "4 records filed, 6 rejected\n3 sites, 1 with no records, 2 unknown codes\n"
 const from_file = "in out --register reg"
 const from_pipe = "- out --register reg"
 
@@ -116,5 +116,15 @@ test "a quiet site's file is checked as any other is" with scenarios {
     expect run_command(from_file).exit_code == 0
     write_file("out/sites/BARD.csv", "RING,SITE\n")
     expect_refusal(from_file, "", "won't resume: sites/BARD.csv has been changed")
+  })
+}
+
+test "a code that was cut short isn't counted once the full export has come" with scenarios {
+  with_tool(() => {
+    write_file("reg", "code\nS123\nS9\n")
+    expect run_command(from_pipe, input: "ring,site\nR1,S123\nR2,s12").stdout
+      == "1 record filed, 1 rejected\n2 sites, 1 with no records, 1 unknown code\n"
+    expect run_command(from_pipe, input: "ring,site\nR1,S123\nR2,s123\nR3,S9\n").stdout
+      == "3 records filed, 0 rejected\n2 sites, 0 with no records, 0 unknown codes\n"
   })
 }

@@ -14,6 +14,7 @@ import ./sites { Target }
 pub data NoHeader {}
 pub data WrongCount { expected: Int, found: Int }
 
+// Returns the progress at the export's end. After a cut pipe, that's further than the saved one.
 pub fn run(
   edit export: Feed,
   output: Output,
@@ -21,7 +22,7 @@ pub fn run(
   register_file: RegisterFile?,
   checkpoint_bytes: Int,
   expected_records: Int?,
-) -> Counts {
+) -> Checkpoint {
   proved require export.is_unread()
 
   // Every byte that's appended is the byte that the finished file has in that place.
@@ -56,11 +57,13 @@ pub fn run(
   // Its totals count each of the export's records once, and meet any number that was expected.
   claim every given: Export {
     if succeeds and is_given(given, (old export).name(), site_column, register_file) {
-      given.is_totaled_by(result)
+      given.is_totaled_by(result.counts)
     }
   }
 
-  claim if succeeds and expected_records is some(count) { result.filed + result.rejected == count }
+  claim if succeeds and expected_records is some(count) {
+    result.counts.filed + result.counts.rejected == count
+  }
 
   // Once the whole export's fingerprint is known, every checkpoint has it, and it has to be met.
   claim before Output.save(_, saved) { agrees_with_known(saved.whole) }
@@ -173,7 +176,7 @@ fn finish(
   expected_records: Int?,
   take batch: Batch,
   take progress: Checkpoint,
-) -> Counts {
+) -> Checkpoint {
   proved require export.has_ended
   proved require progress.whole is none or progress.whole == export.seen()
   claim before Output.append(_, target, bytes, current) {
@@ -196,14 +199,17 @@ fn finish(
     if succeeds
         and given.layout == layout
         and is_on_track(given, old export, old batch, old progress) {
-      has_completed(given) and given.is_totaled_by(result)
+      has_completed(given) and given.is_totaled_by(result.counts)
     }
   }
 
   claim if succeeds { has_found_all_written() }
 
   // A wrong count fails, and what was read is never saved as the whole export.
-  claim if succeeds and expected_records is some(count) { result.filed + result.rejected == count }
+  claim if succeeds and expected_records is some(count) {
+    result.counts.filed + result.counts.rejected == count
+  }
+
   claim if fails WrongCount(_) {
     every Output.save(_, saved) returned _ { saved.whole == old progress.whole }
   }
@@ -272,7 +278,7 @@ fn finish(
     Log.line("ringsplit: the last line has no ending; if the pipe was cut short, run it again")
   }
 
-  progress.counts
+  progress
 }
 
 fn begin(
@@ -430,7 +436,12 @@ fn sort_next_record(
 
   claim export.name() == (old export).name() and export.has_ended == old export.has_ended
   claim export.seen() == (old export).seen()
-  claim identical(progress, Checkpoint { ..old progress, counts: progress.counts })
+  claim identical(progress, Checkpoint {
+    ..old progress,
+    counts: progress.counts,
+    tally: progress.tally,
+  })
+
   claim every given: Export {
     if given.layout == layout and is_on_track(given, old export, old batch, old progress) {
       is_on_track(given, export, batch, progress)
@@ -452,7 +463,8 @@ fn sort_next_record(
     )
   }
 
-  if batch.add(record, layout, progress.register, progress.counts.lines + 1) is none {
+  if batch.add(record, layout, progress.register, progress.counts.lines + 1, edit progress.tally)
+      is none {
     progress.counts.filed += 1
   } else {
     progress.counts.rejected += 1
