@@ -28,6 +28,8 @@ pub data Checkpoint {
 
 pub Checkpoint is Bytes { is_saved = true }
 
+pub fn Checkpoint.covers_whole_export(self) -> Bool { @whole?.size == @position }
+
 const checksum_bytes = 8
 
 // This seeds the checksum, so that a checkpoint's version is known before its body is read. Those

@@ -30,15 +30,19 @@ claim before io.Folder.remove(_, path, _) {
   any output.Output.load_checkpoint(_) returned some(saved) { not saved.files.has(path) }
 }
 
-claim before io.Folder.remove(_, path, _) { output.is_own_path(path) }
+claim before io.Folder.remove(_, path, _) { output.is_own_path(path) or is_report(path) }
 
 claim before output.Output.load_checkpoint(_) { not output.Output.load_checkpoint called }
 
 // A checkpoint is saved only with files that have been synced, and only where it's loaded
 // from.
 claim before output.Output.save(_, progress) { rules.are_synced(progress.files) }
-claim before io.Folder.save(_, path, _, _, durable) { path == "checkpoint" and durable }
-claim never uses io.Folder.save except [output.Output.save]
+
+claim before io.Folder.save(_, path, _, _, durable) {
+  (path == "checkpoint" or is_report(path)) and durable
+}
+
+claim never uses io.Folder.save except [output.Output.save, output.Output.save_reports]
 
 // Records are written only as a batch, and no file is made but the rejects and the site files.
 claim never uses io.File.write_at except [output.Output.append]
@@ -79,6 +83,11 @@ spec fn has_passed_checks() -> Bool {
   }
 }
 
+// Without a register, files with the reports' names aren't this program's.
+spec fn is_report(path: [u8]) -> Bool {
+  output.is_report_path(path) and register_file.load returned _
+}
+
 spec fn has_lowered_limit() -> Bool {
   any cli.read<Options>(_, _, _, _, _) returned options {
     open_files.lower_limit(options.max_open_files) returned _
@@ -105,11 +114,10 @@ type RecordCount = Int where it >= 0, "must be at least 0"
 // Splits a CSV export of ringing records into FOLDER/sites/CODE.csv and FOLDER/rejects.csv.
 // After a kill or a full disk, run it again with the same export to carry on.
 data Options {
-  export: cli.FileOrDash,      // the export, or - for standard input
-  folder: cli.File,            // where to write
+  export: cli.FileOrDash,  // the export, or - for standard input
+  folder: cli.File,  // where to write
   site_column: Text = "site",  // the heading of the column that has the site code
-  // a CSV of the sites: a column "code", and "now" for where an old code leads
-  register: cli.File?,
+  register: cli.File?,  // file by this CSV of sites, and write summary.csv and unknown.csv
   expect_records: RecordCount?,  // finish only if the export has N records, counting rejects
   checkpoint_bytes: Spacing = 64 << 20,  // save a checkpoint after each N bytes of output
   max_open_files: open_files.Limit = open_files.default_limit,  // lower the open-file limit to N
@@ -126,14 +134,23 @@ fn run(options: Options) -> Checkpoint {
   open_files.lower_limit(options.max_open_files)
   register = options.register.map(file => register_file.load(file.path()))
   var export = feed.open(options.export.path())
-  split.run(
+  folder = output.open(options.folder.path())
+  finished = split.run(
     edit export,
-    output.open(options.folder.path()),
+    folder,
     options.site_column,
     register,
     options.checkpoint_bytes,
     options.expect_records,
   )
+  if finished.register is some(listed) {
+    folder.save_reports(
+      reports.summary(listed, finished.tally, finished.files),
+      reports.unknown_codes(finished.tally),
+    )
+  }
+
+  finished
 }
 
 fn report(exit_code: u8, message: Str) -> u8 {

@@ -13,6 +13,8 @@ import ./written { Written, crc_after }
 const sites_folder = "sites"
 const rejects_file = "rejects.csv"
 const checkpoint_file = "checkpoint"
+const summary_file = "summary.csv"
+const unknown_file = "unknown.csv"
 
 pub type Output { folder: io.Folder, lock: io.Lock }
 
@@ -34,6 +36,14 @@ pub fn Output.owns(self, file: io.Stat) -> Bool {
   @find_files().any((_, stat) => stat.is_same_file(file))
 }
 
+pub fn Output.is_report(self, file: io.Stat) -> Bool {
+  for path in [summary_file, unknown_file] {
+    if @folder.stat(path) is some(stat) and stat.is_same_file(file) { return true }
+  }
+
+  false
+}
+
 // Returns none if no split has begun here.
 pub fn Output.load_checkpoint(self) -> Checkpoint? {
   claim if succeeds and result is some(loaded) {
@@ -52,7 +62,9 @@ pub fn Output.load_checkpoint(self) -> Checkpoint? {
 // Takes the folder for a new split, unless it has files that this would overwrite. The checkpoint
 // is saved first, so files that have none beside them are never this program's.
 pub fn Output.begin(self, first: Checkpoint) {
-  for path in [sites_folder, rejects_file] {
+  var paths: List<Text> = [sites_folder, rejects_file]
+  if first.register is not none { paths += [summary_file, unknown_file] }
+  for path in paths {
     if @folder.exists(path) { fail Refusal.foreign_file(@folder.name_of(path)) }
   }
 
@@ -61,11 +73,14 @@ pub fn Output.begin(self, first: Checkpoint) {
 }
 
 // Takes the files back to the sizes that a checkpoint remembers, and removes those that it doesn't.
-pub fn Output.roll_back(self, remembered: Files) {
+pub fn Output.roll_back(self, remembered: Files, withdraws_reports: Bool) {
   // Every file has passed its check before any is cut or removed.
   claim before io.File.resize(_, _) { has_checked(remembered) }
   claim before io.Folder.remove(_, path, _) { has_checked(remembered) and not remembered.has(path) }
-  claim before io.Folder.remove(_, path, _) { is_own_path(path) }
+  claim before io.Folder.remove(_, path, _) {
+    is_own_path(path) or (withdraws_reports and is_report_path(path))
+  }
+
   claim before io.File.resize(file, size) { is_remembered_size(remembered, file, size) }
   claim if succeeds { has_checked(remembered) }
 
@@ -95,6 +110,8 @@ pub fn Output.roll_back(self, remembered: Files) {
   files = @find_files()
   plan = rollback.plan(remembered, sizes_of(files))
   for path, kept in remembered { @check_contents(path, kept) }
+
+  if withdraws_reports { @withdraw_reports() }
 
   for index, path in plan.removals {
     invariant every removed in plan.removals[..index] { io.Folder.remove(path: removed) returned _ }
@@ -177,7 +194,7 @@ fn sizes_of(files: Map<Text, io.Stat>) -> Sizes {
   sizes
 }
 
-// Lists only the files that this program could have made.
+// Lists only the files that this program could have made for records.
 fn Output.find_files(self) -> Map<Text, io.Stat> {
   claim if succeeds {
     every path, stat in result { stat.kind is :file and is_own_path(path) }
@@ -211,6 +228,10 @@ pub spec fn is_own_path(path: [u8]) -> Bool {
     or (path.strip_prefix("sites/") is some(name)
       and name.strip_suffix(".csv") is some(code)
       and sites.is_safe(code))
+}
+
+pub spec fn is_report_path(path: [u8]) -> Bool {
+  path == "summary.csv".bytes or path == "unknown.csv".bytes
 }
 
 spec fn is_found(found: Map<Text, io.Stat>, entry: io.Entry) -> Bool {
@@ -304,13 +325,28 @@ pub spec fn has_found(written: Files) -> Bool {
 
 // Atomically replaces the checkpoint. The files that it covers have to be synced already.
 pub fn Output.save(self, progress: Checkpoint) {
-  claim before io.Folder.save(_, _, data, _, _) { data == checkpoint.encode(progress) }
+  claim before io.Folder.save(_, path, data, _, _) {
+    path == "checkpoint" and data == checkpoint.encode(progress)
+  }
+
   claim if succeeds { io.Folder.save returned _ }
 
   @folder.save(checkpoint_file, checkpoint.encode(progress))
 }
 
-fn path_of(target: Target) -> Text {
+// The summary vouches for the whole folder, so it's the last to come and the first to go. Each of
+// these steps is durable before the next.
+pub fn Output.save_reports(self, summary: [u8], unknown_codes: [u8]) {
+  @folder.save(unknown_file, unknown_codes)
+  @folder.save(summary_file, summary)
+}
+
+fn Output.withdraw_reports(self) {
+  @folder.remove(summary_file)
+  @folder.remove(unknown_file)
+}
+
+pub fn path_of(target: Target) -> Text {
   claim result == expected.path(target)
 
   match target {

@@ -1,5 +1,5 @@
 // These tests run the real main with a register.
-import server/scenarios { read_file, run_command, write_file }
+import server/scenarios { read_file, remove_file, run_command, start_command, wait, write_file }
 import ./main as program
 import ./helpers { Files, all_files, expect_refusal, failure, split_files }
 
@@ -25,7 +25,11 @@ const finished_files: Files = [
   ("out/sites/BARD.csv", "ring,site\n"),
   ("out/sites/FAIR.csv", "ring,site\nR1,FAIR\nR2,fair \n"),
   ("out/sites/Spurn.csv", "ring,site\nR3,KILN\nR5,\" SPURN\"\n"),
+  ("out/summary.csv", "site,records,bytes\nBARD,0,10\nFAIR,2,27\nSpurn,2,30\n"),
+  ("out/unknown.csv", "code,records,first_line\nZZ9,2,5\nQ1,1,9\n"),
 ]
+
+const reports: List<Text> = ["out/summary.csv", "out/unknown.csv"]
 
 const totals = "4 records filed, 6 rejected\n3 sites, 1 with no records, 2 unknown codes\n"
 const from_file = "in out --register reg"
@@ -102,7 +106,7 @@ test "a register can't be added or dropped" with scenarios {
 test "a register that's among the output files is refused" with scenarios {
   with_tool(() => {
     expect run_command(from_file).exit_code == 0
-    path = "out/sites/register.csv"
+    path = each("out/sites/register.csv", "out/summary.csv", "out/unknown.csv")
     write_file(path, scheme)
     expect_refusal("in out --register {path}", "", "the register can't be among the output files")
 
@@ -126,5 +130,91 @@ test "a code that was cut short isn't counted once the full export has come" wit
       == "1 record filed, 1 rejected\n2 sites, 1 with no records, 1 unknown code\n"
     expect run_command(from_pipe, input: "ring,site\nR1,S123\nR2,s123\nR3,S9\n").stdout
       == "3 records filed, 0 rejected\n2 sites, 0 with no records, 0 unknown codes\n"
+  })
+}
+
+fn has_no_reports() -> Bool { reports.all(path => read_file(path) is none) }
+
+test "the reports wait for the expected count, and then a wrong one leaves them" with scenarios {
+  with_tool(() => {
+    command = each(from_file, from_pipe)
+    expect run_command("{command} --expect-records 11", input: export)
+      == failure(2, "wrong number of records: expected 11, found 10")
+    expect has_no_reports()
+
+    expect run_command("{command} --expect-records 10", input: export).stdout == totals
+    expect run_command("{command} --expect-records 11", input: export).exit_code == 2
+    expect split_files() == finished_files
+  })
+}
+
+test "the reports are gone while a longer export carries on after a cut pipe" with scenarios {
+  with_tool(() => {
+    expect run_command(from_pipe, input: export[..32]).exit_code == 0
+    expect read_file("out/unknown.csv") == "code,records,first_line\nKI,1,4\n"
+
+    run = start_command(from_pipe)
+    run.type_text(export)
+    wait(1s)
+    expect has_no_reports()
+
+    run.close_input()
+    expect run.wait_for_exit(1m) == 0
+    expect split_files() == finished_files
+  })
+}
+
+test "a cut pipe's reports don't outlast a count that shows it was cut" with scenarios {
+  with_tool(() => {
+    expect run_command(from_pipe, input: export[..32]).exit_code == 0
+    counted = run_command("{from_pipe} --expect-records 10", input: export[..each(32, 35)])
+    expect counted.exit_code == 2 and has_no_reports()
+  })
+}
+
+test "a refused resume leaves the reports alone" with scenarios {
+  with_tool(() => {
+    expect run_command(from_pipe, input: export[..each(32, export.size)]).exit_code == 0
+    (path, text) = each(
+      ("in", export.replace("R1,", "R0,")),
+      ("reg", "code\nFAIR\n"),
+      ("out/sites/FAIR.csv", "ring,site\n"),
+      ("out/sites/FAIR.csv", "ring,site\nR0,FAIR\nR2,fair \n"),
+    )
+    write_file(path, text)
+    before = all_files()
+    expect run_command(from_file).exit_code == 1
+    expect all_files() == before
+  })
+}
+
+test "running it again restores a report that was edited or deleted" with scenarios {
+  with_tool(() => {
+    expect run_command(from_file).exit_code == 0
+    path = each(reports)
+    if each(false, true) { remove_file(path) } else { write_file(path, "edited\n") }
+    expect run_command(from_file).stdout == totals
+    expect split_files() == finished_files
+  })
+}
+
+test "someone else's report is refused with a register, and left alone without one" with scenarios {
+  with_tool(() => {
+    path = each(reports)
+    write_file(path, export)
+    expect_refusal(from_file, "", "{path} is already there, so use another output folder")
+
+    expect run_command("- out", input: export[..32]).exit_code == 0
+    expect run_command("{path} out").exit_code == 0
+    expect read_file(path) == export
+  })
+}
+
+test "an export that's in a report's place is refused" with scenarios {
+  with_tool(() => {
+    expect run_command(from_file).exit_code == 0
+    path = each(reports)
+    write_file(path, export)
+    expect_refusal("{path} out --register reg", "", "the export can't be among the site files")
   })
 }

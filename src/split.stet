@@ -368,8 +368,11 @@ fn resume(
     identical(result, Checkpoint { ..old saved, whole: result.whole })
   }
 
-  if export.stat is some(file) and output.owns(file) { fail Refusal.export_in_output }
-  if register_file is some(file) and output.owns(file.stat) { fail Refusal.register_in_output }
+  if export.stat is some(file) and is_output(file, output, saved) { fail Refusal.export_in_output }
+  if register_file is some(file) and is_output(file.stat, output, saved) {
+    fail Refusal.register_in_output
+  }
+
   compare_registers(saved.register, register_file?.register)
   export.catch_up(saved)
   was_whole_known = saved.whole is not none
@@ -383,12 +386,18 @@ fn resume(
     fail Refusal.other_site_column
   }
 
-  output.roll_back(saved.files)
+  // Reports stay true only if there's no record to take back or to add.
+  withdraws_reports = saved.register is not none and not saved.covers_whole_export()
+  output.roll_back(saved.files, withdraws_reports)
 
   // This run may stop before its first batch is saved, and the next one still has to know the file.
   if not was_whole_known and saved.whole is not none { output.save(saved) }
   Log.line("ringsplit: resuming after line {saved.counts.lines}")
   saved
+}
+
+fn is_output(file: io.Stat, output: Output, saved: Checkpoint) -> Bool {
+  output.owns(file) or (saved.register is not none and output.is_report(file))
 }
 
 fn compare_registers(remembered: Register?, given: Register?) {
