@@ -1,5 +1,10 @@
 // These tests run the real main with a register.
-import server/scenarios { read_file, remove_file, run_command, start_command, wait, write_file }
+import tasks
+import server/scenarios {
+  main_host, power_loss, read_file, read_file_bytes, remove_file, run_command, start_command, wait,
+  write_file,
+}
+import ./checkpoint
 import ./main as program
 import ./helpers { Files, all_files, expect_refusal, failure, split_files }
 
@@ -216,5 +221,159 @@ test "an export that's in a report's place is refused" with scenarios {
     path = each(reports)
     write_file(path, export)
     expect_refusal("{path} out --register reg", "", "the export can't be among the site files")
+  })
+}
+
+// Ways to fill the site cell, and what `scheme` makes of each.
+table Cell        | text: Str    | site: Str | reason: Str             | unknown: Str {
+  current         | "FAIR"       | "FAIR"    | ""                      | ""
+  padded          | "\t bard "   | "BARD"    | ""                      | ""
+  quoted          | "\" SPURN\"" | "Spurn"   | ""                      | ""
+  renamed         | "Sp1"        | "Spurn"   | ""                      | ""
+  renamed_twice   | "kiln"       | "Spurn"   | ""                      | ""
+  blank           | " "          | ""        | "missing site code"     | ""
+  wide            | "ZZ9,x"      | ""        | "wrong number of cells" | ""
+  spaced          | "FA IR"      | ""        | "unsafe site code"      | ""
+  form_feed       | "FAIR\u{c}"  | ""        | "unsafe site code"      | ""
+  unlisted        | "ZZ9"        | ""        | "unknown site code"     | "ZZ9"
+  unlisted_padded | " zz9"       | ""        | "unknown site code"     | "ZZ9"
+  prefix          | "Fai"        | ""        | "unknown site code"     | "FAI"
+}
+
+data Row { cell: Cell, has_two_lines: Bool }
+
+// A row of the wrong width that has a quoted line break is read as two records.
+fn Row.is_torn(self) -> Bool { @cell is :wide and @has_two_lines }
+
+// Returns the export for these rows, and the files that it should give.
+fn model(rows: [Row]) -> (Text, Files) {
+  header = "site,note\n"
+  current = ["BARD", "FAIR", "Spurn"]
+  var text: Text = header, files = Map<Text, Text>(), first_lines = Map<Text, Int>()
+  files["out/rejects.csv"] = "line,reason,record\n"
+  for site in current { files["out/sites/{site}.csv"] = header }
+  for index, row in rows {
+    line = text.count("\n") + 1
+    record = "{row.cell.text},\"{index}{if row.has_two_lines { "\nx" } else { "" }}\""
+    text.add("{record}\n")
+    if row.cell.reason.is_empty() {
+      files["out/sites/{row.cell.site}.csv"].add("{record}\n")
+    } else if row.is_torn() {
+      files["out/rejects.csv"].add("{line},unclosed quote,\"ZZ9,x,\"\"{index}\"\n")
+      files["out/rejects.csv"].add("{line + 1},wrong number of cells,\"x\"\"\"\n")
+    } else {
+      files["out/rejects.csv"].add("{line},{row.cell.reason},\"{record.replace("\"", "\"\"")}\"\n")
+    }
+
+    if not row.cell.unknown.is_empty() { _ = first_lines.get_or_insert(row.cell.unknown, line) }
+  }
+
+  files["out/summary.csv"] = "site,records,bytes\n"
+  for site in current {
+    size = files["out/sites/{site}.csv"].size
+    files["out/summary.csv"].add("{site},{rows.count(row => row.cell.site == site)},{size}\n")
+  }
+
+  files["out/unknown.csv"] = "code,records,first_line\n"
+  for count in reverse 1..rows.size + 1 {
+    for code in ["FAI", "ZZ9"] {
+      if rows.count(row => row.cell.unknown == code) == count {
+        files["out/unknown.csv"].add("{code},{count},{first_lines[code]}\n")
+      }
+    }
+  }
+
+  (text, files.map((path, contents) => (path, contents)).sorted())
+}
+
+fn has_last_checkpoint() -> Bool {
+  checkpoint.decode(read_file_bytes("out/checkpoint") else []) is some(saved)
+    and saved.whole is not none
+}
+
+test "matches a simple model, even after a cut pipe or a full disk" (
+  rows: List<Row>,
+  spacing: u8,
+  lost: u8,
+  room: u16,
+) with scenarios {
+  (text, expected) = model(rows)
+  count = rows.size + rows.count(row => row.is_torn())
+  with_tool(() => {
+    main_host().edit_disk(disk => disk.free_bytes = Int(room) % 2000)
+    sent = text[..text.size - Int(lost) % (text.size - "site,note".size)]
+    first = run_command(
+      "{from_pipe} --checkpoint-bytes {Int(spacing) + 1} --expect-records {count}",
+      input: sent,
+    )
+    expect (first.exit_code == 0) == (read_file("out/summary.csv") is not none)
+
+    main_host().edit_disk(disk => disk.free_bytes = 1_000_000)
+    write_file("in", text)
+
+    // A cut at a line break in the last record leaves the count right, so it passes for the whole.
+    if rows.last() is some(last)
+        and not last.is_torn()
+        and text == "{sent}x\"\n"
+        and has_last_checkpoint() {
+      expect run_command(from_file).exit_code == 1
+      return
+    }
+
+    expect run_command(from_file).exit_code == 0
+    expect split_files() == expected
+  })
+}
+
+// Fails unless each report is one of these finished splits', and a summary comes with all its
+// files.
+fn expect_true_reports(splits: [Files]) {
+  if read_file("out/summary.csv") is not none { expect splits.has(split_files()) }
+  if read_file("out/unknown.csv") is some(text) {
+    expect splits.any(files => files.has(("out/unknown.csv", text)))
+  }
+}
+
+// Runs the command twice under faults, so that the recovery is interrupted too.
+fn check_recovery(command: Str) {
+  splits = [split_files(), finished_files]
+  is_finished = simulate(() => {
+    _ = run_command(command, input: export)
+    expect_true_reports(splits)
+    run_command(command, input: export).exit_code == 0
+  })
+
+  expect_true_reports(splits)
+  power_loss()
+  expect_true_reports(splits)
+
+  if not is_finished { expect run_command(command, input: export).stdout == totals }
+  power_loss()
+  expect all_files().filter(((path, _)) => path.starts_with("out/") and path != "out/checkpoint")
+    == finished_files
+}
+
+test "whatever fails, a summary is true, and the split ends as an uninterrupted one does"
+    with scenarios {
+  with_tool(() => check_recovery("{from_file} --checkpoint-bytes 60"))
+}
+
+test "whatever fails after a cut pipe, its summary never outlasts its files" with scenarios {
+  with_tool(() => {
+    expect run_command(from_pipe, input: export[..32]).exit_code == 0
+    check_recovery(from_pipe)
+  })
+}
+
+test "of two runs at once with different registers, one has the folder" with scenarios {
+  with_tool(() => {
+    write_file("other", scheme.replace("Kilnsea,SP1", "Kilnsea,FAIR"))
+    commands: List<Text> = [from_file, "in out --register other"]
+    codes =
+      simulate(only: [], () => tasks.map_index(2, index => run_command(commands[index]).exit_code))
+    expect codes.sorted() == [0, 1]
+    expect read_file("out/summary.csv")
+      == "site,records,bytes\nBARD,0,10\n"
+        + if codes[0] == 0 { "FAIR,2,27\nSpurn,2,30\n" } else { "FAIR,3,35\nSpurn,1,22\n" }
   })
 }
