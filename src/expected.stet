@@ -205,7 +205,7 @@ pub spec fn Export.continues_with(self, progress: Checkpoint, target: Target, by
 
 pub spec fn Export.is_described_by(self, progress: Checkpoint) -> Bool {
   progress.header == @header()
-    and progress.register == @register
+    and identical(progress.register, @register)
     and if progress.whole is some(whole) { is_fingerprint_of(whole, @contents) }
 }
 

@@ -27,7 +27,8 @@ claim before io.File.resize(file, size) {
 }
 
 claim before io.Folder.remove(_, path, _) {
-  any output.Output.load_checkpoint(_) returned some(saved) { not saved.files.has(path) }
+  is_report(path)
+    or any output.Output.load_checkpoint(_) returned some(saved) { not saved.files.has(path) }
 }
 
 claim before io.Folder.remove(_, path, _) { output.is_own_path(path) or is_report(path) }

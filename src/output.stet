@@ -76,9 +76,9 @@ pub fn Output.begin(self, first: Checkpoint) {
 pub fn Output.roll_back(self, remembered: Files, withdraws_reports: Bool) {
   // Every file has passed its check before any is cut or removed.
   claim before io.File.resize(_, _) { has_checked(remembered) }
-  claim before io.Folder.remove(_, path, _) { has_checked(remembered) and not remembered.has(path) }
+  claim before io.Folder.remove(_, _, _) { has_checked(remembered) }
   claim before io.Folder.remove(_, path, _) {
-    is_own_path(path) or (withdraws_reports and is_report_path(path))
+    (is_own_path(path) and not remembered.has(path)) or (withdraws_reports and is_report_path(path))
   }
 
   claim before io.File.resize(file, size) { is_remembered_size(remembered, file, size) }

@@ -291,18 +291,19 @@ fn begin(
   claim export.name() == (old export).name()
   claim before Output.save(_, saved) {
     every given: Export {
-      if (old export).holds(given.contents) and given.register == old register {
+      if (old export).holds(given.contents) and identical(given.register, old register) {
         given.is_accurate(saved)
       }
     }
   }
 
   claim every given: Export {
-    if succeeds and export.holds(given.contents) and given.register == old register {
+    if succeeds and export.holds(given.contents) and identical(given.register, old register) {
       is_ready(given, export, result)
     }
   }
 
+  claim before Output.save(_, saved) { agrees_with_known(saved.whole) }
   claim if succeeds {
     Feed.survey called and agrees_with_known(result.whole) and has_saved(result)
   }
@@ -565,13 +566,16 @@ spec fn began_on_track(
 }
 
 // Returns true if `given` is the export that's being read, and any checkpoint that was loaded is
-// accurate for it.
+// accurate for it. Its register is that checkpoint's, or else the one in `register_file`.
 spec fn is_given(given: Export, name: Str, site_column: Str, register_file: RegisterFile?) -> Bool {
   io.holds(name, given.contents)
-    and given.register == register_file?.register
     and (records.read_header(given.header(), site_column) returns layout and layout == given.layout)
     and every Output.load_checkpoint(_) returned loaded {
-      if loaded is some(saved) { given.is_accurate(saved) }
+      if loaded is some(saved) {
+        given.is_accurate(saved)
+      } else {
+        identical(given.register, register_file?.register)
+      }
     }
 }
 
