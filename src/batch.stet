@@ -81,6 +81,30 @@ pub fn Batch.add(
     == old @size
       + if result is none { record.bytes.size } else { @rejects.size - old @rejects.size }
 
+  // The tally gains one for the site that got the record, or for its unknown code, and nothing
+  // else.
+  claim every code: sites.Code {
+    tally.records_of(code)
+      == (old tally).records_of(code)
+        + if register is not none
+            and result is none
+            and expected.belongs_to(record, register, code) {
+              1
+            } else {
+              0
+            }
+  }
+
+  claim every key: List<u8> {
+    if result == :unknown_site and record.site_cell is some(cell) and key == key_of(cell) {
+      tally.unknown.get(key) is some(entry)
+        and entry.records == ((old tally).unknown.get(key)?.records else 0) + 1
+        and entry.first_line == ((old tally).unknown.get(key)?.first_line else line_number)
+    } else {
+      tally.unknown.get(key) == (old tally).unknown.get(key)
+    }
+  }
+
   cell = record.site_cell else return @reject(record, line_number, :unclosed_quote)
   if layout.is_header(record) { return @reject(record, line_number, :repeated_header) }
   if cell.trim().is_empty() { return @reject(record, line_number, :missing_site) }

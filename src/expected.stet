@@ -79,6 +79,18 @@ pub proof fn site_gets_only_rows_that_fit(
     or record.cell_count == layout.cell_count
 }
 
+// However a record spells its code, it never goes to a false site.
+pub proof fn only_current_sites_get_records(
+  record: Record,
+  layout: Layout,
+  register: Register,
+  line_number: Int,
+  code: sites.Code,
+) {
+  claim addition(record, layout, register, line_number, :site(code)).is_empty()
+    or register.current_sites().has(code)
+}
+
 pub spec fn reason_to_reject(record: Record, layout: Layout, register: Register?) -> [u8]? {
   cell = record.site_cell else return "unclosed quote".bytes
   if layout.is_header(record) { return "repeated header".bytes }

@@ -10,7 +10,7 @@ import ./open_files
 import ./output
 import ./records
 import ./refusal { Refusal }
-import ./register_file
+import ./register_file { RegisterFile }
 import ./reports
 import ./rules
 import ./split
@@ -55,6 +55,13 @@ claim before io.Folder.open_to_write(_, _, create, _, _) { not create }
 claim never uses output.Output.write except [split.run]
 claim never uses output.Output.save except [split.run]
 claim before split.run(_, _, _, _, _, _) { not split.run called }
+
+// Nothing is added to a folder under any register but the one that was given.
+claim before output.Output.write(_, _, progress) { rules.has_given_register(progress) }
+claim before output.Output.save(_, progress) { rules.has_given_register(progress) }
+
+// The reports are saved only once the split has finished, with any expected count met.
+claim before output.Output.save_reports(_, _, _) { has_met_expected_count() }
 
 // The open-file limit is lowered before any file is opened.
 claim before feed.open(_) { has_lowered_limit() }
@@ -133,7 +140,12 @@ Options is cli.Cli {
 
 fn run(options: Options) -> Checkpoint {
   open_files.lower_limit(options.max_open_files)
-  register = options.register.map(file => register_file.load(file.path()))
+  register: RegisterFile? = if options.register is some(file) {
+    register_file.load(file.path())
+  } else {
+    none
+  }
+
   var export = feed.open(options.export.path())
   folder = output.open(options.folder.path())
   finished = split.run(
@@ -164,6 +176,11 @@ fn main() -> u8 {
 
   // And only with the number of records that it was told to expect.
   claim if result == 0 { has_met_expected_count() or cli.read<Options> failed _ }
+
+  // With a register, it has saved the reports too.
+  claim if result == 0 {
+    after register_file.load(_) returned _ { output.Output.save_reports returned _ }
+  }
 
   options = cli.read<Options>("ringsplit") catch e { return cli.report(e) }
   finished = run(options) catch failure {

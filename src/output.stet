@@ -98,6 +98,14 @@ pub fn Output.roll_back(self, remembered: Files, withdraws_reports: Bool) {
     }
   }
 
+  // Reports that are to go have gone before any other file is touched.
+  claim before io.File.resize(_, _) { not withdraws_reports or has_withdrawn_reports() }
+  claim before io.Folder.remove(_, path, _) {
+    not withdraws_reports or is_report_path(path) or has_withdrawn_reports()
+  }
+
+  claim if succeeds and withdraws_reports { has_withdrawn_reports() }
+
   // The cuts and the removals are then made durable.
   claim before Output.cut(_, _, _) { not io.Folder.sync_all called }
   claim before io.Folder.remove(_, _, _) { not io.Folder.sync_all called }
@@ -258,6 +266,8 @@ pub fn Output.write(self, batch: Batch, edit progress: Checkpoint) {
     }
   }
 
+  claim if succeeds { has_files_for(progress.files, batch) }
+
   // Nothing else is written.
   claim before Output.append(_, target, bytes, current) {
     bytes == batch.bytes_for(target)
@@ -337,13 +347,31 @@ pub fn Output.save(self, progress: Checkpoint) {
 // The summary vouches for the whole folder, so it's the last to come and the first to go. Each of
 // these steps is durable before the next.
 pub fn Output.save_reports(self, summary: [u8], unknown_codes: [u8]) {
+  claim before io.Folder.save(_, path, _, _, _) {
+    path == "unknown.csv" or has_saved_file("unknown.csv", unknown_codes)
+  }
+
+  claim if succeeds { has_saved_file("summary.csv", summary) }
+
   @folder.save(unknown_file, unknown_codes)
   @folder.save(summary_file, summary)
 }
 
 fn Output.withdraw_reports(self) {
+  claim before io.Folder.remove(_, path, _) { path == "summary.csv" or has_removed("summary.csv") }
+
   @folder.remove(summary_file)
   @folder.remove(unknown_file)
+}
+
+pub spec fn has_withdrawn_reports() -> Bool {
+  has_removed("summary.csv") and has_removed("unknown.csv")
+}
+
+spec fn has_removed(name: Str) -> Bool { io.Folder.remove(path: name, durable: true) returned _ }
+
+spec fn has_saved_file(name: Str, contents: [u8]) -> Bool {
+  io.Folder.save(path: name, data: contents, durable: true) returned _
 }
 
 pub fn path_of(target: Target) -> Text {
@@ -371,6 +399,13 @@ pub spec fn has_grown(before: Checkpoint, after: Checkpoint, batch: Batch) -> Bo
     expected.end_of(after, target) == expected.end_of(before, target) + batch.bytes_for(target).size
       and expected.crc_of(after, target)
         == crc_after(expected.crc_of(before, target), batch.bytes_for(target))
+  }
+}
+
+pub spec fn has_files_for(files: Files, batch: Batch) -> Bool {
+  opaque
+  every target: Target {
+    if batch.has(target) { files.has(expected.path(target)) }
   }
 }
 

@@ -1,10 +1,20 @@
-// What the scheme's register of sites means. Two registers mean the same just if they're equal.
+// What the scheme's register of sites means.
 import ./sites { Code }
 
 const padding = ascii_set(" \t")
 
 // Each code that's listed, old or current, in capitals, and the current site that it belongs to.
 pub data Register { site_by_code: Map<List<u8>, Code> }
+
+// The order of the codes doesn't count.
+pub spec fn mean_the_same(a: Register?, b: Register?) -> Bool {
+  opaque
+
+  claim if identical(a, b) { result }
+  claim if result { (a is none) == (b is none) }
+
+  a == b
+}
 
 pub fn trimmed(cell: [u8]) -> [u8] { cell.trim_chars(padding) }
 
@@ -16,6 +26,10 @@ pub fn Register.site_of(self, cell: [u8]) -> read Code? { @site_by_code.get(key_
 
 // Returns each current site once, in byte order.
 pub fn Register.current_sites(self) -> List<Code> {
+  claim every _, site in @site_by_code { result.has(site) }
+  claim every site in result { @site_by_code.values().has(site) }
+  claim every index in 1..result.size { result[index - 1] < result[index] }
+
   var current = @site_by_code.values()
   current.sort()
   current.dedup()

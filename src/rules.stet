@@ -1,16 +1,21 @@
 // Terms for the claims at the top of main.stet, which are about all the calls that a run has made.
+import io
 import ./checkpoint { Checkpoint, Files }
 import ./expected
 import ./feed { Feed }
 import ./output { Output }
 import ./records
+import ./register { mean_the_same }
+import ./register_file
 import ./sites { Target }
 
-// Returns true if the export, the site column and the files have all passed their checks
-// against this checkpoint.
+// Returns true if the export, the register, the site column and the files have all passed their
+// checks against this checkpoint.
 pub spec fn is_cleared_to_resume(saved: Checkpoint, column_name: Str) -> Bool {
   is_same_export(saved)
-    and is_export_outside_output()
+    and is_export_outside_output(saved)
+    and has_given_register(saved)
+    and (every register_file.load(_) returned file { is_outside_output(file.stat, saved) })
     and is_same_column(saved, column_name)
     and output.has_checked(saved.files)
 }
@@ -20,10 +25,22 @@ spec fn is_same_export(saved: Checkpoint) -> Bool {
     and if saved.whole is some(whole) { Feed.compare_whole(expected: whole) returned _ }
 }
 
-spec fn is_export_outside_output() -> Bool {
+spec fn is_export_outside_output(saved: Checkpoint) -> Bool {
   any feed.open(_) returned export {
-    if export.stat is some(stat) { Output.owns(file: stat) returned false }
+    if export.stat is some(stat) { is_outside_output(stat, saved) }
   }
+}
+
+spec fn is_outside_output(stat: io.Stat, saved: Checkpoint) -> Bool {
+  Output.owns(file: stat) returned false
+    and (saved.register is none or Output.is_report(file: stat) returned false)
+}
+
+// Returns true if the checkpoint has the meaning of the register that was read, or none if none
+// was.
+pub spec fn has_given_register(progress: Checkpoint) -> Bool {
+  (every register_file.load(_) returned file { mean_the_same(progress.register, file.register) })
+    and (progress.register is none or register_file.load returned _)
 }
 
 spec fn is_same_column(saved: Checkpoint, column_name: Str) -> Bool {

@@ -4,10 +4,10 @@ import ./batch { Batch }
 import ./checkpoint { Checkpoint, Counts, Fingerprint }
 import ./expected { Export }
 import ./feed { Feed }
-import ./output { Output, has_checked }
+import ./output { Output, has_checked, has_files_for }
 import ./records { Layout, Record }
 import ./refusal { Refusal }
-import ./register { Register }
+import ./register { Register, mean_the_same }
 import ./register_file { RegisterFile }
 import ./sites { Target }
 
@@ -72,6 +72,24 @@ pub fn run(
   // A resume adds nothing until every remembered file has passed its checks.
   claim before Output.write(_, _, _) { has_checked_loaded() }
   claim before Output.save(_, _) { has_checked_loaded() }
+
+  // Nor does it write beside earlier reports, unless the checkpoint covers the whole export.
+  claim before Output.write(_, _, _) {
+    every Output.load_checkpoint(_) returned loaded {
+      if loaded is some(saved) { has_no_stale_reports(saved) }
+    }
+  }
+
+  // One register's meaning holds for all of a folder's work.
+  claim before Output.write(_, _, current) {
+    mean_the_same(current.register, register_file?.register)
+  }
+
+  claim before Output.save(_, saved) { mean_the_same(saved.register, register_file?.register) }
+  claim if succeeds { mean_the_same(result.register, register_file?.register) }
+
+  // Every current site gets a file.
+  claim if succeeds { has_every_site(result) }
 
   // A run that's refused leaves none of its export's records in the checkpoint.
   claim if fails Refusal(_) and Output.save called {
@@ -142,6 +160,10 @@ fn sort_to_end(
     }
   }
 
+  claim before Output.write(_, _, current) { identical(current.register, old progress.register) }
+  claim before Output.save(_, saved) { identical(saved.register, old progress.register) }
+  claim if succeeds { identical(progress.register, old progress.register) }
+
   claim if succeeds {
     export.has_ended and progress.whole == old progress.whole and every given: Export {
       if began_on_track(given, layout, old export, old batch, old progress) {
@@ -152,6 +174,7 @@ fn sort_to_end(
 
   loop {
     invariant export.name() == (old export).name() and progress.whole == old progress.whole
+    invariant identical(progress.register, old progress.register)
     invariant every given: Export {
       if began_on_track(given, layout, old export, old batch, old progress) {
         is_on_track(given, export, batch, progress)
@@ -205,6 +228,11 @@ fn finish(
 
   claim if succeeds { has_found_all_written() }
 
+  claim before Output.write(_, _, current) { identical(current.register, old progress.register) }
+  claim before Output.save(_, saved) { identical(saved.register, old progress.register) }
+  claim if succeeds { identical(result.register, old progress.register) }
+  claim if succeeds { has_every_site(result) }
+
   // A wrong count fails, and what was read is never saved as the whole export.
   claim if succeeds and expected_records is some(count) {
     result.counts.filed + result.counts.rejected == count
@@ -232,6 +260,7 @@ fn finish(
   while sort_next_record(edit export, true, layout, edit batch, edit progress) {
     invariant export.has_ended and export.seen() == (old export).seen()
     invariant progress.whole == old progress.whole
+    invariant identical(progress.register, old progress.register)
     invariant every given: Export {
       if given.layout == layout and is_on_track(given, old export, old batch, old progress) {
         is_on_track(given, export, batch, progress)
@@ -240,6 +269,9 @@ fn finish(
   }
 
   if progress.register is some(register) { batch.include(register.current_sites()) }
+
+  spec last_batch = batch
+  prove includes_every_site(last_batch, progress.register)
 
   prove export.pending().is_empty()
   prove every given: Export {
@@ -257,6 +289,12 @@ fn finish(
     }
   }
 
+  prove every given: Export {
+    if given.layout == layout and is_on_track(given, old export, old batch, old progress) {
+      given.is_totaled_by(progress.counts)
+    }
+  }
+
   found = progress.counts.filed + progress.counts.rejected
   wrong_count: WrongCount? = if expected_records is some(count) and count != found {
     WrongCount { expected: count, found }
@@ -270,6 +308,8 @@ fn finish(
     progress.whole = export.seen()
     commit(export, output, edit batch, edit progress)
   }
+
+  proof included_sites_have_files(last_batch, progress)
 
   // An append checks its own file, but one that had no more records could have been lost since.
   output.check_sizes(progress.files)
@@ -365,6 +405,9 @@ fn resume(
     agrees_with_known(result.whole) and has_checked(old saved.files)
   }
 
+  claim if succeeds { has_no_stale_reports(old saved) }
+  claim if succeeds { mean_the_same(result.register, register_file?.register) }
+
   claim if succeeds {
     identical(result, Checkpoint { ..old saved, whole: result.whole })
   }
@@ -376,6 +419,10 @@ fn resume(
 
   compare_registers(saved.register, register_file?.register)
   export.catch_up(saved)
+
+  // Reports stay true only if there's no record to take back or to add.
+  withdraws_reports = saved.register is not none and not saved.covers_whole_export()
+
   was_whole_known = saved.whole is not none
   if saved.whole is some(whole) {
     export.compare_whole(whole)
@@ -387,8 +434,6 @@ fn resume(
     fail Refusal.other_site_column
   }
 
-  // Reports stay true only if there's no record to take back or to add.
-  withdraws_reports = saved.register is not none and not saved.covers_whole_export()
   output.roll_back(saved.files, withdraws_reports)
 
   // This run may stop before its first batch is saved, and the next one still has to know the file.
@@ -402,7 +447,7 @@ fn is_output(file: io.Stat, output: Output, saved: Checkpoint) -> Bool {
 }
 
 fn compare_registers(remembered: Register?, given: Register?) {
-  claim succeeds == (remembered == given)
+  claim succeeds == mean_the_same(remembered, given)
 
   if remembered == given { return }
   if remembered is none { fail Refusal.register_added }
@@ -516,6 +561,9 @@ fn commit(export: Feed, output: Output, edit batch: Batch, edit progress: Checkp
 
   claim before Output.save(_, saved) { saved.whole == old progress.whole }
   claim if succeeds { progress.whole == old progress.whole }
+  claim before Output.save(_, saved) { identical(saved.register, old progress.register) }
+  claim if succeeds { identical(progress.register, old progress.register) }
+  claim if succeeds { has_files_for(progress.files, old batch) }
 
   progress.seen = export.seen()
   progress.position = export.position()
@@ -593,6 +641,32 @@ spec fn has_checked_loaded() -> Bool {
   any Output.load_checkpoint(_) returned loaded {
     if loaded is some(saved) { has_checked(saved.files) }
   }
+}
+
+spec fn has_no_stale_reports(saved: Checkpoint) -> Bool {
+  saved.register is none
+    or (saved.whole is some(whole) and saved.position == whole.size)
+    or output.has_withdrawn_reports()
+}
+
+// Returns true if each site that any listed code belongs to has a file.
+spec fn has_every_site(progress: Checkpoint) -> Bool {
+  opaque
+  if progress.register is some(register) {
+    every _, site in register.site_by_code { progress.files.has(expected.path(:site(site))) }
+  }
+}
+
+spec fn includes_every_site(batch: Batch, register: Register?) -> Bool {
+  opaque
+  if register is some(listed) {
+    every _, site in listed.site_by_code { batch.has(:site(site)) }
+  }
+}
+
+proof fn included_sites_have_files(batch: Batch, progress: Checkpoint) {
+  require includes_every_site(batch, progress.register), has_files_for(progress.files, batch)
+  claim has_every_site(progress)
 }
 
 spec fn has_saved(progress: Checkpoint) -> Bool {
