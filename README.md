@@ -15,7 +15,9 @@ run.
 | In the folder | What it holds |
 |-|-|
 | `sites/CODE.csv` | The export's header, and then that site's records, unchanged and in order |
-| `rejects.csv` | `line,reason,record` for an `unclosed quote`, a `repeated header`, a `missing site code`, the `wrong number of cells` or an `unsafe site code` |
+| `rejects.csv` | `line,reason,record` for an `unclosed quote`, a `repeated header`, a `missing site code`, the `wrong number of cells`, an `unsafe site code` or, with a register, an `unknown site code` |
+| `summary.csv` | With a register, `site,records,bytes` for each current site, in byte order |
+| `unknown.csv` | With a register, `code,records,first_line` for each unknown code, the commonest first |
 | `checkpoint` | How far the work has got. Without it, the folder can't be resumed |
 
 A safe code is up to 251 ASCII letters, digits, `-`, `_` and `.`, and starts with a letter or a digit.
@@ -24,6 +26,7 @@ Keep nothing of your own in `sites/`: a resume removes any `CODE.csv` that it do
 | Option | Default | Meaning |
 |-|-|-|
 | `--site-column NAME` | `site` | The heading of the column that has the site code |
+| `--register FILE` | none | Split against this register of sites, as below |
 | `--expect-records N` | none | Finish only if the filed and rejected records add up to N. After a wrong count, run it again with the full export, the right number or none |
 | `--checkpoint-bytes N` | 64 MiB | How much to gather before each write and checkpoint. Memory peaks at about three times this, unless one line is longer |
 | `--max-open-files N` | 16 | The open-file limit that it sets on itself, at least 12 |
@@ -31,8 +34,8 @@ Keep nothing of your own in `sites/`: a resume removes any `CODE.csv` that it do
 | Exit code | Meaning |
 |-|-|
 | 0 | Finished, with or without rejects. Send the files out only after this |
-| 1 | Refused: the export has changed, a file is missing or has changed, or the folder is in use or can't be resumed |
-| 2 | The command line is wrong, or the export can't be read, has no usable header or hasn't the expected number of records |
+| 1 | Refused: the export or the register's meaning has changed, a file is missing or has changed, or the folder is in use or can't be resumed |
+| 2 | The command line is wrong, the register is bad, or the export can't be read, has no usable header or hasn't the expected number of records |
 | 3 | The folder or a file in it couldn't be used, as on a full disk, or a file changed size during the run. Put that right and run it again |
 
 A resume, also of a finished folder, reads back all that the checkpoint covers. If any of it has
@@ -40,7 +43,25 @@ changed, it names the file and touches nothing. Put that file back, and the spli
 past a file's remembered size are cut off.
 
 On a four-core machine, a 4.5 GB export of 60 million records and 10,000 sites took about 35 seconds
-and 190 MB of memory.
+and 190 MB of memory. A register adds about 40% to the time.
+
+## With a register
+
+    printf 'code,now\nFair,\nKilnsea,\nSPURN,kilnsea\nBARD,\n' > register.csv
+    ./ringsplit export.csv by-site --register register.csv
+    # also prints "3 sites, 1 with no records, 0 unknown codes"
+
+The register is CSV with a column `code`, and perhaps one called `now`. A row with no `now` is a current
+site, and gets a file that's named as the row spells it, even if it has no records. Any other row is an
+old code, whose records go to the current site that `now` leads to, in any number of steps. Codes are
+trimmed of spaces and tabs, and compared ignoring ASCII case. The records themselves aren't changed.
+
+The two reports appear only once the split has finished, so if `summary.csv` is there, the folder is
+done. They're gone while a longer export carries on after a cut pipe. Running it again restores one that
+was edited or deleted.
+
+To resume, give a register with the same current sites, spelled the same, and the same old codes, each
+ending at the same site. A register can't be added to a split that has begun, or dropped from one.
 
 ## Limits
 - Stray quotes that make valid CSV are taken as written. Two ditto marks in one column join the rows
@@ -69,8 +90,11 @@ and 190 MB of memory.
     the split has to start again in a new folder. The same goes for a file that's edited during a run.
   - If every run read a pipe, such a change can't be seen, and the result is the split of the export
     that was fed last.
+- The register and each different unknown code are kept in memory, and in every checkpoint. A register
+  of a million rows took 310 MB of memory, and five million different unknown codes took 750 MB.
 - An edit to an output file during a run may go unnoticed until the next run.
-- A folder that an earlier version began is refused with exit code 1, and left as it is. Use a new one.
+- A folder from the version whose checkpoints had no CRCs is refused with exit code 1, and left as it
+  is. Use a new one.
 
 ## What's proved
 src/expected.stet says what each finished file holds: its heading, and then its records in the
@@ -99,17 +123,30 @@ is during the run. What the disk then does with those calls is only tested.
   - The part of the export that had been read has the same fingerprint.
   - So has the whole export, if it's a file and its fingerprint was known.
   - The site column is the same.
-  - The export isn't one of the output files that were found.
+  - The register means the same, or there was none and still is none.
+  - Neither the export nor the register is one of the output files that were found.
   - Each remembered file was found, and is no shorter than remembered.
   - The bytes that the checkpoint covers in each have the remembered CRC-64.
 - Nor is any record written, or any checkpoint saved, until the files have passed those last two.
 - A file is cut only to its size in the checkpoint. It's removed only if the checkpoint doesn't have
-  it and it's named `rejects.csv` or `sites/CODE.csv`. The rollback succeeds only when each grown or
-  new file that it found has been dealt with, and a sync has followed.
+  it and it's named `rejects.csv` or `sites/CODE.csv`, or if it's a report and there's a register. The
+  rollback succeeds only when each grown or new file that it found has been dealt with, and a sync has
+  followed.
 - A fingerprint is the size and the XXH64 hash of the export's real bytes. A file's is saved before
   any of its records is written, even if a pipe began the split. No run succeeds if the export ends
   with another one.
 - A run that's refused leaves none of its own records in the checkpoint.
+
+**With a register**
+- All of the above holds, with a record's site being the one that the register, as it was read, gives
+  for its code. No record goes to any other, and a run succeeds only once each such site has a file.
+- No record is written, and no checkpoint saved, under another meaning than the given register's.
+- Each record that's filed or has an unknown code adds one to that site's or code's tally, and to no
+  other. An unknown code keeps its first line.
+- The reports are saved only after the split has succeeded with any expected count, and exit code 0
+  means that they were. `summary.csv` is saved last and removed first, and each step asks to be durable.
+- Unless its checkpoint covers the whole export, a resume removes both reports before it cuts, removes
+  or adds to a site file or the rejects. Without a register, neither is saved or removed.
 
 **Files**
 - The only files that are made for records are `rejects.csv` and `sites/CODE.csv`, and no two sites
@@ -118,8 +155,8 @@ is during the run. What the disk then does with those calls is only tested.
 - The open-file limit is lowered before the export or the folder is opened.
 
 ## What's checked at run time
-- The kernel enforces the open-file limit, and the runtime keeps the program to the export and the
-  folder, in which it follows no link.
+- The kernel enforces the open-file limit, and the runtime keeps the program to the export, the
+  register and the folder, in which it follows no link.
 - Before each append, the file has to have the size that the run expects, or be new.
 - A checkpoint has to match its checksum.
 
@@ -135,7 +172,12 @@ is during the run. What the disk then does with those calls is only tested.
 - Checking the header, counting its cells, finding its site column and recognizing a repeat of it,
   and finding the end, the site and the cell count of a record that has quotes or no line ending. The
   proofs take those as the program finds them.
-- That a code with a `-`, `_` or `.` is accepted, and that a site with no records gets no file.
+- That a code with a `-`, `_` or `.` is accepted, and that an old code gets no file, nor, without a
+  register, a site with no records.
+- Reading a register, refusing a bad one, following its old codes, and trimming a code and ignoring its
+  case. The proofs take those as the program finds them.
+- What the reports say: their rows, order and sizes, and that the tallies add up over a whole export
+  and its resumes. Also refusing a folder that has a report but no checkpoint.
 - Finding the output files and their sizes, telling a file from a pipe, and keeping a second run out.
 - That a changed export, a changed output file or a damaged checkpoint has another hash or CRC. Each
   has 64 bits, and catches accidents but not forgery.
