@@ -312,6 +312,7 @@ pub fn Output.commit(self, batch: Batch, edit progress: Checkpoint) {
   claim before io.Folder.save(_, _, _, _, _) { Output.write returned _ }
   claim before Output.save(_, saved) { has_grown(old progress, saved, batch) }
   claim if succeeds { has_grown(old progress, progress, batch) }
+  claim if succeeds { has_files_for(progress.files, batch) }
 
   @write(batch, edit progress)
   @save(progress)
