@@ -1,9 +1,10 @@
 # Notes
 
 ## Open questions about the spec
-- **Should a wrong count take away the reports of a folder that had finished?** They stay, since its
-  files do. But if a pipe with no last line ending finished it, any resume takes that line back, so the
-  reports go, and return only with the right count or none.
+- **Should a name that can't be a file's, such as `Spurn/Kilnsea`, be mended?** It makes the register
+  bad, as do two sites with one name, so no file ever goes out under a name that the register hasn't.
+- **Are two names that differ only in case the same?** They aren't on Linux, so each gets its file. On a
+  disk that ignores case, they stop the run with exit code 3.
 
 ## Rules that must always hold
 1. Every record lands exactly once, unchanged and in the export's order: in its own site's file, or
@@ -13,7 +14,7 @@
 3. A checkpoint never promises bytes that aren't safely on the disk.
 4. If the export has changed, or a file is shorter than remembered, nothing is cut or removed. For a
    pipe, that goes only as far as the limits in README.md say.
-5. No site code can make the program write outside the folder of site files.
+5. No site code or name can make the program write outside the folder of site files.
 6. Only a handful of files are ever open, however many sites there are.
 7. No record reaches a site's file unless it has as many cells as the header.
 8. With `--expect-records N`, exit code 0 means that exactly N records have landed, in the same files
@@ -21,9 +22,11 @@
 9. A resume never cuts or adds to a folder whose remembered bytes have changed.
 10. With a register, the site files are exactly its current sites. Each has all its records, under
     whichever code, once and in the export's order.
-11. One folder never mixes two registers' meanings, or work with a register and work without one.
+11. One folder never mixes two registers' meanings, or work with a register and work without one, or
+    two ways of naming its files.
 12. Barring the user's own edits, whenever `summary.csv` exists, the site files and the rejects are
     finished, and both reports are true of them.
+13. A site's file has the same bytes with `--by-name` as without it, so no two sites share a file.
 
 ## Other rules
 - Cells are separated by commas, and lines end in LF or CR LF. Any ASCII-compatible encoding will do.
@@ -65,6 +68,16 @@
 - In a register, a line of only spaces and tabs is blank, and blank lines may come before the header.
   They count in a faulty row's line number. A row whose `now` is its own code is a loop.
 - A bad register's message names one fault: the first row that's wrong in itself or repeats a code, or
-  else the first `now` that isn't listed, or else a row on a loop. A bad register outranks any refusal.
+  else the first `now` that isn't listed, or else a row on a loop, or else two rows whose files would
+  have the same name. A bad register outranks any refusal.
+- With `--by-name`, a register is bad if a current site's name has a `/` or an ASCII control character,
+  such as a line break or an inner tab, starts with a dot, or has more than 251 bytes. So is one in
+  which two current sites' files would have the same name, counting a site that keeps its code.
+- A name's bytes are kept, whatever the register's encoding. Only quotes around the whole cell are taken
+  off, and only inside those does a doubled quote stand for one.
+- A resume is refused unless each site's file has the name that it had, whether `--by-name` was added or
+  dropped or a name was edited. A name that's just the site's code is the same as a blank one.
+- With `--by-name`, a resume removes a file in `sites/` that it doesn't remember if it has a current
+  site's name or could be a code's, and leaves any other alone.
 - With a register, the reports are output files, so neither can be the export or the register. Without
   one, files with their names are left alone.

@@ -74,6 +74,8 @@ ending at the same site. A register can't be added to a split that has begun, or
   folder.
 - A counted pipe that's cut even shorter than an earlier one can't be told from a changed export, so it
   exits with 1, and not 2. The folder is untouched, and the full export still finishes it.
+- A wrong count leaves a finished folder's reports in place, as it does its files. But if a pipe with no
+  last line ending finished it, the reports go, and return only with the right count or none.
 - A cut which leaves the count right isn't noticed, such as one inside the last record. After such a
   cut, or any cut without the option, each of these exits with 0:
   - A pipe that ends with a line break, even inside a quoted cell, is taken as the whole export. The
