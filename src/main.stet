@@ -141,7 +141,7 @@ Options is cli.Cli {
 fn run(options: Options) -> Checkpoint {
   open_files.lower_limit(options.max_open_files)
   register: RegisterFile? = if options.register is some(file) {
-    register_file.load(file.path())
+    register_file.load(file.path(), false)
   } else {
     none
   }
@@ -179,7 +179,7 @@ fn main() -> u8 {
 
   // With a register, it has saved the reports too.
   claim if result == 0 {
-    after register_file.load(_) returned _ { output.Output.save_reports returned _ }
+    after register_file.load(_, _) returned _ { output.Output.save_reports returned _ }
   }
 
   options = cli.read<Options>("ringsplit") catch e { return cli.report(e) }

@@ -89,6 +89,21 @@ fn unquoted(cell: [u8]) -> [u8] {
   inner.strip_suffix("\"") else cell
 }
 
+// Returns what one of a record's cells says, with a doubled quote inside its quotes read as one.
+// Returns none if there's no such cell.
+pub fn Record.text_in(self, column: Size) -> List<u8>? {
+  line = without_ending(@bytes)
+  var start: Size = 0
+  for _ in 0..column {
+    start = try cell_end(line, start) + 1
+    if start > line.size { return none }
+  }
+
+  cell = line[start..try cell_end(line, start)]
+  inner = unquoted(cell)
+  if inner == cell { copy cell } else { inner.replace("\"\"", "\"") }
+}
+
 // Finds the site column in the header line, ignoring ASCII case and the spaces around each name.
 pub fn read_header(header: [u8], column_name: Str) -> Layout {
   line = bare(header)

@@ -1,10 +1,13 @@
 // What the scheme's register of sites means.
-import ./sites { Code }
+import ./sites { Code, Name }
 
 const padding = ascii_set(" \t")
 
-// Each code that's listed, old or current, in capitals, and the current site that it belongs to.
-pub data Register { site_by_code: Map<List<u8>, Code> }
+pub data Register {
+  // Each code that's listed, old or current, in capitals, and the current site that it belongs to.
+  site_by_code: Map<List<u8>, Code>,
+  name_by_site: Map<Code, Name> = Map(),  // Each current site whose file isn't called by its code.
+}
 
 // The order of the codes doesn't count.
 pub spec fn mean_the_same(a: Register?, b: Register?) -> Bool {
@@ -23,6 +26,9 @@ pub fn key_of(cell: [u8]) -> List<u8> { trimmed(cell).upper_ascii() }
 
 // Returns none if the code isn't listed.
 pub fn Register.site_of(self, cell: [u8]) -> read Code? { @site_by_code.get(key_of(cell)) }
+
+// Returns what the site's file is called.
+pub fn Register.name_of(self, site: Code) -> Name { @name_by_site.get(site) else site }
 
 // Returns each current site once, in byte order.
 pub fn Register.current_sites(self) -> List<Code> {

@@ -1,8 +1,8 @@
 // Reads the register's CSV, and follows each old code to its current site.
 import io
-import ./records { HeaderProblem, Layout }
+import ./records { HeaderProblem, Layout, Record }
 import ./register { Register, key_of, trimmed }
-import ./sites { Code }
+import ./sites { Code, Name }
 
 pub table RowProblem | message: Str {
   unclosed_quote     | "has an unclosed quote"
@@ -10,6 +10,8 @@ pub table RowProblem | message: Str {
   blank_code         | "has a blank code"
   unsafe_code        | "has an unsafe code"
   repeated_code      | "has a repeated code"
+  unsafe_name        | "has an unsafe name, with a slash, a control character or a leading dot"
+  long_name          | "has a name that's too long for a file"
   unlisted_now       | "has a \"now\" that isn't listed"
   in_loop            | "is part of a loop of old codes"
 }
@@ -19,6 +21,7 @@ pub type BadRegister =
   | header(problem: HeaderProblem, column: Text)
   | no_rows
   | row(line: Size, problem: RowProblem)
+  | shared_name(line: Size, earlier_line: Size)
 
 pub fn BadRegister.message(self) -> Text {
   match self {
@@ -26,12 +29,14 @@ pub fn BadRegister.message(self) -> Text {
     :header(problem, column) => "the register's header has {problem.message} named \"{column}\""
     :no_rows => "the register has no rows"
     :row(line, problem) => "line {line} of the register {problem.message}"
+    :shared_name(line, earlier) =>
+      "line {line} of the register gives the same file name as line {earlier}"
   }
 }
 
 pub data RegisterFile { register: Register, stat: io.Stat }
 
-pub fn load(path: Path) -> RegisterFile {
+pub fn load(path: Path, by_name: Bool) -> RegisterFile {
   (text, stat) = {
     file = io.open(path)
     (file.read_all(), file.stat())
@@ -39,16 +44,21 @@ pub fn load(path: Path) -> RegisterFile {
     fail BadRegister.unreadable(cause)
   }
 
-  RegisterFile { register: parse(text), stat }
+  RegisterFile { register: parse(text, by_name), stat }
 }
 
-data Row { line: Size, code: Code, now: List<u8> }  // `now` is a key, and empty for a current site.
+data Row {
+  line: Size,
+  code: Code,
+  now: List<u8>,  // A key, which is empty for a current site.
+  name: Name?,    // None if it's blank, or isn't wanted.
+}
 
 // Each row by its code's key, in the file's order.
 type Rows = Map<List<u8>, Row>
 
-fn parse(text: [u8]) -> Register {
-  rows = read_rows(text)
+fn parse(text: [u8], by_name: Bool = false) -> Register {
+  rows = read_rows(text, by_name)
   if rows.is_empty() { fail BadRegister.no_rows }
   for _, row in rows {
     if not row.now.is_empty() and not rows.has(row.now) {
@@ -56,15 +66,23 @@ fn parse(text: [u8]) -> Register {
     }
   }
 
-  resolve(rows)
+  register = Register { site_by_code: resolve(rows), name_by_site: names_in(rows) }
+  check_names_differ(register, rows)
+  register
 }
 
-fn read_rows(text: [u8]) -> Rows {
+fn read_rows(text: [u8], by_name: Bool) -> Rows {
   var input = Input { rest: records.without_mark(text) }, rows: Rows = Map()
   input.skip_blank_lines()
   header = first_line(input.rest)
   code_layout = find_column(header, "code") else fail BadRegister.header(:no_column, "code")
   now_layout = find_column(header, "now")
+  name_layout: Layout? = if by_name {
+    find_column(header, "name") else fail BadRegister.header(:no_column, "name")
+  } else {
+    none
+  }
+
   input.skip(header.size, 1)
 
   loop {
@@ -77,7 +95,14 @@ fn read_rows(text: [u8]) -> Rows {
     code = sites.parse(trimmed(cell)) else fail BadRegister.row(line, :unsafe_code)
     if rows.has(key_of(cell)) { fail BadRegister.row(line, :repeated_code) }
 
-    rows[key_of(cell)] = Row { line, code, now: key_of(next_cell(input.rest, now_layout) else []) }
+    now = key_of(next_cell(input.rest, now_layout) else [])
+    name = if name_layout is some(layout) and now.is_empty() {
+      read_name(record, layout.site_column, line)
+    } else {
+      none
+    }
+
+    rows[key_of(cell)] = Row { line, code, now, name }
     input.skip(record.bytes.size, record.line_count)
   }
 }
@@ -94,8 +119,40 @@ fn next_cell(text: [u8], layout: Layout?) -> [u8]? {
   records.next(text, true, try layout)?.site_cell
 }
 
+// Returns none if the name is blank.
+fn read_name(record: Record, column: Size, line: Size) -> Name? {
+  cell = record.text_in(column) else panic("the row is as wide as the header")
+  name = trimmed(cell)
+  if name.is_empty() { return none }
+  if sites.is_too_long(name) { fail BadRegister.row(line, :long_name) }
+  sites.parse_name(name) else fail BadRegister.row(line, :unsafe_name)
+}
+
+// A name that's just its site's code is left out, since it means the same as a blank one.
+fn names_in(rows: Rows) -> Map<Code, Name> {
+  var names = Map<Code, Name>()
+  for _, row in rows {
+    if row.name is some(name) and name != row.code { names[row.code] = name }
+  }
+
+  names
+}
+
+fn check_names_differ(register: Register, rows: Rows) {
+  var site_by_name = Map<Name, Code>()
+  for _, site in register.site_by_code {
+    name = register.name_of(site)
+    if site_by_name.get(name) is some(other) and other != site {
+      (line, other_line) = (rows[key_of(site)].line, rows[key_of(other)].line)
+      fail BadRegister.shared_name(max(line, other_line), min(line, other_line))
+    }
+
+    site_by_name[name] = site
+  }
+}
+
 // Every `now` has to be listed. A walk stops at a code that's settled, so each is passed only once.
-fn resolve(rows: Rows) -> Register {
+fn resolve(rows: Rows) -> Map<List<u8>, Code> {
   var site_by_code = Map<List<u8>, Code>()
   for start, _ in rows {
     var key = start[..], passed = Set<List<u8>>()
@@ -110,7 +167,7 @@ fn resolve(rows: Rows) -> Register {
     for code in passed { site_by_code[code] = site }
   }
 
-  Register { site_by_code }
+  site_by_code
 }
 
 // The part of the file that's still to be read, and the line that it starts on.

@@ -80,3 +80,60 @@ test "every way to link four codes is followed to its end, or refused as a loop"
     expect parse(text) fails :row(_, :in_loop)
   }
 }
+
+fn names(text: [u8]) -> List<Text> {
+  register = parse(text, by_name: true)
+  register.current_sites().map(site => "{site}>{register.name_of(site)}")
+}
+
+test "a site has the name in its own row, and only if names are wanted" {
+  expect names(scheme) == ["BARD>Bardsey", "FAIR>Fair Isle", "Spurn>Spurn, the Point"]
+  expect parse(each(scheme, "code,name,name\nA,../x,y\nB,../x,y\n")).name_by_site.is_empty()
+}
+
+test "an old code's name is ignored, whatever it is" {
+  name = each("Fair Isle", "../x", "x".repeat(252))
+  expect names("code,name,now\nOLD,{name},A\nA,Fair Isle,\n") == ["A>Fair Isle"]
+}
+
+test "a name is unquoted and then trimmed, and a blank one leaves the code" {
+  (cell, name) = each(
+    (" St Abb's  Head\t", "St Abb's  Head"),
+    (`" The ""Obs"", Môn "`, `The "Obs", Môn`),
+    (`""""""`, `""`),
+    (`a""b`, `a""b`),
+    (` "x"`, `"x"`),
+    (`'t Zand - N\S...`, `'t Zand - N\S...`),
+    ("", "a"),
+    (" \t", "a"),
+    (`" "`, "a"),
+  )
+  text = each("code,name\na,{cell}", "code, NAME \r\na,{cell}\r\n", "\"Name\",code\n{cell},a\n")
+  expect names(text) == ["a>{name}"]
+}
+
+test "names need just one column" {
+  expect names("code,now\nA,\n") fails :header(:no_column, "name")
+  expect names("code,name,Name\nA,x,y\n") fails :header(:repeated_column, "name")
+}
+
+test "a name that would leave the folder, hide its file or garble a listing is refused" {
+  cell = each("../up", "/etc/x", "a/b", ".", "..", " .x", "a\u{0}b", "a\tb", "\"a\nb\"", "\u{7f}")
+  expect names("code,name\nA,x\nB,{cell}\n") fails :row(3, :unsafe_name)
+}
+
+test "a name's length is counted in bytes, once it's unquoted and trimmed" {
+  longest = "{"ô".repeat(125)}\""
+  expect names("code,name\nA,\" {longest}\" \"\n") == ["A>{longest}"]
+  expect names("code,name\nA,{"ô".repeat(126)}\n") fails :row(2, :long_name)
+}
+
+test "two current sites can't have one file" {
+  rows = each("A,Isle,\nB,\" Isle\",", "A,B,\nB,,", "A,,\nB,A,")
+  expect names("code,name,now\nOLD,,{each("A", "B")}\n{rows}\n") fails :shared_name(4, 3)
+}
+
+test "a name may be a code that no file has, or differ from another only in case" {
+  expect names("code,name,now\nA,B,\nB,A,\nC,OLD,\nOLD,,A\nD,old,\n")
+    == ["A>B", "B>A", "C>OLD", "D>old"]
+}

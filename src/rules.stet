@@ -15,7 +15,7 @@ pub spec fn is_cleared_to_resume(saved: Checkpoint, column_name: Str) -> Bool {
   is_same_export(saved)
     and is_export_outside_output(saved)
     and has_given_register(saved)
-    and (every register_file.load(_) returned file { is_outside_output(file.stat, saved) })
+    and (every register_file.load(_, _) returned file { is_outside_output(file.stat, saved) })
     and is_same_column(saved, column_name)
     and output.has_checked(saved.files)
 }
@@ -39,7 +39,7 @@ spec fn is_outside_output(stat: io.Stat, saved: Checkpoint) -> Bool {
 // Returns true if the checkpoint has the meaning of the register that was read, or none if none
 // was.
 pub spec fn has_given_register(progress: Checkpoint) -> Bool {
-  (every register_file.load(_) returned file { mean_the_same(progress.register, file.register) })
+  (every register_file.load(_, _) returned file { mean_the_same(progress.register, file.register) })
     and (progress.register is none or register_file.load returned _)
 }
 

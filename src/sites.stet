@@ -1,10 +1,14 @@
 // Site codes, and the names of their files. A code comes from the export, so it's never trusted to
-// be a file name until it has been made a `Code`.
+// be a file name until it has been made a `Code`. Nor is a register's name until it's a `Name`.
+import system
 
 const suffix = ".csv"
-const max_code_bytes = 251  // Linux allows 255 bytes in a name, and the suffix takes four.
+const max_name_bytes = 251  // Linux allows 255 bytes in a name, and the suffix takes four.
 
 pub type Code = Text where is_safe(it)
+
+// What a site's file is called, without the suffix. Every code is one.
+pub type Name = Text where is_safe_name(it)
 
 // A file that records are added to.
 pub type Target = rejects | site(Code)
@@ -28,12 +32,21 @@ pub fn is_safe(code: [u8]) -> Bool {
     result
   }
 
-  1 <= code.size <= max_code_bytes
+  1 <= code.size <= max_name_bytes
     and is_letter_or_digit(code[0])
     and code.all(byte => is_letter_or_digit(byte) or byte is '-' | '_' | '.')
 }
 
 pub fn parse(bytes: [u8]) -> Code? { Code.of(try bytes.utf8()) }
+
+pub fn is_safe_name(name: [u8]) -> Bool {
+  not name.is_empty() and name[0] != '.' and name.all(byte => byte is not '/' | 0..=31 | 127)
+}
+
+pub fn is_too_long(name: [u8]) -> Bool { name.size > max_name_bytes }
+
+// The file gets just these bytes for its name, even if they aren't UTF-8.
+pub fn parse_name(bytes: [u8]) -> Name? { Name.of(system.decode_file_name(bytes)) }
 
 pub fn file_name(code: Code) -> Text { "{code}{suffix}" }
 
