@@ -18,7 +18,7 @@ pub table Reason   | text: Str {
 }
 
 pub type Batch {
-  pub readonly by_site: Map<sites.Code, List<u8>> = Map(),
+  pub readonly by_site: Map<sites.Name, List<u8>> = Map(),
   pub readonly rejects: List<u8> = [],
   pub readonly size: Size = 0,  // The bytes in all of the above.
 }
@@ -27,13 +27,13 @@ pub fn Batch.new() -> Batch { Batch {} }
 
 // The rejects file is made even if there are none.
 pub spec fn Batch.has(self, target: Target) -> Bool {
-  if target is :site(code) { @by_site.has(code) } else { true }
+  if target is :site(name) { @by_site.has(name) } else { true }
 }
 
 pub spec fn Batch.bytes_for(self, target: Target) -> [u8] {
   match target {
     :rejects => @rejects
-    :site(code) => @by_site.get(code) else []
+    :site(name) => @by_site.get(name) else []
   }
 }
 
@@ -55,11 +55,11 @@ pub fn Batch.add(
       and not layout.is_header(record))
 
   // An accepted record goes after its own site's earlier records, and nowhere else.
-  claim every code: sites.Code {
-    if result is none and expected.belongs_to(record, register, code) {
-      @by_site.get(code) == ((old @by_site).get(code) else []) + record.bytes
+  claim every name: sites.Name {
+    if result is none and expected.is_filed_as(record, register, name) {
+      @by_site.get(name) == ((old @by_site).get(name) else []) + record.bytes
     } else {
-      @by_site.get(code) == (old @by_site).get(code)
+      @by_site.get(name) == (old @by_site).get(name)
     }
   }
 
@@ -120,7 +120,7 @@ pub fn Batch.add(
     }
 
     tally.add_filed(site)
-    @file(record, site)
+    @file(record, listed.name_of(site))
   } else {
     site = sites.parse(cell) else return @reject(record, line_number, :unsafe_site)
     @file(record, site)
@@ -129,18 +129,19 @@ pub fn Batch.add(
   none
 }
 
-// Has each of these sites' files made when the batch is written, even if it has no records.
-pub fn Batch.include(edit self, codes: [sites.Code]) {
-  claim every code in codes { @has(:site(code)) }
+// Has each current site's file made when the batch is written, even if it has no records.
+pub fn Batch.include(edit self, register: Register) {
+  claim every _, site in register.site_by_code { @has(:site(register.name_of(site))) }
   claim every target: Target { @bytes_for(target) == (old self).bytes_for(target) }
 
-  for code in codes {
-    if not @by_site.has(code) { @by_site[code] = [] }
+  for site in register.current_sites() {
+    name = register.name_of(site)
+    if not @by_site.has(name) { @by_site[name] = [] }
   }
 }
 
-fn Batch.file(edit self, record: Record, site: sites.Code) {
-  @by_site.get_or_insert(site, []).extend(record.bytes)
+fn Batch.file(edit self, record: Record, name: sites.Name) {
+  @by_site.get_or_insert(name, []).extend(record.bytes)
   @size += record.bytes.size
 }
 

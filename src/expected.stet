@@ -11,18 +11,18 @@ pub spec fn path(target: Target) -> [u8] {
   opaque
   match target {
     :rejects => "rejects.csv".bytes
-    :site(code) => "sites/".bytes + code.bytes + ".csv".bytes
+    :site(name) => "sites/".bytes + name.bytes + ".csv".bytes
   }
 }
 
-// No site shares a file with another, or with the rejects.
+// No name shares a file with another, or with the rejects.
 pub proof fn paths_differ(a: Target, b: Target) { claim a == b or path(a) != path(b) }
 
-// Whatever its code, a site's file is directly inside the folder of site files.
-pub proof fn site_stays_inside(code: sites.Code) {
-  claim path(:site(code)).strip_prefix("sites/") is some(name)
-    and not name.has('/')
-    and not name.starts_with(".")
+// Whatever its code or name, a site's file is directly inside the folder of site files.
+pub proof fn site_stays_inside(name: sites.Name) {
+  claim path(:site(name)).strip_prefix("sites/") is some(file)
+    and not file.has('/')
+    and not file.starts_with(".")
 }
 
 // Returns a file's first line, given the export's.
@@ -51,13 +51,20 @@ pub spec fn addition(
   if reason_to_reject(record, layout, register) is some(reason) {
     if target is :rejects { reject_row(record, line_number, reason) } else { [] }
   } else {
-    if target is :site(code) and belongs_to(record, register, code) { record.bytes } else { [] }
+    if target is :site(name) and is_filed_as(record, register, name) { record.bytes } else { [] }
   }
 }
 
 pub spec fn belongs_to(record: Record, register: Register?, site: sites.Code) -> Bool {
   record.site_cell is some(cell)
     and if register is some(listed) { listed.site_of(cell) == site } else { cell == site.bytes }
+}
+
+// Returns true if the file of the record's site has this name.
+pub spec fn is_filed_as(record: Record, register: Register?, name: sites.Name) -> Bool {
+  cell = record.site_cell else return false
+  listed = register else return cell == name.bytes
+  listed.site_of(cell) is some(site) and listed.name_of(site) == name
 }
 
 pub spec fn has_site(cell: [u8], register: Register?) -> Bool {
@@ -73,9 +80,9 @@ pub proof fn site_gets_only_rows_that_fit(
   layout: Layout,
   register: Register?,
   line_number: Int,
-  code: sites.Code,
+  name: sites.Name,
 ) {
-  claim addition(record, layout, register, line_number, :site(code)).is_empty()
+  claim addition(record, layout, register, line_number, :site(name)).is_empty()
     or record.cell_count == layout.cell_count
 }
 
@@ -85,10 +92,10 @@ pub proof fn only_current_sites_get_records(
   layout: Layout,
   register: Register,
   line_number: Int,
-  code: sites.Code,
+  name: sites.Name,
 ) {
-  claim addition(record, layout, register, line_number, :site(code)).is_empty()
-    or register.current_sites().has(code)
+  claim addition(record, layout, register, line_number, :site(name)).is_empty()
+    or any site in register.current_sites() { register.name_of(site) == name }
 }
 
 pub spec fn reason_to_reject(record: Record, layout: Layout, register: Register?) -> [u8]? {

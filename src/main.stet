@@ -10,6 +10,7 @@ import ./open_files
 import ./output
 import ./records
 import ./refusal { Refusal }
+import ./register { given_names }
 import ./register_file { RegisterFile }
 import ./reports
 import ./rules
@@ -31,7 +32,11 @@ claim before io.Folder.remove(_, path, _) {
     or any output.Output.load_checkpoint(_) returned some(saved) { not saved.files.has(path) }
 }
 
-claim before io.Folder.remove(_, path, _) { output.is_own_path(path) or is_report(path) }
+claim before io.Folder.remove(_, path, _) {
+  is_report(path) or any output.Output.load_checkpoint(_) returned some(saved) {
+    output.is_own_path(path, given_names(saved.register))
+  }
+}
 
 claim before output.Output.load_checkpoint(_) { not output.Output.load_checkpoint called }
 
@@ -126,10 +131,11 @@ data Options {
   folder: cli.File,  // where to write
   site_column: Text = "site",  // the heading of the column that has the site code
   register: cli.File?,  // file by this CSV of sites, and write summary.csv and unknown.csv
+  by_name: Bool,  // call each site's file by its name in the register
   expect_records: RecordCount?,  // finish only if the export has N records, counting rejects
   checkpoint_bytes: Spacing = 64 << 20,  // save a checkpoint after each N bytes of output
   max_open_files: open_files.Limit = open_files.default_limit,  // lower the open-file limit to N
-}
+} where register is not none or not by_name, "--by-name needs --register FILE"
 
 Options is cli.Cli {
   export as "EXPORT",
@@ -141,7 +147,7 @@ Options is cli.Cli {
 fn run(options: Options) -> Checkpoint {
   open_files.lower_limit(options.max_open_files)
   register: RegisterFile? = if options.register is some(file) {
-    register_file.load(file.path(), false)
+    register_file.load(file.path(), options.by_name)
   } else {
     none
   }

@@ -26,14 +26,14 @@ pub fn open(path: Path) -> Output {
 }
 
 // Returns true if a rollback could cut or remove this file.
-pub fn Output.owns(self, file: io.Stat) -> Bool {
+pub fn Output.owns(self, file: io.Stat, names: Set<Text>) -> Bool {
   claim if succeeds {
-    any Output.find_files(_) returned files {
+    any Output.find_files(_, _) returned files {
       result == any _, stat in files { stat.device == file.device and stat.inode == file.inode }
     }
   }
 
-  @find_files().any((_, stat) => stat.is_same_file(file))
+  @find_files(names).any((_, stat) => stat.is_same_file(file))
 }
 
 pub fn Output.is_report(self, file: io.Stat) -> Bool {
@@ -73,12 +73,13 @@ pub fn Output.begin(self, first: Checkpoint) {
 }
 
 // Takes the files back to the sizes that a checkpoint remembers, and removes those that it doesn't.
-pub fn Output.roll_back(self, remembered: Files, withdraws_reports: Bool) {
+pub fn Output.roll_back(self, remembered: Files, names: Set<Text>, withdraws_reports: Bool) {
   // Every file has passed its check before any is cut or removed.
   claim before io.File.resize(_, _) { has_checked(remembered) }
   claim before io.Folder.remove(_, _, _) { has_checked(remembered) }
   claim before io.Folder.remove(_, path, _) {
-    (is_own_path(path) and not remembered.has(path)) or (withdraws_reports and is_report_path(path))
+    (is_own_path(path, names) and not remembered.has(path))
+      or (withdraws_reports and is_report_path(path))
   }
 
   claim before io.File.resize(file, size) { is_remembered_size(remembered, file, size) }
@@ -86,7 +87,7 @@ pub fn Output.roll_back(self, remembered: Files, withdraws_reports: Bool) {
 
   // It succeeds only with every remembered file at its remembered size, and no other file left.
   claim if succeeds {
-    any Output.find_files(_) returned files {
+    any Output.find_files(_, _) returned files {
       (every path, kept in remembered { files.has(path) and files[path].size >= kept.size })
         and every path, stat in files {
           if remembered.get(path) is some(kept) {
@@ -115,7 +116,7 @@ pub fn Output.roll_back(self, remembered: Files, withdraws_reports: Bool) {
     }
   }
 
-  files = @find_files()
+  files = @find_files(names)
   plan = rollback.plan(remembered, sizes_of(files))
   for path, kept in remembered { @check_contents(path, kept) }
 
@@ -202,16 +203,17 @@ fn sizes_of(files: Map<Text, io.Stat>) -> Sizes {
   sizes
 }
 
-// Lists only the files that this program could have made for records.
-fn Output.find_files(self) -> Map<Text, io.Stat> {
+// Lists only the files that this program could have made for records. `names` are those that the
+// folder's register gives.
+fn Output.find_files(self, names: Set<Text>) -> Map<Text, io.Stat> {
   claim if succeeds {
-    every path, stat in result { stat.kind is :file and is_own_path(path) }
+    every path, stat in result { stat.kind is :file and is_own_path(path, names) }
   }
 
   // It overlooks none of the site files that the folder lists.
   claim if succeeds {
     every io.Folder.list(_, _) returned entries {
-      every entry in entries { is_found(result, entry) }
+      every entry in entries { is_found(result, entry, names) }
     }
   }
 
@@ -221,9 +223,9 @@ fn Output.find_files(self) -> Map<Text, io.Stat> {
   if not @folder.exists(sites_folder) { return found }
   entries = @folder.list(sites_folder)
   for index, entry in entries {
-    invariant every earlier in entries[..index] { is_found(found, earlier) }
+    invariant every earlier in entries[..index] { is_found(found, earlier, names) }
 
-    if entry.stat.kind is :file and sites.is_file_name(entry.name) {
+    if entry.stat.kind is :file and sites.is_file_name(entry.name, names) {
       found["{sites_folder}/{entry.name}"] = entry.stat
     }
   }
@@ -231,19 +233,19 @@ fn Output.find_files(self) -> Map<Text, io.Stat> {
   found
 }
 
-pub spec fn is_own_path(path: [u8]) -> Bool {
+pub spec fn is_own_path(path: [u8], names: Set<Text>) -> Bool {
   path == "rejects.csv".bytes
-    or (path.strip_prefix("sites/") is some(name)
-      and name.strip_suffix(".csv") is some(code)
-      and sites.is_safe(code))
+    or (path.strip_prefix("sites/") is some(file)
+      and file.strip_suffix(".csv") is some(name)
+      and (sites.is_safe(name) or any given in names { given.bytes == name }))
 }
 
 pub spec fn is_report_path(path: [u8]) -> Bool {
   path == "summary.csv".bytes or path == "unknown.csv".bytes
 }
 
-spec fn is_found(found: Map<Text, io.Stat>, entry: io.Entry) -> Bool {
-  if entry.stat.kind is :file and sites.is_file_name(entry.name) {
+spec fn is_found(found: Map<Text, io.Stat>, entry: io.Entry, names: Set<Text>) -> Bool {
+  if entry.stat.kind is :file and sites.is_file_name(entry.name, names) {
     found.has("sites/".bytes + entry.name.bytes)
   }
 }
@@ -286,7 +288,7 @@ pub fn Output.write(self, batch: Batch, edit progress: Checkpoint) {
 
   var changed: List<Text> = ["", sites_folder, rejects_file]  // The folders may have new names.
   @append(:rejects, batch.rejects, edit progress)
-  for code, bytes in batch.by_site {
+  for name, bytes in batch.by_site {
     invariant identical(progress, Checkpoint { ..old progress, files: progress.files })
     invariant changed.has("") and changed.has("sites")
     invariant every target: Target {
@@ -298,10 +300,10 @@ pub fn Output.write(self, batch: Batch, edit progress: Checkpoint) {
       }
     }
 
-    prove is_left_alone(old progress, progress, :site(code))
-    prove batch.bytes_for(:site(code)) == bytes
-    @append(:site(code), bytes, edit progress)
-    changed.push(path_of(:site(code)))
+    prove is_left_alone(old progress, progress, :site(name))
+    prove batch.bytes_for(:site(name)) == bytes
+    @append(:site(name), bytes, edit progress)
+    changed.push(path_of(:site(name)))
   }
 
   @folder.sync_all(changed)
@@ -319,10 +321,10 @@ pub fn Output.commit(self, batch: Batch, edit progress: Checkpoint) {
 }
 
 // Fails unless each of these files is in the folder, with just the size that was written.
-pub fn Output.check_sizes(self, written: Files) {
+pub fn Output.check_sizes(self, written: Files, names: Set<Text>) {
   claim if succeeds { has_found(written) }
 
-  files = @find_files()
+  files = @find_files(names)
   for path, kept in written {
     stat = files.get(path) else fail @folder.error(path, :missing)
     if stat.size != kept.size { fail @folder.error(path, :changed) }
@@ -330,7 +332,7 @@ pub fn Output.check_sizes(self, written: Files) {
 }
 
 pub spec fn has_found(written: Files) -> Bool {
-  last Output.find_files(_) returned files
+  last Output.find_files(_, _) returned files
     and every path, kept in written { files.has(path) and files[path].size == kept.size }
 }
 
@@ -380,7 +382,7 @@ pub fn path_of(target: Target) -> Text {
 
   match target {
     :rejects => rejects_file
-    :site(code) => "{sites_folder}/{sites.file_name(code)}"
+    :site(name) => "{sites_folder}/{sites.file_name(name)}"
   }
 }
 

@@ -13,6 +13,7 @@ pub type Refusal =
   | register_added
   | register_dropped
   | register_changed
+  | names_changed
   | missing_file(path: Text)
   | short_file(path: Text, size: Size, remembered: Size)
   | changed_file(path: Text)
@@ -31,6 +32,8 @@ pub fn Refusal.message(self) -> Text {
     :register_added => "won't resume: the output folder was made without a register"
     :register_dropped => "won't resume: the output folder was made with a register"
     :register_changed => "won't resume: the register's sites or old codes have changed"
+    :names_changed =>
+      "won't resume: the register's names have changed, or --by-name was added or dropped"
     :missing_file(path) => "won't resume: {path} is missing, or isn't a regular file"
     :short_file(path, size, remembered) =>
       "won't resume: {path} has {size} bytes, and had {remembered} at the checkpoint"

@@ -30,6 +30,16 @@ pub fn Register.site_of(self, cell: [u8]) -> read Code? { @site_by_code.get(key_
 // Returns what the site's file is called.
 pub fn Register.name_of(self, site: Code) -> Name { @name_by_site.get(site) else site }
 
+// Returns the names that files have in place of codes.
+pub fn given_names(register: Register?) -> Set<Text> {
+  var names = Set<Text>()
+  if register is some(listed) {
+    for _, name in listed.name_by_site { names.add(name) }
+  }
+
+  names
+}
+
 // Returns each current site once, in byte order.
 pub fn Register.current_sites(self) -> List<Code> {
   claim every _, site in @site_by_code { result.has(site) }

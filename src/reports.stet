@@ -8,7 +8,8 @@ import ./tally { Tally }
 pub fn summary(register: Register, tally: Tally, files: Files) -> Text {
   var text = "site,records,bytes\n"
   for site in register.current_sites() {
-    text.add("{site},{tally.records_of(site)},{files[output.path_of(:site(site))].size}\n")
+    size = files[output.path_of(:site(register.name_of(site)))].size
+    text.add("{site},{tally.records_of(site)},{size}\n")
   }
 
   text

@@ -53,7 +53,7 @@ spec fn is_same_column(saved: Checkpoint, column_name: Str) -> Bool {
 pub spec fn are_synced(files: Files) -> Bool {
   files.is_empty()
     or (any Output.write(_, _, written) returned _ { identical(written.files, files) })
-    or any Output.roll_back(_, restored, _) returned _ { identical(restored, files) }
+    or any Output.roll_back(_, restored, _, _) returned _ { identical(restored, files) }
 }
 
 pub spec fn is_output_file(path: [u8]) -> Bool {

@@ -11,7 +11,7 @@ pub type Code = Text where is_safe(it)
 pub type Name = Text where is_safe_name(it)
 
 // A file that records are added to.
-pub type Target = rejects | site(Code)
+pub type Target = rejects | site(Name)
 
 fn is_letter_or_digit(byte: u8) -> Bool { byte is 'a'..='z' | 'A'..='Z' | '0'..='9' }
 
@@ -48,12 +48,16 @@ pub fn is_too_long(name: [u8]) -> Bool { name.size > max_name_bytes }
 // The file gets just these bytes for its name, even if they aren't UTF-8.
 pub fn parse_name(bytes: [u8]) -> Name? { Name.of(system.decode_file_name(bytes)) }
 
-pub fn file_name(code: Code) -> Text { "{code}{suffix}" }
+pub fn file_name(name: Name) -> Text { "{name}{suffix}" }
 
-pub fn is_file_name(name: Str) -> Bool {
+// Returns true if the file is called by a code, or by one of these names.
+pub fn is_file_name(file: Str, names: Set<Text>) -> Bool {
   // A rollback overlooks no site's file, and takes nothing else for one.
-  claim every code: Code { result or name != code.bytes + ".csv".bytes }
-  claim if result { name.strip_suffix(".csv") is some(code) and is_safe(code) }
+  claim every code: Code { result or file != code.bytes + ".csv".bytes }
+  claim every name in names { result or file != name.bytes + ".csv".bytes }
+  claim if result {
+    file.strip_suffix(".csv") is some(name) and (is_safe(name) or names.has(name))
+  }
 
-  name.strip_suffix(suffix) is some(code) and is_safe(code)
+  file.strip_suffix(suffix) is some(name) and (is_safe(name) or names.has(name))
 }

@@ -25,4 +25,9 @@ expect parse("x".repeat(252)) is none
 expect parse(['a', 0]) is none
 expect parse(['a', 0xff]) is none
 
-expect is_file_name("GB-1.csv") and not is_file_name("notes.txt") and not is_file_name("A copy.csv")
+test "a site's file is called by a code, or by a name that was given" {
+  names: Set<Text> = if each(false, true) { Set.of(["Fair Isle"]) } else { Set() }
+  expect is_file_name("GB-1.csv", names)
+  expect is_file_name("Fair Isle.csv", names) == not names.is_empty()
+  expect not is_file_name(each("notes.txt", "A copy.csv", "Fair Isle"), names)
+}

@@ -7,7 +7,7 @@ import ./feed { Feed }
 import ./output { Output, has_checked, has_files_for }
 import ./records { Layout, Record }
 import ./refusal { Refusal }
-import ./register { Register, mean_the_same }
+import ./register { Register, given_names, mean_the_same }
 import ./register_file { RegisterFile }
 import ./sites { Target }
 
@@ -268,7 +268,7 @@ fn finish(
     }
   }
 
-  if progress.register is some(register) { batch.include(register.current_sites()) }
+  if progress.register is some(register) { batch.include(register) }
 
   spec last_batch = batch
   prove includes_every_site(last_batch, progress.register)
@@ -312,7 +312,7 @@ fn finish(
   proof included_sites_have_files(last_batch, progress)
 
   // An append checks its own file, but one that had no more records could have been lost since.
-  output.check_sizes(progress.files)
+  output.check_sizes(progress.files, given_names(progress.register))
   if wrong_count is some(failure) { fail failure }
   if may_be_cut {
     Log.line("ringsplit: the last line has no ending; if the pipe was cut short, run it again")
@@ -434,7 +434,7 @@ fn resume(
     fail Refusal.other_site_column
   }
 
-  output.roll_back(saved.files, withdraws_reports)
+  output.roll_back(saved.files, given_names(saved.register), withdraws_reports)
 
   // This run may stop before its first batch is saved, and the next one still has to know the file.
   if not was_whole_known and saved.whole is not none { output.save(saved) }
@@ -443,16 +443,18 @@ fn resume(
 }
 
 fn is_output(file: io.Stat, output: Output, saved: Checkpoint) -> Bool {
-  output.owns(file) or (saved.register is not none and output.is_report(file))
+  output.owns(file, given_names(saved.register))
+    or (saved.register is not none and output.is_report(file))
 }
 
 fn compare_registers(remembered: Register?, given: Register?) {
   claim succeeds == mean_the_same(remembered, given)
 
   if remembered == given { return }
-  if remembered is none { fail Refusal.register_added }
-  if given is none { fail Refusal.register_dropped }
-  fail Refusal.register_changed
+  before = remembered else fail Refusal.register_added
+  after = given else fail Refusal.register_dropped
+  if before.site_by_code != after.site_by_code { fail Refusal.register_changed }
+  fail Refusal.names_changed
 }
 
 // Moves a record from the export to the batch, or returns false if no whole one is pending.
@@ -653,14 +655,16 @@ spec fn has_no_stale_reports(saved: Checkpoint) -> Bool {
 spec fn has_every_site(progress: Checkpoint) -> Bool {
   opaque
   if progress.register is some(register) {
-    every _, site in register.site_by_code { progress.files.has(expected.path(:site(site))) }
+    every _, site in register.site_by_code {
+      progress.files.has(expected.path(:site(register.name_of(site))))
+    }
   }
 }
 
 spec fn includes_every_site(batch: Batch, register: Register?) -> Bool {
   opaque
   if register is some(listed) {
-    every _, site in listed.site_by_code { batch.has(:site(site)) }
+    every _, site in listed.site_by_code { batch.has(:site(listed.name_of(site))) }
   }
 }
 
