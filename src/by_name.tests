@@ -1,5 +1,7 @@
 // These tests run the real main with --by-name.
-import server/scenarios { CommandResult, read_file, run_command, write_file }
+import codec
+import tasks
+import server/scenarios { CommandResult, main_host, power_loss, read_file, run_command, write_file }
 import ./main as program
 import ./helpers { Files, all_files, expect_refusal, failure, split_files }
 
@@ -27,9 +29,11 @@ const renamed = "won't resume: the register's names have changed, or --by-name w
 // A pipe that ends here leaves Spurn's file, which the checkpoint doesn't have.
 const cut_export = "ring,site\nR1,FAIR\nR2,KILN"
 
-fn with_tool(scene: fn()) {
-  scenarios.run(program.main, autostart: false, files: [("in", export), ("reg", scheme)], scene)
+fn with_inputs(text: Str, register: Str, scene: fn()) {
+  scenarios.run(program.main, autostart: false, files: [("in", text), ("reg", register)], scene)
 }
+
+fn with_tool(scene: fn()) { with_inputs(export, scheme, scene) }
 
 test "each site's file is called by its name, and reads back as an export" with scenarios {
   with_tool(() => {
@@ -134,5 +138,117 @@ test "without --by-name, a copy that has a site's name is left alone" with scena
     write_file("out/sites/Fair Isle.csv", "mine")
     expect run_command(by_code).stdout == totals
     expect read_file("out/sites/Fair Isle.csv") == "mine"
+  })
+}
+
+test "a named file that only a cut record went to is taken back" with scenarios {
+  with_tool(() => {
+    write_file("reg", "code,name\nS12,Fair Isle\nS123,Ynys Môn\n")
+    expect run_command(from_pipe, input: "site\nS12").exit_code == 0
+    expect read_file("out/sites/Fair Isle.csv") == "site\nS12"
+    expect run_command(from_pipe, input: "site\nS123\n").exit_code == 0
+    expect read_file("out/sites/Fair Isle.csv") == "site\n"
+    expect read_file("out/sites/Ynys Môn.csv") == "site\nS123\n"
+  })
+}
+
+// Ways to fill a name's cell, and the name that each gives.
+table Naming | cell: Str      | stem: Str {
+  blank      | " "            | ""
+  code_a     | "A"            | "A"
+  code_b     | "\"B\""        | "B"
+  old_code   | "OLD"          | "OLD"
+  report     | "summary"      | "summary"
+  quoted     | `" Ô, ""x"" "` | `Ô, "x"`
+}
+
+test "names change nothing but what the files are called, even after a full disk" (
+  namings: [Naming; 3],
+  picks: List<u8>,
+  spacing: u8,
+  room: u16,
+) with scenarios {
+  codes = ["A", "B", "C", "old", "ZZ9", ""]
+  var text = "ring,site\n", register = "code,name,now\nOLD,A,B\n", new_paths = Map<Text, Text>()
+  for ring, pick in picks { text.add("{ring},{codes[Int(pick) % codes.size]}\n") }
+  for index, naming in namings {
+    code = codes[index]
+    register.add("{code},{naming.cell},\n")
+    stem = if naming is :blank { code } else { naming.stem }
+    new_paths["out/sites/{code}.csv"] = "out/sites/{stem}.csv"
+  }
+
+  var expected: Files = [], printed = ""
+  with_inputs(text, register, () => {
+    printed = run_command(by_code).stdout
+    expected = split_files().map(((path, contents)) => (new_paths.get(path) else path, contents))
+  })
+
+  with_inputs(text, register, () => {
+    if Set.of(new_paths.values()).size < namings.size {
+      expect run_command(from_file).exit_code == 2 and split_files().is_empty()
+      return
+    }
+
+    main_host().edit_disk(disk => disk.free_bytes = Int(room) % 1000)
+    first = run_command("{from_file} --checkpoint-bytes {Int(spacing) + 1}")
+    expect first.exit_code == 0 or (first.exit_code == 3 and first.stderr.contains("full"))
+
+    main_host().edit_disk(disk => disk.free_bytes = 1_000_000)
+    expect run_command(from_file).stdout == printed
+    expect split_files() == expected.sorted()
+  })
+}
+
+test "whatever fails, a split by name ends as an uninterrupted one does" with scenarios {
+  with_tool(() => {
+    command = "{from_file} --checkpoint-bytes 30"
+    is_finished = simulate(() => {
+      _ = run_command(command)
+      run_command(command).exit_code == 0
+    })
+
+    power_loss()
+    if read_file("out/summary.csv") is not none { expect split_files() == finished_files }
+    if not is_finished { expect run_command(command).stdout == totals }
+    expect split_files() == finished_files
+  })
+}
+
+test "of two runs at once, by name and by code, one has the folder" with scenarios {
+  with_tool(() => {
+    commands: List<Text> = [from_file, by_code]
+    codes =
+      simulate(only: [], () => tasks.map_index(2, index => run_command(commands[index]).exit_code))
+    expect codes.sorted() == [0, 1]
+    expect split_files().size == finished_files.size
+    expect (split_files() == finished_files) == (codes[0] == 0)
+  })
+}
+
+test "two names never share a file on a disk that ignores case" with scenarios {
+  with_tool(() => {
+    main_host().edit_disk(disk => disk.ignores_case = true)
+    write_file("reg", scheme.replace("BARD,,", "BARD,FAIR ISLE,"))
+    for _ in 0..2 { expect run_command(from_file).exit_code == 3 }
+    expect read_file("out/sites/Fair Isle.csv") == "ring,site\nR1,FAIR\nR4,fair\n"
+  })
+}
+
+test "a folder from before there were names resumes, but only by code" with scenarios {
+  // That build saved this after `cut_export`.
+  saved = codec.from_hex(
+    "5754cbc3defa999b89e830a85c2f72997d777e618b2f9645dd7ae24a72696e672c736974650a8120ae6a4446"
+      + "414952444641495245535055524e45535055524e444b494c4e45535055524e44424152444442415244434d4f"
+      + "4e434d4f4ee082cc0482076062444641495201644b72656a656374732e63737682fd25fcfa1f2a769307adb4"
+      + "c91a134e73697465732f464149522e63737682fd25fcfa1f961b89d8c68469a212018214b9fcfa1f97ab0a5b"
+      + "90f33c29181912838207389ed8c7010002"
+  ) else panic("it's hex")
+  with_tool(() => {
+    expect run_command("- out --register reg", input: cut_export).exit_code == 0
+    write_file("out/checkpoint", saved)
+    expect_refusal(from_file, "", renamed)
+    expect run_command(by_code).stdout == totals
+    expect read_file("out/sites/FAIR.csv") == "ring,site\nR1,FAIR\nR4,fair\n"
   })
 }
