@@ -154,6 +154,41 @@ pub spec fn Export.additions(self, position: Int, line_number: Int, target: Targ
     + @additions(position + record.bytes.size, line_number + record.line_count, target)
 }
 
+// Returns true if the two differ at most in what they call the sites' files, and neither has two
+// sites share one.
+spec fn differ_only_in_names(a: Register, b: Register) -> Bool {
+  identical(a.site_by_code, b.site_by_code) and a.has_distinct_names() and b.has_distinct_names()
+}
+
+// A site's file has the same bytes whatever it's called, so with --by-name as without it.
+pub proof fn names_change_no_bytes(export: Export, a: Register, b: Register, site: sites.Code) {
+  require differ_only_in_names(a, b), a.site_by_code.values().has(site)
+  claim Export { ..export, register: a }.file(:site(a.name_of(site)))
+    == Export { ..export, register: b }.file(:site(b.name_of(site)))
+
+  names_change_no_additions(export, a, b, site, export.header().size, 2)
+}
+
+proof fn names_change_no_additions(
+  export: Export,
+  a: Register,
+  b: Register,
+  site: sites.Code,
+  position: Int,
+  line_number: Int,
+) {
+  decreases max(export.contents.size - position, 0)
+  require differ_only_in_names(a, b), a.site_by_code.values().has(site)
+  claim Export { ..export, register: a }.additions(position, line_number, :site(a.name_of(site)))
+    == Export { ..export, register: b }.additions(position, line_number, :site(b.name_of(site)))
+
+  if 0 <= position < export.contents.size <= 1 << 48
+      and records.next(export.contents[position..], true, export.layout) is some(record) {
+    next_line = line_number + record.line_count
+    names_change_no_additions(export, a, b, site, position + record.bytes.size, next_line)
+  }
+}
+
 // Returns how many records there are from this position on.
 pub spec fn Export.records_from(self, position: Int) -> Int {
   opaque

@@ -65,6 +65,15 @@ claim before split.run(_, _, _, _, _, _) { not split.run called }
 claim before output.Output.write(_, _, progress) { rules.has_given_register(progress) }
 claim before output.Output.save(_, progress) { rules.has_given_register(progress) }
 
+// Names are read just if they were asked for, and no split starts with two sites sharing one.
+claim before register_file.load(_, by_name) {
+  any cli.read<Options>(_, _, _, _, _) returned options { by_name == options.by_name }
+}
+
+claim before split.run(_, _, _, given, _, _) {
+  if given is some(file) { file.register.has_distinct_names() }
+}
+
 // The reports are saved only once the split has finished, with any expected count met.
 claim before output.Output.save_reports(_, _, _) { has_met_expected_count() }
 

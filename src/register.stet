@@ -16,6 +16,11 @@ pub spec fn mean_the_same(a: Register?, b: Register?) -> Bool {
   claim if identical(a, b) { result }
   claim if result { (a is none) == (b is none) }
 
+  // No site's file is renamed.
+  claim if result and a is some(first) and b is some(second) {
+    every site: Code { first.name_of(site) == second.name_of(site) }
+  }
+
   a == b
 }
 
@@ -30,8 +35,21 @@ pub fn Register.site_of(self, cell: [u8]) -> read Code? { @site_by_code.get(key_
 // Returns what the site's file is called.
 pub fn Register.name_of(self, site: Code) -> Name { @name_by_site.get(site) else site }
 
+// Returns true if no two current sites would share a file.
+pub spec fn Register.has_distinct_names(self) -> Bool {
+  opaque
+  every _, site in @site_by_code {
+    every _, other in @site_by_code { site == other or @name_of(site) != @name_of(other) }
+  }
+}
+
 // Returns the names that files have in place of codes.
 pub fn given_names(register: Register?) -> Set<Text> {
+  claim every name: Text {
+    result.has(name)
+      == (register is some(listed) and any _, given in listed.name_by_site { given == name })
+  }
+
   var names = Set<Text>()
   if register is some(listed) {
     for _, name in listed.name_by_site { names.add(name) }

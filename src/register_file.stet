@@ -37,6 +37,11 @@ pub fn BadRegister.message(self) -> Text {
 pub data RegisterFile { register: Register, stat: io.Stat }
 
 pub fn load(path: Path, by_name: Bool) -> RegisterFile {
+  claim if succeeds { result.register.has_distinct_names() }
+
+  // Unless names are asked for, every site keeps its code.
+  claim if succeeds and not by_name { result.register.name_by_site.is_empty() }
+
   (text, stat) = {
     file = io.open(path)
     (file.read_all(), file.stat())
@@ -58,6 +63,10 @@ data Row {
 type Rows = Map<List<u8>, Row>
 
 fn parse(text: [u8], by_name: Bool = false) -> Register {
+  claim if succeeds {
+    result.has_distinct_names() and (by_name or result.name_by_site.is_empty())
+  }
+
   rows = read_rows(text, by_name)
   if rows.is_empty() { fail BadRegister.no_rows }
   for _, row in rows {
@@ -72,6 +81,10 @@ fn parse(text: [u8], by_name: Bool = false) -> Register {
 }
 
 fn read_rows(text: [u8], by_name: Bool) -> Rows {
+  claim if succeeds and not by_name {
+    every _, row in result { row.name is none }
+  }
+
   var input = Input { rest: records.without_mark(text) }, rows: Rows = Map()
   input.skip_blank_lines()
   header = first_line(input.rest)
@@ -139,8 +152,14 @@ fn names_in(rows: Rows) -> Map<Code, Name> {
 }
 
 fn check_names_differ(register: Register, rows: Rows) {
+  claim succeeds == register.has_distinct_names()
+
   var site_by_name = Map<Name, Code>()
   for _, site in register.site_by_code {
+    invariant every taken, owner in site_by_name {
+      register.site_by_code.values().has(owner) and register.name_of(owner) == taken
+    }
+
     name = register.name_of(site)
     if site_by_name.get(name) is some(other) and other != site {
       (line, other_line) = (rows[key_of(site)].line, rows[key_of(other)].line)

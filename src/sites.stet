@@ -40,6 +40,16 @@ pub fn is_safe(code: [u8]) -> Bool {
 pub fn parse(bytes: [u8]) -> Code? { Code.of(try bytes.utf8()) }
 
 pub fn is_safe_name(name: [u8]) -> Bool {
+  // A safe name can't lead to another folder, be cut short, break a line or hide its file.
+  claim if result {
+    every byte in name { byte != '/' and byte >= ' ' and byte != 127 }
+  }
+
+  claim if result { name.size > 0 and not name.starts_with(".") }
+
+  // Any site can keep its code.
+  claim if is_safe(name) { result }
+
   not name.is_empty() and name[0] != '.' and name.all(byte => byte is not '/' | 0..=31 | 127)
 }
 
