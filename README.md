@@ -14,19 +14,21 @@ run.
 
 | In the folder | What it holds |
 |-|-|
-| `sites/CODE.csv` | The export's header, and then that site's records, unchanged and in order |
+| `sites/CODE.csv` | The export's header, and then that site's records, unchanged and in order. With `--by-name`, it's `sites/NAME.csv` |
 | `rejects.csv` | `line,reason,record` for an `unclosed quote`, a `repeated header`, a `missing site code`, the `wrong number of cells`, an `unsafe site code` or, with a register, an `unknown site code` |
 | `summary.csv` | With a register, `site,records,bytes` for each current site, in byte order |
 | `unknown.csv` | With a register, `code,records,first_line` for each unknown code, the commonest first |
 | `checkpoint` | How far the work has got. Without it, the folder can't be resumed |
 
 A safe code is up to 251 ASCII letters, digits, `-`, `_` and `.`, and starts with a letter or a digit.
-Keep nothing of your own in `sites/`: a resume removes any `CODE.csv` that it doesn't remember.
+Keep nothing of your own in `sites/`: a resume removes any `CODE.csv` that it doesn't remember, and
+with `--by-name`, any such file that has a current site's name.
 
 | Option | Default | Meaning |
 |-|-|-|
 | `--site-column NAME` | `site` | The heading of the column that has the site code |
 | `--register FILE` | none | Split against this register of sites, as below |
+| `--by-name` | off | Call each site's file by its name in the register, as below. It needs `--register` |
 | `--expect-records N` | none | Finish only if the filed and rejected records add up to N. After a wrong count, run it again with the full export, the right number or none |
 | `--checkpoint-bytes N` | 64 MiB | How much to gather before each write and checkpoint. Memory peaks at about three times this, unless one line is longer |
 | `--max-open-files N` | 16 | The open-file limit that it sets on itself, at least 12 |
@@ -34,7 +36,7 @@ Keep nothing of your own in `sites/`: a resume removes any `CODE.csv` that it do
 | Exit code | Meaning |
 |-|-|
 | 0 | Finished, with or without rejects. Send the files out only after this |
-| 1 | Refused: the export or the register's meaning has changed, a file is missing or has changed, or the folder is in use or can't be resumed |
+| 1 | Refused: the export, the register's meaning or a site's file name has changed, a file is missing or has changed, or the folder is in use or can't be resumed |
 | 2 | The command line is wrong, the register is bad, or the export can't be read, has no usable header or hasn't the expected number of records |
 | 3 | The folder or a file in it couldn't be used, as on a full disk, or a file changed size during the run. Put that right and run it again |
 
@@ -43,7 +45,7 @@ changed, it names the file and touches nothing. Put that file back, and the spli
 past a file's remembered size are cut off.
 
 On a four-core machine, a 4.5 GB export of 60 million records and 10,000 sites took about 35 seconds
-and 190 MB of memory. A register adds about 40% to the time.
+and 190 MB of memory. A register adds about 40% to the time, and `--by-name` another 15 to 20%.
 
 ## With a register
 
@@ -62,6 +64,23 @@ was edited or deleted.
 
 To resume, give a register with the same current sites, spelled the same, and the same old codes, each
 ending at the same site. A register can't be added to a split that has begun, or dropped from one.
+
+## Calling the files by name
+
+    printf 'code,name\nFAIR,Fair Isle\nSPURN,"Spurn, the Point"\nBARD,\n' > names.csv
+    ./ringsplit export.csv by-name --register names.csv --by-name
+    # by-name/sites has "Fair Isle.csv", "Spurn, the Point.csv" and "BARD.csv"
+
+The register then needs a column `name`. A current site's file is called by the name in its own row,
+unquoted and then trimmed of spaces and tabs, or by its code if that's blank. An old code's name is
+ignored. Records are still matched by code, the files hold the same bytes, and `summary.csv` still lists
+codes.
+
+The register is bad if two current sites' files would have the same name, or if one's name has a `/` or
+an ASCII control character, starts with a dot or is over 251 bytes. The message gives the line.
+
+To resume, every site's file has to keep its name. So to add or drop `--by-name`, or to change a name,
+use a new folder.
 
 ## Limits
 - Stray quotes that make valid CSV are taken as written. Two ditto marks in one column join the rows
@@ -93,7 +112,8 @@ ending at the same site. A register can't be added to a split that has begun, or
   - If every run read a pipe, such a change can't be seen, and the result is the split of the export
     that was fed last.
 - The register and each different unknown code are kept in memory, and in every checkpoint. A register
-  of a million rows took 310 MB of memory, and five million different unknown codes took 750 MB.
+  of a million rows took 310 MB of memory, and five million different unknown codes took 750 MB. With
+  `--by-name`, 100,000 sites with the longest names took 300 MB.
 - An edit to an output file during a run may go unnoticed until the next run.
 - A folder from the version whose checkpoints had no CRCs is refused with exit code 1, and left as it
   is. Use a new one.
@@ -125,15 +145,16 @@ is during the run. What the disk then does with those calls is only tested.
   - The part of the export that had been read has the same fingerprint.
   - So has the whole export, if it's a file and its fingerprint was known.
   - The site column is the same.
-  - The register means the same, or there was none and still is none.
+  - The register means the same and gives each site's file the same name, or there was none and
+    still is none.
   - Neither the export nor the register is one of the output files that were found.
   - Each remembered file was found, and is no shorter than remembered.
   - The bytes that the checkpoint covers in each have the remembered CRC-64.
 - Nor is any record written, or any checkpoint saved, until the files have passed those last two.
 - A file is cut only to its size in the checkpoint. It's removed only if the checkpoint doesn't have
-  it and it's named `rejects.csv` or `sites/CODE.csv`, or if it's a report and there's a register. The
-  rollback succeeds only when each grown or new file that it found has been dealt with, and a sync has
-  followed.
+  it and it's `rejects.csv`, `sites/CODE.csv` or `sites/NAME.csv` for a name in the checkpoint's
+  register, or if it's a report and there's a register. The rollback succeeds only when each grown or
+  new file that it found has been dealt with, and a sync has followed.
 - A fingerprint is the size and the XXH64 hash of the export's real bytes. A file's is saved before
   any of its records is written, even if a pipe began the split. No run succeeds if the export ends
   with another one.
@@ -150,10 +171,17 @@ is during the run. What the disk then does with those calls is only tested.
 - Unless its checkpoint covers the whole export, a resume removes both reports before it cuts, removes
   or adds to a site file or the rejects. Without a register, neither is saved or removed.
 
+**With `--by-name`**
+- All of the above holds, with each site's file called by the name that was read for it. Without the
+  option, every site keeps its code.
+- No split starts if two current sites' files would have the same name.
+- Given the same codes for each site, a site's finished file has the same bytes whatever it's called.
+- No record is written, and no checkpoint saved, under other names than those that were read.
+
 **Files**
-- The only files that are made for records are `rejects.csv` and `sites/CODE.csv`, and no two sites
-  have the same path. A safe code has only ASCII letters, digits, `-`, `_` and `.`, and doesn't start
-  with a dot or a dash.
+- The only files that are made for records are `rejects.csv` and those directly inside `sites/`, and no
+  two sites have the same path. A safe code has only ASCII letters, digits, `-`, `_` and `.`, and doesn't
+  start with a dot or a dash. A name has no `/` or ASCII control character, and doesn't start with a dot.
 - The open-file limit is lowered before the export or the folder is opened.
 
 ## What's checked at run time
@@ -178,6 +206,8 @@ is during the run. What the disk then does with those calls is only tested.
   register, a site with no records.
 - Reading a register, refusing a bad one, following its old codes, and trimming a code and ignoring its
   case. The proofs take those as the program finds them.
+- Reading a site's name from its row, limiting its length, and that `--by-name` changes nothing in how
+  the codes are read, nor in the rejects, the totals or the reports.
 - What the reports say: their rows, order and sizes, and that the tallies add up over a whole export
   and its resumes. Also refusing a folder that has a report but no checkpoint.
 - Finding the output files and their sizes, telling a file from a pipe, and keeping a second run out.
