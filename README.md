@@ -104,7 +104,7 @@ use a new folder.
   - A file that's still being written is split as far as it went when it was opened, and the finished
     file is then refused as changed.
 - A pipe is never copied to the disk, so before a resume cuts anything, it's compared only as far as
-  it had been read. A file is compared in full, so prefer one.
+  it had been read at the last checkpoint. A file is compared in full, so prefer one.
   - If an earlier run read a file, a pipe that differs only further on is caught at its end, with exit
     code 1. The checkpoint then goes back to where that run began, so the right export can still be
     resumed. But if that run is interrupted first, its wrong records may stay in the checkpoint, and
@@ -121,16 +121,17 @@ use a new folder.
 ## What's proved
 src/expected.stet says what each finished file holds: its heading, and then its records in the
 export's order. The claims are about the calls that the program makes, for an export that stays as it
-is during the run. What the disk then does with those calls is only tested.
+is during the run. What the disk then does with those calls is only tested. So is reading the header,
+the register and any record that has quotes: see "What's only tested".
 
 **Splitting**
 - A run that starts afresh, or from an accurate checkpoint, writes only the bytes that the finished
   files have, each in its own place. It succeeds only once every file has been written to its end.
+- Every checkpoint that such a run saves is accurate: it has the CRC of what each file should hold so
+  far, and carrying on from it adds just the rest. A checkpoint reads back as it was saved.
 - No run succeeds unless a listing of the folder, after the last write, has each file at its size.
 - When such a run succeeds, its filed and rejected records add up to the number in the export. With
   `--expect-records N`, no split ends in exit code 0 unless they add up to N.
-- Every checkpoint that such a run saves is accurate: carrying on from it adds just what each file
-  lacks, and it has the CRC of the right bytes before that. A checkpoint reads back as it was saved.
 - Each record goes unchanged to its own site's file, or else to the rejects, with its line, its reason
   and its text. The quoting of that text can't break out of its cell, and reads back as it was.
 - No record goes to a site's file unless it has as many cells as the header.
@@ -142,28 +143,34 @@ is during the run. What the disk then does with those calls is only tested.
 
 **Resuming**
 - Nothing is cut or removed until all of these have passed, against the checkpoint that was loaded:
-  - The part of the export that had been read has the same fingerprint.
+  - The part of the export that had been read by then has the same fingerprint, which is the size and
+    the XXH64 hash of its bytes.
   - So has the whole export, if it's a file and its fingerprint was known.
   - The site column is the same.
   - The register means the same and gives each site's file the same name, or there was none and
     still is none.
-  - Neither the export nor the register is one of the output files that were found.
+  - Neither the export nor the register is a site file or the rejects file. That can't protect a file
+    that's fed through a pipe, as by `cat`.
   - Each remembered file was found, and is no shorter than remembered.
   - The bytes that the checkpoint covers in each have the remembered CRC-64.
 - Nor is any record written, or any checkpoint saved, until the files have passed those last two.
-- A file is cut only to its size in the checkpoint. It's removed only if the checkpoint doesn't have
-  it and it's `rejects.csv`, `sites/CODE.csv` or `sites/NAME.csv` for a name in the checkpoint's
-  register, or if it's a report and there's a register. The rollback succeeds only when each grown or
-  new file that it found has been dealt with, and a sync has followed.
-- A fingerprint is the size and the XXH64 hash of the export's real bytes. A file's is saved before
-  any of its records is written, even if a pipe began the split. No run succeeds if the export ends
-  with another one.
-- A run that's refused leaves none of its own records in the checkpoint.
+  Bytes past the checkpoint aren't checked. If a pipe's last line had no ending, even a finished folder
+  has some, from up to about the export's last 1 MiB, and running it again undoes any edit to them.
+- A file is cut only to its size in the checkpoint.
+- Apart from the reports, a file is removed only if the checkpoint doesn't have it. It has to be
+  `rejects.csv`, or be in `sites/` and called by any safe code or by a name in the register.
+- A resume carries on only once it has cut each grown file that it found, removed each new one, and
+  synced.
+- An export file's fingerprint is saved before any of its records is written, even if a pipe began the
+  split. After that, no run succeeds with an export that has another fingerprint.
+- A run that's refused leaves none of its own records in the checkpoint. If it's refused only at the
+  export's end, they may stay in the files until the next resume.
 
 **With a register**
-- All of the above holds, with a record's site being the one that the register, as it was read, gives
-  for its code. No record goes to any other, and a run succeeds only once each such site has a file.
-- No record is written, and no checkpoint saved, under another meaning than the given register's.
+- All of the above holds, and a record's site is the one that the register gives for its code. No
+  record goes to any other, and a run succeeds only once each current site has a file.
+- A folder never mixes two registers: no record is written, and no checkpoint saved, under other
+  sites or old codes than the given register's.
 - Each record that's filed or has an unknown code adds one to that site's or code's tally, and to no
   other. An unknown code keeps its first line.
 - The reports are saved only after the split has succeeded with any expected count, and exit code 0
@@ -172,16 +179,18 @@ is during the run. What the disk then does with those calls is only tested.
   or adds to a site file or the rejects. Without a register, neither is saved or removed.
 
 **With `--by-name`**
-- All of the above holds, with each site's file called by the name that was read for it. Without the
-  option, every site keeps its code.
+- All of the above holds, whatever each site's file is called.
 - No split starts if two current sites' files would have the same name.
 - Given the same codes for each site, a site's finished file has the same bytes whatever it's called.
-- No record is written, and no checkpoint saved, under other names than those that were read.
+- A folder never mixes two ways of naming its files.
+- Each site's file is called by its name in the register, or by its code without the option. It's
+  proved that no names are taken without the option. Giving each file the right one is only tested.
 
 **Files**
 - The only files that are made for records are `rejects.csv` and those directly inside `sites/`, and no
-  two sites have the same path. A safe code has only ASCII letters, digits, `-`, `_` and `.`, and doesn't
-  start with a dot or a dash. A name has no `/` or ASCII control character, and doesn't start with a dot.
+  two sites have the same path.
+- A safe code has only ASCII letters, digits, `-`, `_` and `.`, and doesn't start with a dot or a dash.
+  A name has no `/` or ASCII control character, and doesn't start with a dot.
 - The open-file limit is lowered before the export or the folder is opened.
 
 ## What's checked at run time
@@ -209,7 +218,8 @@ is during the run. What the disk then does with those calls is only tested.
 - Reading a site's name from its row, limiting its length, and that `--by-name` changes nothing in how
   the codes are read, nor in the rejects, the totals or the reports.
 - What the reports say: their rows, order and sizes, and that the tallies add up over a whole export
-  and its resumes. Also refusing a folder that has a report but no checkpoint.
+  and its resumes. Also refusing a folder that has a report but no checkpoint, and an export or a
+  register that is itself a report.
 - Finding the output files and their sizes, telling a file from a pipe, and keeping a second run out.
 - That a changed export, a changed output file or a damaged checkpoint has another hash or CRC. Each
   has 64 bits, and catches accidents but not forgery.
