@@ -81,3 +81,61 @@ Each was tried, and is as README.md or NOTES.md allows, but could hurt.
   pipe that stalled for 70 seconds, a site file fed back in, and three earlier versions' folders.
 
 Not tried: a real power cut, or a disk that ignores case.
+
+## 2027-01-06, at 38156e9
+
+A second look at the same code, where the review above didn't go. One small bug, and no new way to lose
+or misfile a record that the documents rule out. The three bugs above are still open.
+
+### 1. A name with a quoted word at each end loses two of its quotes
+
+    printf 'ring,site\nR1,A\n' > e.csv
+    printf 'code,name\nA,"Old" Light "North"\n' > r.csv
+    ringsplit e.csv out --register r.csv --by-name
+
+- **Right:** `sites/"Old" Light "North".csv`, or else a bad register. NOTES.md says "Only quotes around
+  the whole cell are taken off", and each of these pairs is around one word. `"Old" Light` and
+  `Light "North"` do keep theirs.
+- **It did:** exit 0, with `sites/Old" Light "North.csv`. It takes a register typed by hand: the same
+  name in proper CSV quoting comes out right.
+
+### Gaps for the owner to decide
+Each was tried. None is plainly a bug, but each could hurt.
+- **A `now` heading that's slightly off makes every old code a current site, with exit 0.** With the
+  rows `SPURN,` and `KILN,SPURN`, Spurn's record went to `KILN.csv` under `code,"now "`, under
+  `code,now_code`, and with a no-break space after `now`. A plain space after a bare `now` is fine.
+- **A record added by hand to a finished site file is cut off without a word** by the next run, even one
+  that exits with 2 for a wrong count. An edit to the earlier bytes is refused instead.
+- **An error line from the pipe's writer costs the folder, even with the count.** After a counted pipe
+  that ended early with `ERROR: connection lost`, the full export is refused as changed. If that line
+  stands in for just the last record, the count is met and the run exits with 0.
+- **A full disk under standard output gives exit code 101,** which README.md doesn't list, as with
+  `ringsplit e.csv out > /dev/full`. The split is finished and right.
+- **`ringsplit e.csv .` says "access is denied" if `e.csv` is a link to outside the folder,** and advises
+  editing package.stet. So does `data/e.csv` where `data` is such a link, or a linked register.
+- **Standard input from a file counts as a pipe if it's partly read, or opened with `<>`.** With
+  `{ read title; ringsplit - out; } < e.csv`, a changed export is refused only after the files are cut.
+- **A blank line at the export's end counts as a record,** so the true count exits with 2.
+- **An export whose lines end in CR alone is read whole into memory,** 2.2 GB for 2.2 GB, and is then
+  said to have "no complete header line".
+- **Some register rows make surprising files.** A repeated header is a site, with the file `name.csv`. A
+  name that's only a no-break space isn't blank. `Ynys Môn` with its accent encoded in two ways gives
+  two files that look the same.
+
+### Tried, and found right
+- 2,000 drawn histories of nine runs on one folder, which mixed files and pipes, cut, longer and edited
+  exports, counts, three registers, `--by-name` and kills. Every exit 0 matched a fresh split of what it
+  was fed, and `summary.csv` only ever stood beside a finished split. A finished folder changed only
+  after a pipe with no last line ending, and a refusal changed files only at the export's end.
+- An export from a named pipe, `<(…)`, `/dev/stdin`, a non-blocking pipe, a terminal, a socket and a
+  socket that was reset. A piped register, odd forms of the command line, paths that aren't UTF-8, a
+  copied folder, and `.` as the folder.
+- A 4.7 GB site file: killed past 4 GiB, resumed by pipe, compared, and then refused after an edit past
+  4 GiB. Also 6 GB of rejects, eight million records with quoted line breaks, 2,000 columns with
+  300,000 stray quotes, and 500,000 sites. No run took half a minute.
+- Slow or failing syncs, missing system calls, a failing lock, a quota and a limit on file size. Each
+  finished, or exited with 3 and then resumed to the right files.
+- A kill in each save leaves no temporary file after the resume. In traces of 476 saves, all the records
+  written had been synced first.
+
+Not tried: a real power cut, a disk that ignores case, a network disk, or running without root's rights.
