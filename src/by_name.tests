@@ -50,6 +50,25 @@ test "each site's file is called by its name, and reads back as an export" with 
   })
 }
 
+test "a name that was typed by hand keeps its own quotes, and loses those around it"
+    with scenarios {
+  register = "code,name\nA,\"Old\" Light \"North\"\nB, \"Fair Isle\"\n"
+    + "C,\"The \"\"Mound\"\"\" \nD,\"Old\" Light\n"
+  with_inputs("ring,site\nR1,A\nR2,B\nR3,B\n", register, () => {
+    expect run_command(from_file).stdout
+      == "3 records filed, 0 rejected\n4 sites, 2 with no records, 0 unknown codes\n"
+    expect split_files().filter(((path, _)) => path.starts_with("out/sites/")) == [
+      (`out/sites/"Old" Light "North".csv`, "ring,site\nR1,A\n"),
+      (`out/sites/"Old" Light.csv`, "ring,site\n"),
+      ("out/sites/Fair Isle.csv", "ring,site\nR2,B\nR3,B\n"),
+      (`out/sites/The "Mound".csv`, "ring,site\n"),
+    ]
+    expect run_command(`'out/sites/"Old" Light "North".csv' check1`).stdout
+      == "1 record filed, 0 rejected\n"
+    expect run_command("'out/sites/Fair Isle.csv' check2").stdout == "2 records filed, 0 rejected\n"
+  })
+}
+
 test "--by-name needs a register" with scenarios {
   with_tool(() => {
     before = all_files()
