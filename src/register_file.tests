@@ -112,6 +112,31 @@ test "a name is unquoted and then trimmed, and a blank one leaves the code" {
   expect names(text) == ["a>{name}"]
 }
 
+// Returns each text of up to `size` quotes, spaces and letters.
+fn short_texts(size: Int) -> List<Text> {
+  var texts: List<Text> = [""]
+  for _ in 0..size {
+    texts = [""] + texts.flat_map(text => ["\"{text}", " {text}", "x{text}"])
+  }
+
+  texts
+}
+
+// This works from the name to the cell, so it shares nothing with the code that reads one.
+test "a cell that's some text in quotes names that text, and any other names itself" {
+  texts = short_texts(7)
+  text_by_cell = Map.of(texts, text => ("\"{text.replace("\"", "\"\"")}\"", text))
+  for cell in texts {
+    found = names("code,name\na,{cell}\n") catch :row(2, :unclosed_quote) {
+      expect cell.starts_with("\"") and not text_by_cell.has(cell.trim())
+      continue
+    }
+
+    name = (text_by_cell.get(cell.trim()) else cell).trim()
+    expect found == ["a>{if name.is_empty() { "a" } else { name }}"]
+  }
+}
+
 test "names need just one column" {
   expect names("code,now\nA,\n") fails :header(:no_column, "name")
   expect names("code,name,Name\nA,x,y\n") fails :header(:repeated_column, "name")
