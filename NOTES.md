@@ -73,8 +73,8 @@
 - With `--by-name`, a register is bad if a current site's name has a `/` or an ASCII control character,
   such as a line break or an inner tab, starts with a dot, or has more than 251 bytes. So is one in
   which two current sites' files would have the same name, counting a site that keeps its code.
-- A name's bytes are kept, whatever the register's encoding. Only quotes around the whole cell are taken
-  off, and only inside those does a doubled quote stand for one.
+- A name's bytes are kept, whatever the register's encoding. A quote protects a comma only if it's the
+  cell's first byte, so `B, "Spurn, the Point"` has a cell too many.
 - A resume is refused unless each site's file has the name that it had, whether `--by-name` was added or
   dropped or a name was edited. A name that's just the site's code is the same as a blank one.
 - With `--by-name`, a resume removes a file in `sites/` that it doesn't remember if it has a current

@@ -71,10 +71,11 @@ ending at the same site. A register can't be added to a split that has begun, or
     ./ringsplit export.csv by-name --register names.csv --by-name
     # by-name/sites has "Fair Isle.csv", "Spurn, the Point.csv" and "BARD.csv"
 
-The register then needs a column `name`. A current site's file is called by the name in its own row,
-unquoted and then trimmed of spaces and tabs, or by its code if that's blank. An old code's name is
-ignored. Records are still matched by code, the files hold the same bytes, and `summary.csv` still lists
-codes.
+The register then needs a column `name`. A current site's file is called by the name in its own row, or
+by its code if that's blank. The cell is trimmed of spaces and tabs. If it's then one quoted text, with
+every inner quote doubled, it's unquoted and trimmed again. Any other is kept as typed, such as
+`"Old" Light "North"`. An old code's name is ignored. Records are still matched by code, the files hold
+the same bytes, and `summary.csv` still lists codes.
 
 The register is bad if two current sites' files would have the same name, or if one's name has a `/` or
 an ASCII control character, starts with a dot or is over 251 bytes. The message gives the line.

@@ -89,9 +89,14 @@ fn unquoted(cell: [u8]) -> [u8] {
   inner.strip_suffix("\"") else cell
 }
 
-// Returns what one of a record's cells says, with a doubled quote inside its quotes read as one.
-// Returns none if there's no such cell.
-pub fn Record.text_in(self, column: Size) -> List<u8>? {
+// Returns what a cell says if it's one quoted text, with every inner quote doubled.
+pub fn quoted_text(cell: [u8]) -> List<u8>? {
+  if not cell.starts_with("\"") or quote_end(cell, 0) != cell.size { return none }
+  unquoted(cell).replace("\"\"", "\"")
+}
+
+// Returns one of a record's cells as it was typed, or none if there's no such cell.
+pub fn Record.cell_in(self, column: Size) -> [u8]? {
   line = without_ending(@bytes)
   var start: Size = 0
   for _ in 0..column {
@@ -99,9 +104,7 @@ pub fn Record.text_in(self, column: Size) -> List<u8>? {
     if start > line.size { return none }
   }
 
-  cell = line[start..try cell_end(line, start)]
-  inner = unquoted(cell)
-  if inner == cell { copy cell } else { inner.replace("\"\"", "\"") }
+  line[start..try cell_end(line, start)]
 }
 
 // Finds the site column in the header line, ignoring ASCII case and the spaces around each name.

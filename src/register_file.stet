@@ -134,8 +134,9 @@ fn next_cell(text: [u8], layout: Layout?) -> [u8]? {
 
 // Returns none if the name is blank.
 fn read_name(record: Record, column: Size, line: Size) -> Name? {
-  cell = record.text_in(column) else panic("the row is as wide as the header")
-  name = trimmed(cell)
+  cell = trimmed(record.cell_in(column) else panic("the row is as wide as the header"))
+  text = records.quoted_text(cell) else copy cell
+  name = trimmed(text)
   if name.is_empty() { return none }
   if sites.is_too_long(name) { fail BadRegister.row(line, :long_name) }
   sites.parse_name(name) else fail BadRegister.row(line, :unsafe_name)

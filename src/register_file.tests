@@ -96,13 +96,14 @@ test "an old code's name is ignored, whatever it is" {
   expect names("code,name,now\nOLD,{name},A\nA,Fair Isle,\n") == ["A>Fair Isle"]
 }
 
-test "a name is unquoted and then trimmed, and a blank one leaves the code" {
+test "a name is trimmed, unquoted and trimmed again, and a blank one leaves the code" {
   (cell, name) = each(
     (" St Abb's  Head\t", "St Abb's  Head"),
     (`" The ""Obs"", Môn "`, `The "Obs", Môn`),
     (`""""""`, `""`),
     (`a""b`, `a""b`),
-    (` "x"`, `"x"`),
+    ("\t\"x\"\t", "x"),
+    (` "x"`, "x"),
     (`'t Zand - N\S...`, `'t Zand - N\S...`),
     ("", "a"),
     (" \t", "a"),
