@@ -1,12 +1,15 @@
 #!/usr/bin/env python3
 """Splits a large export with no open file to spare. The runtime takes more once a run is long."""
 import os
+import resource
 import shutil
 import subprocess
 
 with open("export.csv", "w") as file:
     file.write("ring,site,note\n")
     file.writelines("R%d,S%d,%060d\n" % (ring, ring % 5000, 0) for ring in range(3_000_000))
+with open("register.csv", "w") as file:
+    file.write("code\n" + "".join("S%d\n" % site for site in range(5000)))
 
 
 def finishes(arguments, inherited_count=0, **options):
@@ -27,3 +30,31 @@ def finishes(arguments, inherited_count=0, **options):
 assert not finishes(["export.csv", "out", "--max-open-files", "12"])
 assert not finishes(["export.csv", "out"], inherited_count=4)
 assert finishes(["export.csv", "out"], inherited_count=3)
+
+
+def finishes_from_file(limit, inherited_count):
+    return finishes(["export.csv", "out", "--max-open-files", str(limit)], inherited_count)
+
+
+def finishes_from_named_pipe(limit, inherited_count):
+    arguments = ["/dev/stdin", "out", "--register", "register.csv", "--max-open-files", str(limit)]
+    with subprocess.Popen(["cat", "export.csv"], stdout=subprocess.PIPE) as writer:
+        return finishes(arguments, inherited_count, stdin=writer.stdout)
+
+
+def finishes_under_ulimit(limit, inherited_count):
+    def lower():
+        resource.setrlimit(resource.RLIMIT_NOFILE, (limit, limit))
+
+    with open("export.csv") as file:
+        return finishes(["-", "out"], inherited_count, stdin=file, preexec_fn=lower)
+
+
+# However the limit is set and whatever is inherited, the least one that's accepted is enough.
+for attempt, inherited_count in [
+    (finishes_from_file, 0),
+    (finishes_from_file, 20),
+    (finishes_from_named_pipe, 1),
+    (finishes_under_ulimit, 2),
+]:
+    assert any(attempt(limit, inherited_count) for limit in range(10, 40)), attempt
