@@ -15,7 +15,8 @@
 4. If the export has changed, or a file is shorter than remembered, nothing is cut or removed. For a
    pipe, that goes only as far as the limits in README.md say.
 5. No site code or name can make the program write outside the folder of site files.
-6. Only a handful of files are ever open, however many sites there are.
+6. Only a handful of files are ever open, however many sites there are. A limit on them is either
+   enough for any export, or is turned down before the folder is made or touched.
 7. No record reaches a site's file unless it has as many cells as the header.
 8. With `--expect-records N`, exit code 0 means that exactly N records have landed, in the same files
    as an uninterrupted run's.

@@ -31,13 +31,13 @@ with `--by-name`, any such file that has a current site's name.
 | `--by-name` | off | Call each site's file by its name in the register, as below. It needs `--register` |
 | `--expect-records N` | none | Finish only if the filed and rejected records add up to N. After a wrong count, run it again with the full export, the right number or none |
 | `--checkpoint-bytes N` | 64 MiB | How much to gather before each write and checkpoint. Memory peaks at about three times this, unless one line is longer |
-| `--max-open-files N` | 16 | The open-file limit that it sets on itself, at least 12 |
+| `--max-open-files N` | 16 | The open-file limit that it sets on itself. It needs 13, and one more for each descriptor that it inherits besides the standard three |
 
 | Exit code | Meaning |
 |-|-|
 | 0 | Finished, with or without rejects. Send the files out only after this |
 | 1 | Refused: the export, the register's meaning or a site's file name has changed, a file is missing or has changed, or the folder is in use or can't be resumed |
-| 2 | The command line is wrong, the register is bad, or the export can't be read, has no usable header or hasn't the expected number of records |
+| 2 | The command line is wrong, the open-file limit is too low, the register is bad, or the export can't be read, has no usable header or hasn't the expected number of records |
 | 3 | The folder or a file in it couldn't be used, as on a full disk, or a file changed size during the run. Put that right and run it again |
 
 A resume, also of a finished folder, reads back all that the checkpoint covers. If any of it has

@@ -77,9 +77,10 @@ claim before split.run(_, _, _, given, _, _) {
 // The reports are saved only once the split has finished, with any expected count met.
 claim before output.Output.save_reports(_, _, _) { has_met_expected_count() }
 
-// The open-file limit is lowered before any file is opened.
-claim before feed.open(_) { has_lowered_limit() }
-claim before output.open(_) { has_lowered_limit() }
+// The open-file limit is lowered, and found to leave room, before the export or folder is opened.
+claim before open_files.check_room() { has_lowered_limit() }
+claim before feed.open(_) { has_lowered_limit() and open_files.check_room returned _ }
+claim before output.open(_) { has_lowered_limit() and open_files.check_room returned _ }
 
 // There's no other way to change a file than those that the claims are about.
 claim never uses files except [
@@ -155,6 +156,7 @@ Options is cli.Cli {
 
 fn run(options: Options) -> Checkpoint {
   open_files.lower_limit(options.max_open_files)
+  open_files.check_room()
   register: RegisterFile? = if options.register is some(file) {
     register_file.load(file.path(), options.by_name)
   } else {
@@ -213,6 +215,10 @@ fn main() -> u8 {
         report(exit_bad_input, "the header has {problem.message} named \"{options.site_column}\"")
       open_files.LimitNotSet(limit) =>
         report(exit_bad_input, "can't lower the open-file limit: {limit.reason}")
+      open_files.NoRoom(room) => report(
+        exit_bad_input,
+        "the open-file limit is {room.lacking} too low; raise --max-open-files, or ulimit -n",
+      )
       io.Error(error) if error.reason is :too_many =>
         report(exit_write_failed, "{error}; run it again with a higher --max-open-files")
       io.Error(error) => report(exit_write_failed, "{error}; put that right and run it again")

@@ -81,6 +81,7 @@ test "a wrong command line exits with 2, and writes nothing" with scenarios {
       "in",
       "in out --checkpoint-bytes 0",
       "in out --max-open-files 11",
+      "in out --max-open-files 12",
       "in out --x",
       "in out --expect-records -1",
       "in out --expect-records 1.5",

@@ -1,14 +1,18 @@
 // The process's own limit on open files.
+import io
 import system
 import unix { Process, ProcessControl }
 
-// A run needs twelve at its busiest: three standard streams, two for the runtime, the export, the
-// output folder and its lock, and four while it saves a file. The rest are for any that it
-// inherits.
-pub type Limit = Int where it >= 12, "must be at least 12"
+// A run starts with five open: three standard streams and two for the runtime.
+pub type Limit = Int where it >= 13, "must be at least 13"
 pub const default_limit = 16
 
+// At its busiest it has eight more: the export, the output folder and its lock, three while it
+// saves a file, and two that the runtime opens only once a run has been busy for a while.
+const needed_room = 8
+
 pub data LimitNotSet { reason: system.FsError }
+pub data NoRoom { lacking: Int }
 
 // Lowers the hard limit too, so that nothing in the process can raise it again.
 pub fn lower_limit(limit: Limit) {
@@ -22,5 +26,18 @@ pub fn lower_limit(limit: Limit) {
 
   if ProcessControl.set_resource_limit(:files, lowered, lowered) is :failed(reason) {
     fail LimitNotSet { reason }
+  }
+}
+
+// Fails unless the limit leaves room for the rest of any run. Inherited files count against it, so
+// this finds out by opening that many.
+pub fn check_room() {
+  var held = List<io.File>()
+  while held.size < needed_room {
+    file = io.open("/dev/null") catch io.Error { reason: :too_many, .. } {
+      fail NoRoom { lacking: needed_room - held.size }
+    }
+
+    held.push(file)
   }
 }

@@ -7,7 +7,7 @@ import time
 import exports
 
 PROGRAM = os.environ["PROGRAM"]
-OPTIONS = ["--register", "register.csv", "--checkpoint-bytes", "1000000", "--max-open-files", "12"]
+OPTIONS = ["--register", "register.csv", "--checkpoint-bytes", "1000000", "--max-open-files", "13"]
 SITES = 2000
 
 

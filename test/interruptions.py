@@ -9,7 +9,7 @@ import time
 import exports
 
 PROGRAM = os.environ["PROGRAM"]
-OPTIONS = ["--checkpoint-bytes", "1000000", "--max-open-files", "12"]
+OPTIONS = ["--checkpoint-bytes", "1000000", "--max-open-files", "13"]
 
 export, expected = exports.make(200_000, 2000)
 with open("export.csv", "wb") as file:

@@ -9,7 +9,7 @@ import exports
 export, expected = exports.make(1_000_000, 5000)
 assert len(expected) > 4000
 
-for limit, options in [(16, []), (12, ["--max-open-files", "12"])]:
+for limit, options in [(16, []), (13, ["--max-open-files", "13"])]:
     folder = "out-%d" % limit
     run = subprocess.Popen([os.environ["PROGRAM"], "-", folder] + options, stdin=subprocess.PIPE)
     run.stdin.write(export)  # This is far more than a pipe holds, so the program is under way.
@@ -29,13 +29,14 @@ assert resource.prlimit(run.pid, resource.RLIMIT_NOFILE) == (13, 13)
 run.stdin.close()
 assert run.wait() == 0
 
-# Inherited files count against the limit. If that stops a run, the next one finishes.
+# Inherited files count against the limit. A run that they'd leave short doesn't start.
 export, expected = exports.make(5000, 100)
 inherited = [os.open(os.devnull, os.O_RDONLY) for _ in range(6)]
 command = [os.environ["PROGRAM"], "-", "out-crowded"]
 run = subprocess.run(
-    command + ["--max-open-files", "12"], input=export, pass_fds=inherited, stderr=subprocess.PIPE
+    command + ["--max-open-files", "13"], input=export, pass_fds=inherited, stderr=subprocess.PIPE
 )
-assert run.returncode == 3 and b"a higher --max-open-files" in run.stderr, run
+assert run.returncode == 2 and b"6 too low; raise --max-open-files" in run.stderr, run
+assert not os.path.exists("out-crowded")
 subprocess.run(command, input=export, check=True)
 exports.check("out-crowded", expected)

@@ -7,7 +7,7 @@ import time
 import exports
 
 PROGRAM = os.environ["PROGRAM"]
-OPTIONS = ["--checkpoint-bytes", "1000000", "--max-open-files", "12"]
+OPTIONS = ["--checkpoint-bytes", "1000000", "--max-open-files", "13"]
 HEADER = b"ring,site\n"
 SITES, OLD_CODES, UNKNOWN_CODES = 3000, 50_000, 2500
 
