@@ -33,3 +33,56 @@ test "an export that's piped from among the site files is kept" with scenarios {
     expect_refusal("- out", export, "won't resume: sites/export.csv isn't one of the split's files")
   })
 }
+
+// Where the coordinator might add something, and whether a rollback could take it for its own.
+table Spot    | path: Str                 | is_in_the_way: Bool {
+  site_file   | "out/sites/A.csv"         | true
+  rejects     | "out/rejects.csv"         | true
+  like_a_code | "out/sites/A_checked.csv" | true
+  spaced      | "out/sites/A checked.csv" | false
+  notes       | "out/sites/notes.txt"     | false
+  outside     | "out/checked.csv"         | false
+}
+
+data Run { is_pipe: Bool, is_counted: Bool }
+
+fn Run.command(self, has_register: Bool) -> Text {
+  register = if has_register { " --register reg" } else { "" }
+  count = if @is_counted { " --expect-records 6" } else { "" }
+  "{if @is_pipe { "-" } else { "in" }} out{register}{count}"
+}
+
+test "nothing that's added to a finished folder is ever lost" (
+  first: Run,
+  has_register: Bool,
+  steps: List<(Spot, Text, Run)>,
+) with scenarios {
+  with_tool(() => {
+    write_file("reg", "code\nA\nB\nQUIET\n")
+    expect run_command(first.command(has_register), input: export).exit_code == 0
+    var in_the_way = List<Text>()
+    for (spot, text, run) in steps.first_items(3) {
+      before = all_files()
+      add_to(spot.path, text)
+      mine = all_files()
+      if spot.is_in_the_way and mine != before { in_the_way.push(spot.path.trim_prefix("out/")) }
+
+      result = run_command(run.command(has_register), input: export)
+      expect all_files() == mine
+      if in_the_way.is_empty() {
+        expect result.exit_code == 0
+      } else {
+        expect result.exit_code == 1 and in_the_way.any(path => result.stderr.contains(path))
+      }
+    }
+  })
+}
+
+test "a folder that has had its whole export but no exit code 0 is still cut back" with scenarios {
+  with_tool(() => {
+    expect run_command("{each("in", "-")} out --expect-records 7", input: export).exit_code == 2
+    for path in ["out/sites/A.csv", "out/rejects.csv", "out/sites/D.csv"] { add_to(path, "torn") }
+    expect run_command(each("in out", "- out"), input: export).stdout == success.stdout
+    expect split_files() == finished_files
+  })
+}
