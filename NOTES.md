@@ -28,6 +28,8 @@
 12. Barring the user's own edits, whenever `summary.csv` exists, the site files and the rejects are
     finished, and both reports are true of them.
 13. A site's file has the same bytes with `--by-name` as without it, so no two sites share a file.
+14. No run removes or undoes anything of the user's in a finished folder's site files, rejects or
+    `sites/`.
 
 ## Other rules
 - Cells are separated by commas, and lines end in LF or CR LF. Any ASCII-compatible encoding will do.
@@ -63,8 +65,10 @@
   export outranks a wrong count, and an export that's cut inside its header is reported as having none.
 - If an output file is removed or changes size during a run, the run stops with exit code 3, at that
   file's next append or else at the end.
-- Running it on a finished folder checks the export and the files again, cuts back any file that has
-  grown, and prints the same totals. If several files have changed, the refusal names just one.
+- A folder counts as finished from just before its reports are saved, so a run that's stopped between
+  then and its exit leaves a finished one.
+- Running it on a finished folder checks the export and the files again, and prints the same totals. If
+  several files have changed or been added, the refusal names just one.
 - No link inside the output folder is followed.
 - In a register, a line of only spaces and tabs is blank, and blank lines may come before the header.
   They count in a faulty row's line number. A row whose `now` is its own code is a loop.

@@ -13,6 +13,11 @@ pub data Counts { lines: Size = 1, filed: Size = 0, rejected: Size = 0 }  // The
 // Each file that has been written, by its path in the output folder.
 pub type Files = Map<Text, Written>
 
+pub type Stage =
+  | unrecorded  // An earlier build saved the checkpoint.
+  | unfinished  // Whatever lies past the checkpoint is taken for an interrupted run's work.
+  | finished    // Every record has landed, so anything else in the files is the user's.
+
 pub data Checkpoint {
   header: List<u8>,
   site_column: Size,
@@ -24,6 +29,7 @@ pub data Checkpoint {
   files: Files,
   register: Register? = none,
   tally: Tally = Tally {},
+  stage: Stage = :unrecorded,
 } where position <= seen.size
 
 pub Checkpoint is Bytes { is_saved = true }

@@ -253,6 +253,13 @@ test "a site file that was edited is refused until it's put back" with scenarios
     }
 
     write_file("out/sites/S123.csv", "{right}R9,S1")
+    expect_refusal(
+      "in out --expect-records 4",
+      "",
+      "won't resume: sites/S123.csv has grown since the split finished",
+    )
+
+    write_file("out/sites/S123.csv", right)
     expect run_command("in out --expect-records 4").stdout == "3 records filed, 1 rejected\n"
     expect read_file("out/sites/S123.csv") == right
   })
@@ -261,7 +268,7 @@ test "a site file that was edited is refused until it's put back" with scenarios
 data Edit { file: u8, place: u8, removed: ByteCount, inserted: List<u8> }
 type ByteCount = Int where 0 <= it <= 3
 
-test "a resume is refused just if an edit reaches the bytes that the checkpoint covers" (
+test "a resume is refused just if an edit reaches what the checkpoint covers, or has finished" (
   change: Edit,
   is_finished: Bool,
   is_pipe: Bool,
@@ -269,14 +276,19 @@ test "a resume is refused just if an edit reaches the bytes that the checkpoint 
   with_tool(() => {
     if is_finished { expect run_command("in out") == success } else { interrupt() }
     (path, right) = split_files()[Int(change.file) % split_files().size]
-    covered = if is_finished { right[..] } else { right.trim_suffix("torn") }
     at = Int(change.place) % (right.size + 1)
     rest = right.bytes[min(at + change.removed, right.size)..]
     edited = concat([right.bytes[..at], change.inserted, rest])
     write_file(path, edited)
 
     command = if is_pipe { "- out" } else { "in out" }
-    if not edited.starts_with(covered) {
+    is_allowed = if is_finished {
+      edited == right.bytes
+    } else {
+      edited.starts_with(right.trim_suffix("torn"))
+    }
+
+    if not is_allowed {
       before = all_files()
       refused = run_command(command, input: export)
       expect refused.exit_code == 1 and refused.stderr.contains(path.trim_prefix("out/"))

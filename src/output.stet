@@ -6,7 +6,7 @@ import ./batch { Batch, rejects_header }
 import ./checkpoint { Checkpoint, Files }
 import ./expected
 import ./refusal { Refusal }
-import ./rollback { Sizes }
+import ./rollback { Plan, Sizes }
 import ./sites { Target }
 import ./written { Written, crc_after }
 
@@ -72,32 +72,47 @@ pub fn Output.begin(self, first: Checkpoint) {
   @folder.make_folders(sites_folder)
 }
 
-// Takes the files back to the sizes that a checkpoint remembers, and removes those that it doesn't.
-pub fn Output.roll_back(self, remembered: Files, names: Set<Text>, withdraws_reports: Bool) {
-  // Every file has passed its check before any is cut or removed.
-  claim before io.File.resize(_, _) { has_checked(remembered) }
-  claim before io.Folder.remove(_, _, _) { has_checked(remembered) }
-  claim before io.Folder.remove(_, path, _) {
-    (is_own_path(path, names) and not remembered.has(path))
-      or (withdraws_reports and is_report_path(path))
+// Fails unless each file still has what a checkpoint remembers. Returns what they have besides.
+pub fn Output.check(self, remembered: Files, names: Set<Text>) -> Plan {
+  claim never uses files except [files.read]
+  claim if succeeds {
+    has_checked(remembered) and is_safe_plan(result, remembered, names)
   }
 
-  claim before io.File.resize(file, size) { is_remembered_size(remembered, file, size) }
-  claim if succeeds { has_checked(remembered) }
-
-  // It succeeds only with every remembered file at its remembered size, and no other file left.
+  // The plan leaves every remembered file at its remembered size, and no other file.
   claim if succeeds {
     any Output.find_files(_, _) returned files {
       (every path, kept in remembered { files.has(path) and files[path].size >= kept.size })
         and every path, stat in files {
           if remembered.get(path) is some(kept) {
-            stat.size == kept.size or Output.cut(path: path, size: kept.size) returned _
+            stat.size == kept.size or result.cuts.has((path, kept.size))
           } else {
-            io.Folder.remove(path: path) returned _
+            result.removals.has(path)
           }
         }
     }
   }
+
+  plan = rollback.plan(remembered, sizes_of(@find_files(names)))
+  for path, kept in remembered { @check_contents(path, kept) }
+  plan
+}
+
+// Returns true if the plan takes away nothing that's remembered, or that can't be this program's.
+pub spec fn is_safe_plan(plan: Plan, remembered: Files, names: Set<Text>) -> Bool {
+  (every cut in plan.cuts { remembered.get(cut.0)?.size == cut.1 })
+    and every path in plan.removals { is_own_path(path, names) and not remembered.has(path) }
+}
+
+// Takes the files back to the sizes that a checkpoint remembers, and removes those that it doesn't.
+pub fn Output.roll_back(self, remembered: Files, plan: Plan, withdraws_reports: Bool) {
+  proved require every cut in plan.cuts { remembered.get(cut.0)?.size == cut.1 }
+  claim before io.Folder.remove(_, path, _) {
+    plan.removals.has(path) or (withdraws_reports and is_report_path(path))
+  }
+
+  claim before io.File.resize(file, size) { is_remembered_size(remembered, file, size) }
+  claim if succeeds { has_carried_out(plan) }
 
   // Reports that are to go have gone before any other file is touched.
   claim before io.File.resize(_, _) { not withdraws_reports or has_withdrawn_reports() }
@@ -115,10 +130,6 @@ pub fn Output.roll_back(self, remembered: Files, names: Set<Text>, withdraws_rep
       paths.has("") and paths.has("sites") and every path, _ in remembered { paths.has(path) }
     }
   }
-
-  files = @find_files(names)
-  plan = rollback.plan(remembered, sizes_of(files))
-  for path, kept in remembered { @check_contents(path, kept) }
 
   if withdraws_reports { @withdraw_reports() }
 
@@ -138,6 +149,11 @@ pub fn Output.roll_back(self, remembered: Files, names: Set<Text>, withdraws_rep
 
   // Every file is synced, since an earlier run may have cut one and stopped before its own sync.
   @folder.sync_all(remembered.keys() + ["", sites_folder])
+}
+
+pub spec fn has_carried_out(plan: Plan) -> Bool {
+  (every cut in plan.cuts { Output.cut(path: cut.0, size: cut.1) returned _ })
+    and every path in plan.removals { io.Folder.remove(path: path) returned _ }
 }
 
 // Fails unless the file still begins with the bytes that were written to it.

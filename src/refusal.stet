@@ -17,6 +17,8 @@ pub type Refusal =
   | missing_file(path: Text)
   | short_file(path: Text, size: Size, remembered: Size)
   | changed_file(path: Text)
+  | grown_file(path: Text)
+  | added_file(path: Text)
 
 pub fn Refusal.message(self) -> Text {
   match self {
@@ -38,5 +40,7 @@ pub fn Refusal.message(self) -> Text {
     :short_file(path, size, remembered) =>
       "won't resume: {path} has {size} bytes, and had {remembered} at the checkpoint"
     :changed_file(path) => "won't resume: {path} has been changed"
+    :grown_file(path) => "won't resume: {path} has grown since the split finished"
+    :added_file(path) => "won't resume: {path} isn't one of the split's files"
   }
 }

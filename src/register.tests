@@ -115,6 +115,7 @@ test "a register that's among the output files is refused" with scenarios {
     write_file(path, scheme)
     expect_refusal("in out --register {path}", "", "the register can't be among the output files")
 
+    remove_file("out/sites/register.csv")
     write_file("out/register.csv", scheme)
     expect run_command("in out --register out/register.csv").stdout == totals
   })

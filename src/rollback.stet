@@ -52,3 +52,11 @@ pub fn plan(remembered: Files, found: Sizes) -> Plan {
 
   Plan { cuts, removals }
 }
+
+// Fails if there's anything to take back, since in a finished folder that would be the user's.
+pub fn Plan.check_is_empty(self) {
+  claim succeeds == (@cuts.is_empty() and @removals.is_empty())
+
+  if @cuts.first() is some((path, _)) { fail Refusal.grown_file(path) }
+  if @removals.first() is some(path) { fail Refusal.added_file(path) }
+}

@@ -4,7 +4,7 @@ import ./batch { Batch }
 import ./checkpoint { Checkpoint, Counts, Fingerprint }
 import ./expected { Export }
 import ./feed { Feed }
-import ./output { Output, has_checked, has_files_for }
+import ./output { Output, has_carried_out, has_checked, has_files_for }
 import ./records { Layout, Record }
 import ./refusal { Refusal }
 import ./register { Register, given_names, mean_the_same }
@@ -316,6 +316,9 @@ fn finish(
   if wrong_count is some(failure) { fail failure }
   if may_be_cut {
     Log.line("ringsplit: the last line has no ending; if the pipe was cut short, run it again")
+  } else {
+    progress.stage = :finished
+    output.save(progress)
   }
 
   progress
@@ -364,6 +367,7 @@ fn begin(
     counts: Counts {},
     files: Map(),
     register,
+    stage: :unfinished,
   }
 
   output.begin(first)
@@ -409,7 +413,12 @@ fn resume(
   claim if succeeds { mean_the_same(result.register, register_file?.register) }
 
   claim if succeeds {
-    identical(result, Checkpoint { ..old saved, whole: result.whole })
+    identical(result, Checkpoint { ..old saved, whole: result.whole, stage: result.stage })
+  }
+
+  // It carries on only once it has cut each file that had grown, and removed each new one.
+  claim if succeeds {
+    any Output.check(_, _, _) returned plan { has_carried_out(plan) }
   }
 
   if export.stat is some(file) and is_output(file, output, saved) { fail Refusal.export_in_output }
@@ -434,7 +443,9 @@ fn resume(
     fail Refusal.other_site_column
   }
 
-  output.roll_back(saved.files, given_names(saved.register), withdraws_reports)
+  plan = output.check(saved.files, given_names(saved.register))
+  if saved.stage is :finished { plan.check_is_empty() } else { saved.stage = :unfinished }
+  output.roll_back(saved.files, plan, withdraws_reports)
 
   // This run may stop before its first batch is saved, and the next one still has to know the file.
   if not was_whole_known and saved.whole is not none { output.save(saved) }
@@ -681,7 +692,7 @@ spec fn has_saved(progress: Checkpoint) -> Bool {
 spec fn is_starting_point(saved: Checkpoint) -> Bool {
   every Output.load_checkpoint(_) returned loaded {
     if loaded is some(found) {
-      identical(saved, Checkpoint { ..found, whole: saved.whole })
+      identical(saved, Checkpoint { ..found, whole: saved.whole, stage: saved.stage })
     } else {
       saved.position == saved.header.size and saved.files.is_empty()
     }
