@@ -86,3 +86,23 @@ test "a folder that has had its whole export but no exit code 0 is still cut bac
     expect split_files() == finished_files
   })
 }
+
+const unended = "ring,site,note\nR1,A,\"net 3\nwet\"\nR2,B,x\nR3,C,x"
+
+test "an edit is refused after a pipe that had no last line ending" with scenarios {
+  with_tool(() => {
+    command = "- out --expect-records 3"
+    expect run_command(command, input: unended).stdout == "3 records filed, 0 rejected\n"
+    write_file("out/sites/B.csv", "ring,site,note\nR200,B,x\n")
+    expect_refusal(command, unended, "won't resume: sites/B.csv has been changed")
+
+    write_file("out/sites/B.csv", "ring,site,note\nR2,B,x\n")
+    expect run_command(command, input: unended).stdout == "3 records filed, 0 rejected\n"
+    write_file("out/sites/A_checked.csv", "ring,site,note\nR1,A,checked\n")
+    expect_refusal(
+      command,
+      unended,
+      "won't resume: sites/A_checked.csv isn't one of the split's files",
+    )
+  })
+}
