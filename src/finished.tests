@@ -1,10 +1,14 @@
 // These tests run the real main on a folder that has finished.
-import server/scenarios { read_file, remove_file, run_command, write_file }
+import server/scenarios {
+  power_loss, read_file, read_file_bytes, remove_file, run_command, write_file,
+}
 import ./main as program
-import ./helpers { all_files, expect_refusal, export, finished_files, split_files, success }
+import ./helpers { Files, all_files, expect_refusal, export, finished_files, split_files, success }
+
+const scheme = "code\nA\nB\nQUIET\n"
 
 fn with_tool(scene: fn()) {
-  scenarios.run(program.main, autostart: false, files: [("in", export)], scene)
+  scenarios.run(program.main, autostart: false, files: [("in", export), ("reg", scheme)], scene)
 }
 
 fn add_to(path: Str, text: Str) { write_file(path, "{read_file(path) else ""}{text}") }
@@ -44,7 +48,7 @@ table Spot    | path: Str                 | is_in_the_way: Bool {
   outside     | "out/checked.csv"         | false
 }
 
-data Run { is_pipe: Bool, is_counted: Bool }
+data Run { is_pipe: Bool, is_counted: Bool = false }
 
 fn Run.command(self, has_register: Bool) -> Text {
   register = if has_register { " --register reg" } else { "" }
@@ -58,7 +62,6 @@ test "nothing that's added to a finished folder is ever lost" (
   steps: List<(Spot, Text, Run)>,
 ) with scenarios {
   with_tool(() => {
-    write_file("reg", "code\nA\nB\nQUIET\n")
     expect run_command(first.command(has_register), input: export).exit_code == 0
     var in_the_way = List<Text>()
     for (spot, text, run) in steps.first_items(3) {
@@ -104,5 +107,68 @@ test "an edit is refused after a pipe that had no last line ending" with scenari
       unended,
       "won't resume: sites/A_checked.csv isn't one of the split's files",
     )
+  })
+}
+
+// Returns the files that an uninterrupted split of `text` makes.
+fn files_for(text: Str, has_register: Bool) -> Files {
+  var files: Files = []
+  with_tool(() => {
+    expect run_command(Run { is_pipe: true }.command(has_register), input: text).exit_code == 0
+    files = split_files()
+  })
+
+  files
+}
+
+type CutSize = Int where "ring,site,note\n".size <= it <= export.size
+type ByteCount = Int where 0 <= it <= 3
+data Edit { file: u8, from_end: u8, removed: ByteCount, inserted: List<u8>, is_deletion: Bool }
+
+test "wherever a pipe ended, any edit is refused, and the run goes ahead once it's put back" (
+  size: CutSize,
+  has_register: Bool,
+  change: Edit,
+  is_pipe: Bool,
+  wants_more: Bool,
+) with scenarios {
+  first = export[..size]
+  next = if wants_more and not first.ends_with("\n") { export[..] } else { first }
+  expected = files_for(next, has_register)
+  with_tool(() => {
+    expect run_command(Run { is_pipe: true }.command(has_register), input: first).exit_code == 0
+    files = split_files().filter(((path, _)) => path.contains("sites/") or path.contains("rejects"))
+    (path, right) = files[Int(change.file) % files.size]
+    at = right.size - Int(change.from_end) % (right.size + 1)
+    rest = right.bytes[min(at + change.removed, right.size)..]
+    write_file(path, concat([right.bytes[..at], change.inserted, rest]))
+    if change.is_deletion { remove_file(path) }
+
+    write_file("in", next)
+    command = Run { is_pipe }.command(has_register)
+    if read_file_bytes(path) != right.bytes {
+      before = all_files()
+      refused = run_command(command, input: next)
+      expect refused.exit_code == 1 and refused.stderr.contains(path.trim_prefix("out/"))
+      expect all_files() == before
+      write_file(path, right)
+    }
+
+    expect run_command(command, input: next).exit_code == 0
+    expect split_files() == expected
+  })
+}
+
+test "whatever fails when it's run again, a cut pipe's folder stays finished" with scenarios {
+  with_tool(() => {
+    command = "- out --register reg"
+    expect run_command(command, input: unended).exit_code == 0
+    before = split_files()
+    _ = simulate(() => run_command(command, input: unended))
+    power_loss()
+    expect split_files() == before
+
+    write_file("out/sites/B.csv", "ring,site,note\nR7,B,x\n")
+    expect_refusal(command, unended, "won't resume: sites/B.csv has been changed")
   })
 }
