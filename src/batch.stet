@@ -1,5 +1,6 @@
 // Sorts records by site in memory. Writing a batch then opens each site's file just once, so one
 // open file is enough however the sites are interleaved.
+import ./checkpoint { Checkpoint }
 import ./expected
 import ./records { Layout, Record }
 import ./register { Register, key_of, trimmed }
@@ -127,6 +128,18 @@ pub fn Batch.add(
   }
 
   none
+}
+
+// Adds the record that follows those which `progress` has counted, and counts it too.
+pub fn Batch.add_and_count(edit self, record: Record, layout: Layout, edit progress: Checkpoint) {
+  line_number = progress.counts.lines + 1
+  if @add(record, layout, progress.register, line_number, edit progress.tally) is none {
+    progress.counts.filed += 1
+  } else {
+    progress.counts.rejected += 1
+  }
+
+  progress.counts.lines += record.line_count
 }
 
 // Has each current site's file made when the batch is written, even if it has no records.

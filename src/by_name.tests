@@ -130,7 +130,7 @@ test "an edit that renames no file doesn't stop a resume" with scenarios {
 
 test "a rollback spares an input in a named file's place, and the user's own files" with scenarios {
   with_tool(() => {
-    expect run_command(from_pipe, input: cut_export).exit_code == 0
+    expect run_command("{from_pipe} --expect-records 7", input: cut_export).exit_code == 2
     path = "out/sites/Ynys Môn.csv"
     write_file(path, export)
     expect_refusal(

@@ -17,6 +17,7 @@ pub type Stage =
   | unrecorded  // An earlier build saved the checkpoint.
   | unfinished  // Whatever lies past the checkpoint is taken for an interrupted run's work.
   | finished    // Every record has landed, so anything else in the files is the user's.
+  | reopened    // It had finished, and a longer export has begun. That makes it unfinished.
 
 pub data Checkpoint {
   header: List<u8>,

@@ -70,6 +70,12 @@ pub fn Feed.read_more(edit self) {
   @hash_pending()
 }
 
+// Returns true if the export has nothing past its first `size` bytes, which have been read.
+pub fn Feed.ends_at(edit self, size: Size) -> Bool {
+  if @hasher.size == size and not @has_ended { @read_more() }
+  @hasher.size == size
+}
+
 // Takes the next line with its ending, or returns none if the export ends before the line does.
 pub fn Feed.read_line(edit self) -> List<u8>? {
   proved require @is_unread()

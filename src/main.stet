@@ -173,6 +173,10 @@ fn run(options: Options) -> Checkpoint {
     options.checkpoint_bytes,
     options.expect_records,
   )
+  if finished.whole is none {
+    Log.line("ringsplit: the last line has no ending; if the pipe was cut short, run it again")
+  }
+
   if finished.register is some(listed) {
     folder.save_reports(
       reports.summary(listed, finished.tally, finished.files),

@@ -98,6 +98,17 @@ pub fn Output.check(self, remembered: Files, names: Set<Text>) -> Plan {
   plan
 }
 
+// Fails unless the folder has just the `finished` files, each with just its finished bytes. Those
+// that are the same in `checked` aren't read again.
+pub fn Output.check_finished(self, finished: Files, checked: Files, names: Set<Text>) {
+  plan = rollback.plan(finished, sizes_of(@find_files(names)))
+  for path, kept in finished {
+    if checked.get(path) != kept { @check_contents(path, kept) }
+  }
+
+  plan.check_is_empty()
+}
+
 // Returns true if the plan takes away nothing that's remembered, or that can't be this program's.
 pub spec fn is_safe_plan(plan: Plan, remembered: Files, names: Set<Text>) -> Bool {
   (every cut in plan.cuts { remembered.get(cut.0)?.size == cut.1 })
@@ -145,10 +156,19 @@ pub fn Output.roll_back(self, remembered: Files, plan: Plan, withdraws_reports: 
     @cut(path, size)
   }
 
-  @folder.make_folders(sites_folder)  // The first run may have been killed before it made this.
-
   // Every file is synced, since an earlier run may have cut one and stopped before its own sync.
-  @folder.sync_all(remembered.keys() + ["", sites_folder])
+  @sync(remembered)
+}
+
+pub fn Output.sync(self, files: Files) {
+  claim if succeeds {
+    any io.Folder.sync_all(_, paths) returned _ {
+      paths.has("") and paths.has("sites") and every path, _ in files { paths.has(path) }
+    }
+  }
+
+  @folder.make_folders(sites_folder)  // The first run may have been killed before it made this.
+  @folder.sync_all(files.keys() + ["", sites_folder])
 }
 
 pub spec fn has_carried_out(plan: Plan) -> Bool {
@@ -402,6 +422,10 @@ pub fn path_of(target: Target) -> Text {
   }
 }
 
+pub fn heading_of(target: Target, header: [u8]) -> [u8] {
+  if target is :rejects { rejects_header.bytes } else { header }
+}
+
 // Returns true if `bytes` were written at the target's end, and `after` has its new size and CRC.
 spec fn is_appended(before: Checkpoint, after: Checkpoint, target: Target, bytes: [u8]) -> Bool {
   path = expected.path(target)
@@ -466,7 +490,7 @@ fn Output.append(self, target: Target, bytes: [u8], edit progress: Checkpoint) {
   edit kept = progress.files.get_or_insert(path, Written {})
   if file.size() != kept.size { fail file.error(:changed) }
   if is_new {
-    heading: [u8] = if target is :rejects { rejects_header.bytes } else { progress.header }
+    heading = heading_of(target, progress.header)
     file.write_at(0, heading)
     kept.add(heading)
   }

@@ -170,11 +170,13 @@ test "the reports are gone while a longer export carries on after a cut pipe" wi
   })
 }
 
-test "a cut pipe's reports don't outlast a count that shows it was cut" with scenarios {
+test "after a wrong count, a cut pipe's reports go only if the export was longer" with scenarios {
   with_tool(() => {
     expect run_command(from_pipe, input: export[..32]).exit_code == 0
-    counted = run_command("{from_pipe} --expect-records 10", input: export[..each(32, 35)])
-    expect counted.exit_code == 2 and has_no_reports()
+    before = all_files()
+    command = "{from_pipe} --expect-records 10"
+    expect run_command(command, input: export[..32]).exit_code == 2 and all_files() == before
+    expect run_command(command, input: export[..35]).exit_code == 2 and has_no_reports()
   })
 }
 

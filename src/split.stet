@@ -4,6 +4,7 @@ import ./batch { Batch }
 import ./checkpoint { Checkpoint, Counts, Fingerprint }
 import ./expected { Export }
 import ./feed { Feed }
+import ./finished
 import ./output { Output, has_carried_out, has_checked, has_files_for }
 import ./records { Layout, Record }
 import ./refusal { Refusal }
@@ -97,11 +98,12 @@ pub fn run(
   }
 
   var progress = if output.load_checkpoint() is some(saved) {
-    resume(edit export, output, site_column, register_file, saved)
+    resume(edit export, output, site_column, register_file, expected_records, saved)
   } else {
     begin(edit export, output, site_column, register_file?.register)
   }
 
+  if progress.stage is :finished { return progress }
   layout = records.read_header(progress.header, site_column)
 
   var batch = Batch()
@@ -121,6 +123,7 @@ pub fn run(
   }
 
   start = progress
+  progress.stage = :unfinished
   sort_to_end(edit export, output, layout, checkpoint_bytes, edit batch, edit progress)
 
   // Only now can a pipe, or a file that was edited under this run, be told from the right export.
@@ -257,6 +260,7 @@ fn finish(
     commit(export, output, edit batch, edit progress)
   }
 
+  before_cut: Checkpoint? = if may_be_cut { progress } else { none }
   while sort_next_record(edit export, true, layout, edit batch, edit progress) {
     invariant export.has_ended and export.seen() == (old export).seen()
     invariant progress.whole == old progress.whole
@@ -296,13 +300,7 @@ fn finish(
   }
 
   found = progress.counts.filed + progress.counts.rejected
-  wrong_count: WrongCount? = if expected_records is some(count) and count != found {
-    WrongCount { expected: count, found }
-  } else {
-    none
-  }
-
-  if may_be_cut or wrong_count is not none {
+  if may_be_cut or (expected_records is some(count) and count != found) {
     output.write(batch, edit progress)
   } else {
     progress.whole = export.seen()
@@ -313,14 +311,8 @@ fn finish(
 
   // An append checks its own file, but one that had no more records could have been lost since.
   output.check_sizes(progress.files, given_names(progress.register))
-  if wrong_count is some(failure) { fail failure }
-  if may_be_cut {
-    Log.line("ringsplit: the last line has no ending; if the pipe was cut short, run it again")
-  } else {
-    progress.stage = :finished
-    output.save(progress)
-  }
-
+  check_count(expected_records, found)
+  output.save(Checkpoint { ..(before_cut else progress), stage: :finished })
   progress
 }
 
@@ -374,11 +366,13 @@ fn begin(
   first
 }
 
+// Returns where to carry on from, or the progress at the end if the folder has already finished.
 fn resume(
   edit export: Feed,
   output: Output,
   site_column: Str,
   register_file: RegisterFile?,
+  expected_records: Int?,
   take saved: Checkpoint,
 ) -> Checkpoint {
   proved require export.is_unread()
@@ -439,18 +433,59 @@ fn resume(
     saved.whole = export.survey()
   }
 
-  if records.read_header(saved.header, site_column).site_column != saved.site_column {
-    fail Refusal.other_site_column
+  layout = records.read_header(saved.header, site_column)
+  if layout.site_column != saved.site_column { fail Refusal.other_site_column }
+
+  last = finished_progress(export, layout, saved)
+  is_done = last is not none and export.ends_at(saved.seen.size)
+  names = given_names(saved.register)
+  plan = output.check(saved.files, names)
+  if take last is some(ended) {
+    output.check_finished(ended.files, saved.files, names)
+    if is_done { return confirm(output, expected_records, saved, ended) }
+    saved.stage = :reopened
   }
 
-  plan = output.check(saved.files, given_names(saved.register))
-  if saved.stage is :finished { plan.check_is_empty() } else { saved.stage = :unfinished }
+  // If the checkpoint on the disk still said finished, it would take the cuts for the user's edits.
+  if saved.stage is :reopened { output.save(saved) } else { saved.stage = :unfinished }
   output.roll_back(saved.files, plan, withdraws_reports)
 
   // This run may stop before its first batch is saved, and the next one still has to know the file.
   if not was_whole_known and saved.whole is not none { output.save(saved) }
-  Log.line("ringsplit: resuming after line {saved.counts.lines}")
+  log_resume(saved)
   saved
+}
+
+// Returns the progress with which the folder finished, or none if it hasn't.
+fn finished_progress(export: Feed, layout: Layout, saved: Checkpoint) -> Checkpoint? {
+  if saved.stage is not :finished { return none }
+  finished.progress_at_end(saved, export.pending()[..saved.seen.size - saved.position], layout)
+}
+
+// Ends a run that has found the folder finished, and as it was left, with the same export.
+fn confirm(
+  output: Output,
+  expected_records: Int?,
+  saved: Checkpoint,
+  take ended: Checkpoint,
+) -> Checkpoint {
+  check_count(expected_records, ended.counts.filed + ended.counts.rejected)
+
+  // A file may just have been put back, or the last run have stopped before its save was durable.
+  output.sync(ended.files)
+  output.save(saved)
+  log_resume(saved)
+  ended
+}
+
+fn log_resume(saved: Checkpoint) {
+  Log.line("ringsplit: resuming after line {saved.counts.lines}")
+}
+
+fn check_count(expected_records: Int?, found: Int) {
+  if expected_records is some(count) and count != found {
+    fail WrongCount { expected: count, found }
+  }
 }
 
 fn is_output(file: io.Stat, output: Output, saved: Checkpoint) -> Bool {
@@ -531,14 +566,7 @@ fn sort_next_record(
     )
   }
 
-  if batch.add(record, layout, progress.register, progress.counts.lines + 1, edit progress.tally)
-      is none {
-    progress.counts.filed += 1
-  } else {
-    progress.counts.rejected += 1
-  }
-
-  progress.counts.lines += record.line_count
+  batch.add_and_count(record, layout, edit progress)
   export.skip(record.bytes.size)
   true
 }
