@@ -3,7 +3,9 @@ import server/scenarios {
   power_loss, read_file, read_file_bytes, remove_file, run_command, write_file,
 }
 import ./main as program
-import ./helpers { Files, all_files, expect_refusal, export, finished_files, split_files, success }
+import ./helpers {
+  Files, all_files, expect_refusal, export, failure, finished_files, split_files, success,
+}
 
 const scheme = "code\nA\nB\nQUIET\n"
 
@@ -170,5 +172,37 @@ test "whatever fails when it's run again, a cut pipe's folder stays finished" wi
 
     write_file("out/sites/B.csv", "ring,site,note\nR7,B,x\n")
     expect_refusal(command, unended, "won't resume: sites/B.csv has been changed")
+  })
+}
+
+test "the wrong export, with the wrong count, doesn't cost a finished folder" with scenarios {
+  with_tool(() => {
+    (own, longer) = ("ring,site\nR1,A\nR2,B", "ring,site\nR1,A\nR2,B\nR3,C\nR4,A\n")
+    expect run_command("- out --expect-records 2", input: own).exit_code == 0
+    (before, files) = (all_files(), split_files())
+
+    write_file("in", longer)
+    source = each("in", "-")
+    wrong = run_command("{source} out --expect-records 2", input: longer)
+    expect wrong.exit_code == 2 and wrong.stderr.contains("expected 2, found 4")
+    write_file("in", export)
+    if source == "in" { expect all_files() == before }
+
+    expect run_command("- out --expect-records 2", input: own).exit_code == 0
+    expect split_files() == files
+  })
+}
+
+test "a longer file is counted to its end, past any quoted line break" with scenarios {
+  with_tool(() => {
+    expect run_command("- out --expect-records 3", input: unended).exit_code == 0
+    (more, count) = each(("R4,A,x\nR5,D,x\n", 5), ("R4,A,\"a\nb\"\n".repeat(10_000), 10_003))
+    write_file("in", "{unended}\n{more}")
+    before = all_files()
+    expect run_command("in out --expect-records 3")
+      == failure(2, "wrong number of records: expected 3, found {count}")
+    expect all_files() == before
+    expect run_command("in out --expect-records {count}").stdout
+      == "{count.with_commas()} records filed, 0 rejected\n"
   })
 }
