@@ -206,3 +206,49 @@ test "a longer file is counted to its end, past any quoted line break" with scen
       == "{count.with_commas()} records filed, 0 rejected\n"
   })
 }
+
+data Mistake { is_pipe: Bool, size: CutSize, spacing: u8 }
+
+test "after any runs with a wrong count, a folder is as it was, or either export finishes it" (
+  size: CutSize,
+  has_register: Bool,
+  mistakes: List<Mistake>,
+  is_pipe: Bool,
+  wants_more: Bool,
+) with scenarios {
+  own = export[..size]
+  may_be_cut = not own.ends_with("\n")
+  next = if wants_more and may_be_cut { export[..] } else { own }
+  expected = files_for(next, has_register)
+  with_tool(() => {
+    expect run_command(Run { is_pipe: true }.command(has_register), input: own).exit_code == 0
+    var is_finished = true
+    for mistake in mistakes.first_items(3) {
+      text = export[..mistake.size]
+      write_file("in", text)
+      before = all_files()
+      command = Run { is_pipe: mistake.is_pipe }.command(has_register)
+      options = "--expect-records 99 --checkpoint-bytes {Int(mistake.spacing) + 1}"
+      is_changed = mistake.size < size or (mistake.size > size and not may_be_cut)
+      expect run_command("{command} {options}", input: text).exit_code
+        == if is_changed { 1 } else { 2 }
+
+      if mistake.is_pipe and mistake.size > size and may_be_cut { is_finished = false }
+      if is_finished or is_changed { expect all_files() == before }
+    }
+
+    write_file("in", next)
+    command = Run { is_pipe }.command(has_register)
+    expect run_command(command, input: next).exit_code == 0
+    expect split_files() == expected
+  })
+}
+
+test "whatever fails, a longer file with the wrong count touches nothing" with scenarios {
+  with_tool(() => {
+    expect run_command("- out --register reg", input: export[..40]).exit_code == 0
+    before = all_files()
+    expect simulate(() => run_command("in out --register reg --expect-records 2").exit_code) != 0
+    expect all_files() == before
+  })
+}
