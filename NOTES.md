@@ -30,6 +30,8 @@
 13. A site's file has the same bytes with `--by-name` as without it, so no two sites share a file.
 14. No run removes or undoes anything of the user's in a finished folder's site files, rejects or
     `sites/`.
+15. A run with the wrong count leaves a finished folder untouched, unless it's fed a longer export from
+    a pipe. Either export then still finishes the folder, however many more wrong counts follow.
 
 ## Other rules
 - Cells are separated by commas, and lines end in LF or CR LF. Any ASCII-compatible encoding will do.
@@ -60,9 +62,9 @@
   stops with an error.
 - If a pipe ends before the file that an earlier run read, it counts as changed, and the next run
   starts where this one did.
-- A run with the wrong count writes the records that it read, and a later run can still replace those
-  at the end. The site files and rejects of a folder that had finished stay as they were. A changed
-  export outranks a wrong count, and an export that's cut inside its header is reported as having none.
+- On a folder that has never finished, a run with the wrong count writes the records that it read, and a
+  later run can still replace those at the end. A changed export or file outranks a wrong count, and an
+  export that's cut inside its header is reported as having none.
 - If an output file is removed or changes size during a run, the run stops with exit code 3, at that
   file's next append or else at the end.
 - A folder counts as finished from just before its reports are saved, so a run that's stopped between

@@ -10,6 +10,8 @@ pub data Fingerprint { size: Size, hash: u64 }
 
 pub data Counts { lines: Size = 1, filed: Size = 0, rejected: Size = 0 }  // The header is line 1.
 
+pub fn Counts.records(self) -> Int { @filed + @rejected }
+
 // Each file that has been written, by its path in the output folder.
 pub type Files = Map<Text, Written>
 

@@ -3,6 +3,7 @@ import io
 import system
 import ./checkpoint { Checkpoint, Fingerprint }
 import ./hasher { Hasher, is_fingerprint_of, is_fingerprint_of_start }
+import ./records { Layout }
 import ./refusal { Refusal }
 
 pub data Unreadable { cause: io.Error }
@@ -43,7 +44,15 @@ pub fn open(path: Path?) -> Feed {
   {
     opened: io.File? = if path is some(named) { io.open(named) } else { io.open_stdin() }
     file = take opened else return Feed { stat: none, reader: io.stdin() }
-    Feed { stat: file.stat(), reader: file.into_reader() }
+    stat = file.stat()
+    reader = file.into_reader()
+
+    // A reader that fails to look at its file takes it for a pipe, which can't be checked ahead.
+    if stat.kind is :file and stat.size > 0 and reader.size() is none {
+      fail io.Error { path: reader.name, reason: :other }
+    }
+
+    Feed { stat, reader }
   } catch cause {
     fail Unreadable { cause }
   }
@@ -58,16 +67,21 @@ pub fn Feed.seen(self) -> Fingerprint { @hasher.fingerprint() }
 
 pub fn Feed.skip(edit self, count: Size) { @reader.skip(count) }
 
-// Asks for twice what's pending, so that a very long record is scanned only a few times.
 pub fn Feed.read_more(edit self) {
   claim @name() == (old self).name() and @position() == (old self).position()
   claim every contents: List<u8> {
     if succeeds and @holds(contents) and (old self).is_reading(contents) { @is_reading(contents) }
   }
 
-  wanted = 2 * @pending().size + 1
-  @has_ended = @fill(wanted) < wanted
+  @has_ended = @read_ahead()
   @hash_pending()
+}
+
+// Asks for twice what's pending, so that a very long record is scanned only a few times. Returns
+// true if the export ends before that.
+fn Feed.read_ahead(edit self) -> Bool {
+  wanted = 2 * @pending().size + 1
+  @fill(wanted) < wanted
 }
 
 // Returns true if the export has nothing past its first `size` bytes, which have been read.
@@ -174,13 +188,40 @@ pub fn Feed.survey(edit self) -> Fingerprint? {
     @skip(@pending().size)
   }
 
+  @go_back(start, hashed)
+  ahead.fingerprint()
+}
+
+// Returns how many records a file has left, by reading on to its end and then coming back. Returns
+// none for a pipe.
+pub fn Feed.count_ahead(edit self, layout: Layout) -> Size? {
+  if @reader.size() is none { return none }
+  start = @position()
+  hashed = copy @pending()
+  var count: Size = 0, is_all = false
+  loop {
+    if records.next(@pending(), is_all, layout) is some(record) {
+      count += 1
+      @skip(record.bytes.size)
+    } else if is_all {
+      break
+    } else {
+      is_all = @read_ahead()
+    }
+  }
+
+  @go_back(start, hashed)
+  count
+}
+
+// Returns to `start`, where `hashed` was pending.
+fn Feed.go_back(edit self, start: Size, hashed: [u8]) {
   is_back = @reader.seek(start) catch cause { fail Unreadable { cause } }
   _ = @fill(hashed.size)
 
   // These bytes won't be hashed again, so a change to them has to be noticed here.
   if not is_back or not @pending().starts_with(hashed) { fail Refusal.export_changed_late }
   @hash_pending()
-  ahead.fingerprint()
 }
 
 // Fails if the export can already be told from `expected`. The unread part of a pipe can't.

@@ -135,7 +135,11 @@ pub fn run(
 
   // This step keeps the search short.
   prove agrees_with_known(progress.whole)
-  finish(edit export, output, layout, expected_records, batch, progress)
+  finish(edit export, output, layout, expected_records, batch, progress) catch WrongCount(wrong) {
+    // This may have been the wrong export, so the one that had finished the folder has to fit too.
+    if start.stage is :reopened { output.save(start) }
+    fail wrong
+  }
 }
 
 // Reads the rest of the export, and commits each batch that grows to `checkpoint_bytes`.
@@ -299,7 +303,7 @@ fn finish(
     }
   }
 
-  found = progress.counts.filed + progress.counts.rejected
+  found = progress.counts.records()
   if may_be_cut or (expected_records is some(count) and count != found) {
     output.write(batch, edit progress)
   } else {
@@ -438,16 +442,24 @@ fn resume(
 
   last = finished_progress(export, layout, saved)
   is_done = last is not none and export.ends_at(saved.seen.size)
+  reopens = not is_done and (last is not none or saved.stage is :reopened)
+
+  // Counting can take a while, so it comes before the files are looked at.
+  ahead = if reopens and expected_records is not none { export.count_ahead(layout) } else { none }
   names = given_names(saved.register)
   plan = output.check(saved.files, names)
   if take last is some(ended) {
     output.check_finished(ended.files, saved.files, names)
     if is_done { return confirm(output, expected_records, saved, ended) }
-    saved.stage = :reopened
+  }
+
+  if ahead is some(count) {
+    check_count(expected_records, saved.counts.records() + count)
   }
 
   // If the checkpoint on the disk still said finished, it would take the cuts for the user's edits.
-  if saved.stage is :reopened { output.save(saved) } else { saved.stage = :unfinished }
+  saved.stage = if reopens { :reopened } else { :unfinished }
+  if reopens { output.save(saved) }
   output.roll_back(saved.files, plan, withdraws_reports)
 
   // This run may stop before its first batch is saved, and the next one still has to know the file.
@@ -469,7 +481,7 @@ fn confirm(
   saved: Checkpoint,
   take ended: Checkpoint,
 ) -> Checkpoint {
-  check_count(expected_records, ended.counts.filed + ended.counts.rejected)
+  check_count(expected_records, ended.counts.records())
 
   // A file may just have been put back, or the last run have stopped before its save was durable.
   output.sync(ended.files)
