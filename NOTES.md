@@ -69,6 +69,8 @@
   file's next append or else at the end.
 - A folder counts as finished from just before its reports are saved, so a run that's stopped between
   then and its exit leaves a finished one.
+- A folder from before checkpoints recorded that is taken for finished if it looks so, even if its
+  last run had the wrong count.
 - Running it on a finished folder checks the export and the files again, and prints the same totals. If
   several files have changed or been added, the refusal names just one.
 - No link inside the output folder is followed.

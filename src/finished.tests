@@ -1,7 +1,9 @@
 // These tests run the real main on a folder that has finished.
+import codec
 import server/scenarios {
   power_loss, read_file, read_file_bytes, remove_file, run_command, write_file,
 }
+import ./checkpoint
 import ./main as program
 import ./helpers {
   Files, all_files, expect_refusal, export, failure, finished_files, split_files, success,
@@ -250,5 +252,85 @@ test "whatever fails, a longer file with the wrong count touches nothing" with s
     before = all_files()
     expect simulate(() => run_command("in out --register reg --expect-records 2").exit_code) != 0
     expect all_files() == before
+  })
+}
+
+test "whatever fails in a longer pipe with the wrong count, that export still finishes"
+    with scenarios {
+  with_tool(() => {
+    expect run_command("- out", input: export[..40]).exit_code == 0
+    command = "- out --expect-records 2 --checkpoint-bytes 30"
+    exit_code = simulate(() => run_command(command, input: export).exit_code)
+    expect exit_code != 0
+    power_loss()
+    expect run_command("- out", input: export).stdout == success.stdout
+    expect split_files() == finished_files
+  })
+}
+
+test "a folder that the build before stages finished from a cut pipe is kept safe" with scenarios {
+  // That build saved this after `unended`.
+  saved = codec.from_hex(
+    "5b13fae9361dd60789e830a85c2f72997d777e618b2f9645dd7ae24f72696e672c736974652c6e6f74650ae0"
+      + "e082cc0482076060624b72656a656374732e63737682fd25fcfa1f2a769307adb4c91a13018214b9fcfa1f3d"
+      + "07b9ac6556625b182d0f838207389ed8c7000001"
+  ) else panic("it's hex")
+  with_tool(() => {
+    expect run_command("- out", input: unended).exit_code == 0
+    recorded = all_files()
+    write_file("out/checkpoint", saved)
+    write_file("out/sites/B.csv", "ring,site,note\nR200,B,x\n")
+    expect_refusal("- out", unended, "won't resume: sites/B.csv has been changed")
+
+    write_file("out/sites/B.csv", "ring,site,note\nR2,B,x\n")
+    expect run_command("- out", input: unended).stdout == "3 records filed, 0 rejected\n"
+    expect all_files() == recorded
+  })
+}
+
+// Makes any checkpoint read as an earlier build's does.
+fn forget_stage() {
+  saved = checkpoint.decode(read_file_bytes("out/checkpoint") else []) else return
+  write_file("out/checkpoint", checkpoint.encode(Checkpoint { ..saved, stage: :unrecorded }))
+}
+
+test "a folder that an earlier build finished keeps what's added, and is spared a wrong count" (
+  size: CutSize,
+  has_register: Bool,
+  is_pipe: Bool,
+  spot: Spot,
+) with scenarios {
+  with_tool(() => {
+    own = export[..size]
+    write_file("in", own)
+    command = Run { is_pipe }.command(has_register)
+    expect run_command(command, input: own).exit_code == 0
+    forget_stage()
+
+    if is_pipe and not own.ends_with("\n") { write_file("in", export) }
+    before = all_files()
+    counted = "{Run { is_pipe: false }.command(has_register)} --expect-records 99"
+    expect run_command(counted).exit_code == 2 and all_files() == before
+
+    add_to(spot.path, "mine\n")
+    mine = split_files()
+    expect run_command(command, input: own).exit_code == if spot.is_in_the_way { 1 } else { 0 }
+    expect split_files() == mine
+  })
+}
+
+test "wherever an earlier build's run was stopped, the same export finishes its folder"
+    with scenarios {
+  (is_pipe, has_register, size) =
+    each((true, false, 40), (true, true, 62), (false, true, export.size))
+  text = export[..size]
+  expected = files_for(text, has_register)
+  with_tool(() => {
+    command = "{Run { is_pipe }.command(has_register)} --checkpoint-bytes 20"
+    _ = simulate(() => run_command(command, input: text))
+    power_loss()
+    forget_stage()
+    expect run_command(command, input: text).exit_code == 0
+    expect split_files() == expected
   })
 }

@@ -44,6 +44,13 @@ pub fn Output.is_report(self, file: io.Stat) -> Bool {
   false
 }
 
+pub fn Output.has_summary(self) -> Bool { @folder.exists(summary_file) }
+
+// Returns true if any of the file's bytes in `from..to` is zero.
+pub fn Output.has_zero(self, path: Str, from: Size, to: Size) -> Bool {
+  @folder.open(path).read_exact(from, to - from) is some(bytes) and bytes.has(0)
+}
+
 // Returns none if no split has begun here.
 pub fn Output.load_checkpoint(self) -> Checkpoint? {
   claim if succeeds and result is some(loaded) {
@@ -93,7 +100,7 @@ pub fn Output.check(self, remembered: Files, names: Set<Text>) -> Plan {
     }
   }
 
-  plan = rollback.plan(remembered, sizes_of(@find_files(names)))
+  plan = rollback.plan(remembered, @find_sizes(names))
   for path, kept in remembered { @check_contents(path, kept) }
   plan
 }
@@ -101,7 +108,7 @@ pub fn Output.check(self, remembered: Files, names: Set<Text>) -> Plan {
 // Fails unless the folder has just the `finished` files, each with just its finished bytes. Those
 // that are the same in `checked` aren't read again.
 pub fn Output.check_finished(self, finished: Files, checked: Files, names: Set<Text>) {
-  plan = rollback.plan(finished, sizes_of(@find_files(names)))
+  plan = rollback.plan(finished, @find_sizes(names))
   for path, kept in finished {
     if checked.get(path) != kept { @check_contents(path, kept) }
   }
@@ -229,6 +236,8 @@ fn Output.cut(self, path: Str, size: Size) {
   file.resize(size)
   file.close()
 }
+
+pub fn Output.find_sizes(self, names: Set<Text>) -> Sizes { sizes_of(@find_files(names)) }
 
 fn sizes_of(files: Map<Text, io.Stat>) -> Sizes {
   claim every path, stat in files { result.has(path) and result[path] == stat.size }

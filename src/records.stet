@@ -80,6 +80,8 @@ pub fn without_ending(bytes: [u8]) -> [u8] {
   line.strip_suffix("\r") else line
 }
 
+pub fn ends_mid_line(text: [u8]) -> Bool { not text.is_empty() and not text.ends_with("\n") }
+
 pub fn without_mark(text: [u8]) -> [u8] { text.strip_prefix(byte_order_mark) else text }
 
 fn bare(line: [u8]) -> [u8] { without_ending(without_mark(line)) }

@@ -257,9 +257,7 @@ fn finish(
   // A pipe that stops in the middle of a line may have lost its writer. The last checkpoint then
   // goes before the remaining bytes, so that the full export can still take their place. A
   // wrong count is treated alike, but it's only known once those bytes have been sorted.
-  may_be_cut = progress.whole is none
-    and not export.pending().is_empty()
-    and not export.pending().ends_with("\n")
+  may_be_cut = progress.whole is none and records.ends_mid_line(export.pending())
   if may_be_cut or expected_records is not none {
     commit(export, output, edit batch, edit progress)
   }
@@ -430,17 +428,19 @@ fn resume(
   // Reports stay true only if there's no record to take back or to add.
   withdraws_reports = saved.register is not none and not saved.covers_whole_export()
 
-  was_whole_known = saved.whole is not none
-  if saved.whole is some(whole) {
-    export.compare_whole(whole)
+  whole = if saved.whole is some(known) {
+    export.compare_whole(known)
+    saved.whole
   } else {
-    saved.whole = export.survey()
+    export.survey()
   }
 
   layout = records.read_header(saved.header, site_column)
   if layout.site_column != saved.site_column { fail Refusal.other_site_column }
 
-  last = finished_progress(export, layout, saved)
+  last = finished.find(edit export, output, layout, saved)
+  is_whole_new = saved.whole != whole
+  saved.whole = whole
   is_done = last is not none and export.ends_at(saved.seen.size)
   reopens = not is_done and (last is not none or saved.stage is :reopened)
 
@@ -463,15 +463,9 @@ fn resume(
   output.roll_back(saved.files, plan, withdraws_reports)
 
   // This run may stop before its first batch is saved, and the next one still has to know the file.
-  if not was_whole_known and saved.whole is not none { output.save(saved) }
+  if is_whole_new and not reopens { output.save(saved) }
   log_resume(saved)
   saved
-}
-
-// Returns the progress with which the folder finished, or none if it hasn't.
-fn finished_progress(export: Feed, layout: Layout, saved: Checkpoint) -> Checkpoint? {
-  if saved.stage is not :finished { return none }
-  finished.progress_at_end(saved, export.pending()[..saved.seen.size - saved.position], layout)
 }
 
 // Ends a run that has found the folder finished, and as it was left, with the same export.
@@ -485,9 +479,9 @@ fn confirm(
 
   // A file may just have been put back, or the last run have stopped before its save was durable.
   output.sync(ended.files)
-  output.save(saved)
+  output.save(Checkpoint { ..saved, stage: :finished })
   log_resume(saved)
-  ended
+  Checkpoint { ..ended, whole: saved.whole, stage: :finished }
 }
 
 fn log_resume(saved: Checkpoint) {
