@@ -276,3 +276,21 @@ pub spec fn Export.is_accurate(self, saved: Checkpoint) -> Bool {
 pub spec fn Export.is_complete(self, progress: Checkpoint) -> Bool {
   every target: Target { end_of(progress, target) == @file(target).size }
 }
+
+// Returns true if it has the export's totals, and each finished file's size and CRC.
+pub spec fn Export.is_ended_by(self, progress: Checkpoint) -> Bool {
+  opaque
+  @is_complete(progress)
+    and @is_totaled_by(progress.counts)
+    and every target: Target { crc_of(progress, target) == crc_after(0, @file(target)) }
+}
+
+// Returns true if each site that any listed code belongs to has a file.
+pub spec fn has_every_site(progress: Checkpoint) -> Bool {
+  opaque
+  if progress.register is some(register) {
+    every _, site in register.site_by_code {
+      progress.files.has(path(:site(register.name_of(site))))
+    }
+  }
+}

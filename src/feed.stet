@@ -86,6 +86,14 @@ fn Feed.read_ahead(edit self) -> Bool {
 
 // Returns true if the export has nothing past its first `size` bytes, which have been read.
 pub fn Feed.ends_at(edit self, size: Size) -> Bool {
+  claim @name() == (old self).name() and @position() == (old self).position()
+  claim every contents: List<u8> {
+    if succeeds and @holds(contents) and (old self).is_reading(contents) {
+      @is_reading(contents)
+        and if size <= (old self).seen().size { result == (contents.size == size) }
+    }
+  }
+
   if @hasher.size == size and not @has_ended { @read_more() }
   @hasher.size == size
 }
@@ -195,11 +203,18 @@ pub fn Feed.survey(edit self) -> Fingerprint? {
 // Returns how many records a file has left, by reading on to its end and then coming back. Returns
 // none for a pipe.
 pub fn Feed.count_ahead(edit self, layout: Layout) -> Size? {
+  claim @name() == (old self).name() and if succeeds { @position() == (old self).position() }
+  claim every contents: List<u8> {
+    if succeeds and @holds(contents) and (old self).is_reading(contents) { @is_reading(contents) }
+  }
+
   if @reader.size() is none { return none }
   start = @position()
   hashed = copy @pending()
   var count: Size = 0, is_all = false
   loop {
+    invariant @name() == (old self).name()
+
     if records.next(@pending(), is_all, layout) is some(record) {
       count += 1
       @skip(record.bytes.size)

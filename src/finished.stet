@@ -2,8 +2,9 @@
 // cut, that's more than its checkpoint covers.
 import ./batch { Batch }
 import ./checkpoint { Checkpoint, Files }
+import ./expected { Export }
 import ./feed { Feed }
-import ./output { Output, heading_of, path_of }
+import ./output { Output, has_files_for, has_grown, heading_of, is_added, is_left_alone, path_of }
 import ./records { Layout }
 import ./register { given_names }
 import ./sites { Target }
@@ -12,6 +13,27 @@ import ./written { Written }
 // Returns the progress with which the folder finished, or none if it hasn't. `export` has to have
 // caught up with the checkpoint.
 pub fn find(edit export: Feed, output: Output, layout: Layout, saved: Checkpoint) -> Checkpoint? {
+  claim export.name() == (old export).name() and export.position() == (old export).position()
+  claim every contents: List<u8> {
+    if succeeds and export.holds(contents) and (old export).is_reading(contents) {
+      export.is_reading(contents)
+    }
+  }
+
+  // A checkpoint that says whether the folder has finished is believed.
+  claim if succeeds and saved.stage is not :unrecorded {
+    (result is not none) == (saved.stage is :finished)
+  }
+
+  claim if succeeds and result is some(ended) {
+    is_ending_of(ended, saved) and every given: Export {
+      if is_all_seen(given, saved, layout)
+          and (old export).pending().starts_with(given.contents[saved.position..]) {
+        given.is_ended_by(ended)
+      }
+    }
+  }
+
   if saved.stage is :unfinished | :reopened { return none }
   rest = export.pending()[..saved.seen.size - saved.position]
   ended = progress_at_end(saved, rest, layout)
@@ -46,25 +68,130 @@ fn seems_finished(output: Output, saved: Checkpoint, files: Files, is_same_expor
 // Returns the progress at the end of an export that has just `rest` past the checkpoint's position.
 fn progress_at_end(saved: Checkpoint, rest: [u8], layout: Layout) -> Checkpoint {
   require saved.position + rest.size == saved.seen.size
+  claim is_ending_of(result, saved)
+  claim every given: Export {
+    if is_all_seen(given, saved, layout) and given.contents[saved.position..] == rest {
+      given.is_ended_by(result)
+    }
+  }
 
   var progress = saved, batch = Batch(), sorted: Size = 0
   while records.next(rest[sorted..], true, layout) is some(record) {
+    invariant sorted <= rest.size
+    invariant identical(progress, Checkpoint {
+      ..saved,
+      counts: progress.counts,
+      tally: progress.tally,
+    })
+
+    invariant every given: Export {
+      if is_all_seen(given, saved, layout) and given.contents[saved.position..] == rest {
+        is_sorted_up_to(given, saved.position + sorted, batch, progress)
+      }
+    }
+
+    prove every given: Export {
+      if is_all_seen(given, saved, layout) and given.contents[saved.position..] == rest {
+        given.has_record_at(saved.position + sorted, progress.counts.lines + 1, record)
+      }
+    } by {
+      expected.found_record_is_next(
+        given,
+        saved.position + sorted,
+        progress.counts.lines + 1,
+        rest[sorted..],
+        true,
+      )
+    }
+
     batch.add_and_count(record, layout, edit progress)
     sorted += record.bytes.size
   }
 
   if progress.register is some(register) { batch.include(register) }
-  remember(:rejects, batch.rejects, edit progress)
-  for name, bytes in batch.by_site { remember(:site(name), bytes, edit progress) }
+  prove sorted == rest.size
+  prove every given: Export {
+    if is_all_seen(given, saved, layout) and given.contents[saved.position..] == rest {
+      is_sorted_up_to(given, given.contents.size, batch, progress)
+    }
+  }
+
+  remember_batch(batch, edit progress)
   progress.position = saved.seen.size
   progress
 }
 
-// Changes `progress` as an append does, without writing anything.
+// Changes `progress` as writing the batch does, without writing anything.
+fn remember_batch(batch: Batch, edit progress: Checkpoint) {
+  claim has_grown(old progress, progress, batch) and has_files_for(progress.files, batch)
+
+  remember(:rejects, batch.rejects, edit progress)
+  for name, bytes in batch.by_site {
+    invariant identical(progress, Checkpoint { ..old progress, files: progress.files })
+    invariant every target: Target {
+      if batch.has(target) and not (target is :site(later) and _rest.has(later)) {
+        is_added(old progress, progress, target, batch.bytes_for(target))
+      } else {
+        is_left_alone(old progress, progress, target)
+      }
+    }
+
+    prove is_left_alone(old progress, progress, :site(name))
+    prove batch.bytes_for(:site(name)) == bytes
+    remember(:site(name), bytes, edit progress)
+  }
+}
+
 fn remember(target: Target, bytes: [u8], edit progress: Checkpoint) {
+  claim is_added(old progress, progress, target, bytes)
+  claim identical(progress, Checkpoint { ..old progress, files: progress.files })
+  claim every other: Target {
+    other == target or is_left_alone(old progress, progress, other)
+  } by {
+    expected.paths_differ(other, target)
+  }
+
   path = path_of(target)
   is_new = not progress.files.has(path)
   edit kept = progress.files.get_or_insert(path, Written {})
   if is_new { kept.add(heading_of(target, progress.header)) }
   kept.add(bytes)
+}
+
+// Returns true if the checkpoint is accurate for this export, and had seen all of it.
+pub spec fn is_all_seen(given: Export, saved: Checkpoint, layout: Layout) -> Bool {
+  given.layout == layout and given.is_accurate(saved) and given.contents.size == saved.seen.size
+}
+
+pub spec fn is_ending_of(ended: Checkpoint, saved: Checkpoint) -> Bool {
+  identical(ended.register, saved.register) and expected.has_every_site(ended)
+}
+
+spec fn is_sorted_up_to(given: Export, position: Int, batch: Batch, progress: Checkpoint) -> Bool {
+  opaque
+  given.is_counted_up_to(position, progress.counts) and every target: Target {
+    given.is_left_to_write(progress, target, batch.bytes_for(target), position)
+  }
+}
+
+// Returns true if this checkpoint's folder may be changed: it hasn't finished, or else it's just as
+// it was left and the export is longer.
+pub spec fn is_open(saved: Checkpoint) -> Bool {
+  any find(_, _, _, asked) returned found {
+    identical(asked, saved)
+      and if found is some(ended) {
+        has_checked_end(ended.files) and Feed.ends_at(size: saved.seen.size) returned false
+      } else {
+        saved.stage is not :finished
+      }
+  }
+}
+
+// Returns true if the folder was found to have just these files, which were then synced.
+pub spec fn has_confirmed(files: Files) -> Bool {
+  has_checked_end(files) and (any Output.sync(_, synced) returned _ { identical(synced, files) })
+}
+
+spec fn has_checked_end(files: Files) -> Bool {
+  any Output.check_finished(_, found, _, _) returned _ { identical(found, files) }
 }

@@ -16,7 +16,8 @@ import ./reports
 import ./rules
 import ./split
 
-// Nothing is cut or removed until every check against the folder's checkpoint has passed.
+// Nothing is cut or removed until every check against the folder's checkpoint has passed. A
+// finished folder has to be just as it was left, and the export longer.
 claim before io.File.resize(_, _) { has_passed_checks() }
 claim before io.Folder.remove(_, _, _) { has_passed_checks() }
 

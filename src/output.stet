@@ -108,12 +108,28 @@ pub fn Output.check(self, remembered: Files, names: Set<Text>) -> Plan {
 // Fails unless the folder has just the `finished` files, each with just its finished bytes. Those
 // that are the same in `checked` aren't read again.
 pub fn Output.check_finished(self, finished: Files, checked: Files, names: Set<Text>) {
+  claim never uses files except [files.read]
+  claim if succeeds { has_found_only(finished) }
+  claim if succeeds {
+    every path, kept in finished {
+      checked.get(path) == kept or Output.check_contents(path: path, kept: kept) returned _
+    }
+  }
+
   plan = rollback.plan(finished, @find_sizes(names))
   for path, kept in finished {
     if checked.get(path) != kept { @check_contents(path, kept) }
   }
 
   plan.check_is_empty()
+}
+
+// Returns true if a listing of the folder had these files at these sizes, and no others.
+spec fn has_found_only(finished: Files) -> Bool {
+  any Output.find_files(_, _) returned files {
+    (every path, kept in finished { files.has(path) and files[path].size == kept.size })
+      and every path, _ in files { finished.has(path) }
+  }
 }
 
 // Returns true if the plan takes away nothing that's remembered, or that can't be this program's.
@@ -126,7 +142,8 @@ pub spec fn is_safe_plan(plan: Plan, remembered: Files, names: Set<Text>) -> Boo
 pub fn Output.roll_back(self, remembered: Files, plan: Plan, withdraws_reports: Bool) {
   proved require every cut in plan.cuts { remembered.get(cut.0)?.size == cut.1 }
   claim before io.Folder.remove(_, path, _) {
-    plan.removals.has(path) or (withdraws_reports and is_report_path(path))
+    (any removal in plan.removals { removal.bytes == path.bytes })
+      or (withdraws_reports and is_report_path(path))
   }
 
   claim before io.File.resize(file, size) { is_remembered_size(remembered, file, size) }
@@ -440,7 +457,11 @@ spec fn is_appended(before: Checkpoint, after: Checkpoint, target: Target, bytes
   path = expected.path(target)
   (before.files.has(path) or has_written(path, 0, expected.heading(before.header, target)))
     and has_written(path, expected.end_of(before, target), bytes)
-    and after.files.get(path) is some(kept)
+    and is_added(before, after, target, bytes)
+}
+
+pub spec fn is_added(before: Checkpoint, after: Checkpoint, target: Target, bytes: [u8]) -> Bool {
+  after.files.get(expected.path(target)) is some(kept)
     and kept.size == expected.end_of(before, target) + bytes.size
     and kept.crc == crc_after(expected.crc_of(before, target), bytes)
 }
@@ -461,7 +482,7 @@ pub spec fn has_files_for(files: Files, batch: Batch) -> Bool {
   }
 }
 
-spec fn is_left_alone(before: Checkpoint, after: Checkpoint, target: Target) -> Bool {
+pub spec fn is_left_alone(before: Checkpoint, after: Checkpoint, target: Target) -> Bool {
   after.files.get(expected.path(target)) == before.files.get(expected.path(target))
 }
 

@@ -3,6 +3,7 @@ import io
 import ./checkpoint { Checkpoint, Files }
 import ./expected
 import ./feed { Feed }
+import ./finished
 import ./output { Output }
 import ./records
 import ./register { mean_the_same }
@@ -18,6 +19,7 @@ pub spec fn is_cleared_to_resume(saved: Checkpoint, column_name: Str) -> Bool {
     and (every register_file.load(_, _) returned file { is_outside_output(file.stat, saved) })
     and is_same_column(saved, column_name)
     and output.has_checked(saved.files)
+    and finished.is_open(saved)
 }
 
 spec fn is_same_export(saved: Checkpoint) -> Bool {
@@ -49,11 +51,12 @@ spec fn is_same_column(saved: Checkpoint, column_name: Str) -> Bool {
   }
 }
 
-// Returns true if there are no files yet, or a write or a rollback has left them as these.
+// Returns true if there are no files yet, or a write has left them as these, or an earlier run's
+// checkpoint had them.
 pub spec fn are_synced(files: Files) -> Bool {
   files.is_empty()
     or (any Output.write(_, _, written) returned _ { identical(written.files, files) })
-    or any Output.roll_back(_, restored, _, _) returned _ { identical(restored, files) }
+    or any Output.load_checkpoint(_) returned some(saved) { identical(saved.files, files) }
 }
 
 pub spec fn is_output_file(path: [u8]) -> Bool {

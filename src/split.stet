@@ -2,10 +2,10 @@
 import io
 import ./batch { Batch }
 import ./checkpoint { Checkpoint, Counts, Fingerprint }
-import ./expected { Export }
+import ./expected { Export, has_every_site }
 import ./feed { Feed }
 import ./finished
-import ./output { Output, has_carried_out, has_checked, has_files_for }
+import ./output { Output, has_carried_out, has_checked, has_files_for, is_safe_plan }
 import ./records { Layout, Record }
 import ./refusal { Refusal }
 import ./register { Register, given_names, mean_the_same }
@@ -45,15 +45,17 @@ pub fn run(
     }
   }
 
-  // It succeeds only once every file has been written to its end.
+  // It succeeds only once every file has been written to its end, or, if it writes nothing, been
+  // found to have its finished size and CRC.
   claim every given: Export {
     if succeeds and is_given(given, (old export).name(), site_column, register_file) {
-      has_completed(given)
+      if Output.write called { has_completed(given) } else { given.is_ended_by(result) }
     }
   }
 
   // And only if the folder, when it's looked at after the last write, has them at those sizes.
-  claim if succeeds { has_found_all_written() }
+  claim if succeeds { not Output.write called or has_found_all_written() }
+  claim if succeeds { Output.write called or finished.has_confirmed(result.files) }
 
   // Its totals count each of the export's records once, and meet any number that was expected.
   claim every given: Export {
@@ -79,6 +81,18 @@ pub fn run(
     every Output.load_checkpoint(_) returned loaded {
       if loaded is some(saved) { has_no_stale_reports(saved) }
     }
+  }
+
+  // Nor in a finished folder, unless that's as it was left and the export is longer.
+  claim before Output.write(_, _, _) {
+    every Output.load_checkpoint(_) returned loaded {
+      if loaded is some(saved) { finished.is_open(saved) }
+    }
+  }
+
+  // A wrong count leaves the checkpoint of a folder that had finished where it was.
+  claim if fails WrongCount(_) and Output.save called and had_finished() {
+    last Output.save(_, saved) returned _ and is_starting_point(saved)
   }
 
   // One register's meaning holds for all of a folder's work.
@@ -116,14 +130,17 @@ pub fn run(
   }
 
   prove every target: Target { batch.bytes_for(target).is_empty() }
+  prove mean_the_same(progress.register, register_file?.register)
+  start = progress
+  progress.stage = :unfinished
+  prove mean_the_same(progress.register, register_file?.register)
+  prove is_starting_point(start) and if had_finished() { start.stage is :reopened }
   prove every given: Export {
     if is_given(given, export.name(), site_column, register_file) {
-      is_on_track(given, export, batch, progress)
+      is_on_track(given, export, batch, progress) and given.is_accurate(start)
     }
   }
 
-  start = progress
-  progress.stage = :unfinished
   sort_to_end(edit export, output, layout, checkpoint_bytes, edit batch, edit progress)
 
   // Only now can a pipe, or a file that was edited under this run, be told from the right export.
@@ -135,11 +152,15 @@ pub fn run(
 
   // This step keeps the search short.
   prove agrees_with_known(progress.whole)
-  finish(edit export, output, layout, expected_records, batch, progress) catch WrongCount(wrong) {
-    // This may have been the wrong export, so the one that had finished the folder has to fit too.
-    if start.stage is :reopened { output.save(start) }
-    fail wrong
+  prove every given: Export {
+    if is_given(given, export.name(), site_column, register_file) {
+      given.layout == layout
+        and is_on_track(given, export, batch, progress)
+        and given.is_accurate(start)
+    }
   }
+
+  finish(edit export, output, layout, expected_records, start, batch, progress)
 }
 
 // Reads the rest of the export, and commits each batch that grows to `checkpoint_bytes`.
@@ -198,12 +219,14 @@ fn sort_to_end(
   }
 }
 
-// Sorts the records that could only be told apart once the export had ended.
+// Sorts the records that could only be told apart once the export had ended. `start` is where this
+// run began.
 fn finish(
   edit export: Feed,
   output: Output,
   layout: Layout,
   expected_records: Int?,
+  start: Checkpoint,
   take batch: Batch,
   take progress: Checkpoint,
 ) -> Checkpoint {
@@ -218,7 +241,7 @@ fn finish(
   }
 
   claim before Output.save(_, saved) {
-    every given: Export {
+    identical(saved, start) or every given: Export {
       if given.layout == layout and is_on_track(given, old export, old batch, old progress) {
         given.is_accurate(saved)
       }
@@ -236,22 +259,32 @@ fn finish(
   claim if succeeds { has_found_all_written() }
 
   claim before Output.write(_, _, current) { identical(current.register, old progress.register) }
-  claim before Output.save(_, saved) { identical(saved.register, old progress.register) }
+  claim before Output.save(_, saved) {
+    identical(saved, start) or identical(saved.register, old progress.register)
+  }
+
   claim if succeeds { identical(result.register, old progress.register) }
   claim if succeeds { has_every_site(result) }
 
-  // A wrong count fails, and what was read is never saved as the whole export.
+  // A wrong count fails, and what was read is never saved as the whole export, or as finished.
   claim if succeeds and expected_records is some(count) {
     result.counts.filed + result.counts.rejected == count
   }
 
   claim if fails WrongCount(_) {
-    every Output.save(_, saved) returned _ { saved.whole == old progress.whole }
+    every Output.save(_, saved) returned _ {
+      identical(saved, start)
+        or (saved.whole == old progress.whole and saved.stage == old progress.stage)
+    }
+  }
+
+  claim if fails WrongCount(_) and start.stage is :reopened {
+    last Output.save(_, saved) returned _ and identical(saved, start)
   }
 
   claim export.seen() == (old export).seen()
   claim before Output.save(_, saved) {
-    old progress.whole is none or saved.whole == old progress.whole
+    identical(saved, start) or old progress.whole is none or saved.whole == old progress.whole
   }
 
   // A pipe that stops in the middle of a line may have lost its writer. The last checkpoint then
@@ -301,8 +334,8 @@ fn finish(
     }
   }
 
-  found = progress.counts.records()
-  if may_be_cut or (expected_records is some(count) and count != found) {
+  is_count_wrong = expected_records is some(count) and count != progress.counts.records()
+  if may_be_cut or is_count_wrong {
     output.write(batch, edit progress)
   } else {
     progress.whole = export.seen()
@@ -313,9 +346,23 @@ fn finish(
 
   // An append checks its own file, but one that had no more records could have been lost since.
   output.check_sizes(progress.files, given_names(progress.register))
-  check_count(expected_records, found)
-  output.save(Checkpoint { ..(before_cut else progress), stage: :finished })
+
+  // This may have been the wrong export, so the one that had finished the folder has to fit too.
+  if is_count_wrong and start.stage is :reopened { output.save(start) }
+  check_count(expected_records, progress.counts.records())
+  mark_finished(output, before_cut else progress)
   progress
+}
+
+fn mark_finished(output: Output, take last: Checkpoint) {
+  claim before Output.save(_, saved) {
+    identical(saved, Checkpoint { ..old last, stage: :finished }) and every given: Export {
+      if given.is_accurate(old last) { given.is_accurate(saved) }
+    }
+  }
+
+  last.stage = :finished
+  output.save(last)
 }
 
 fn begin(
@@ -340,13 +387,17 @@ fn begin(
     }
   }
 
+  claim before Output.save(_, saved) { identical(saved.register, old register) }
   claim before Output.save(_, saved) { agrees_with_known(saved.whole) }
   claim if succeeds {
     Feed.survey called and agrees_with_known(result.whole) and has_saved(result)
   }
 
+  claim if succeeds { identical(result.register, old register) }
   claim if succeeds {
-    result.position == result.header.size and result.files.is_empty()
+    result.position == result.header.size
+      and result.files.is_empty()
+      and result.stage is :unfinished
   }
 
   header = export.read_line() else fail NoHeader {}
@@ -387,9 +438,28 @@ fn resume(
     }
   }
 
+  claim before Output.save(_, again) { agrees_with_known(again.whole) }
+
+  claim before Output.save(_, again) {
+    identical(again, Checkpoint { ..old saved, whole: again.whole, stage: again.stage })
+      and mean_the_same(again.register, register_file?.register)
+      and has_checked(old saved.files)
+  }
+
   claim every given: Export {
     if succeeds and export.holds(given.contents) and given.is_accurate(old saved) {
-      is_ready(given, export, result)
+      result.stage is :finished or is_ready(given, export, result)
+    }
+  }
+
+  claim every given: Export {
+    if succeeds
+        and result.stage is :finished
+        and export.holds(given.contents)
+        and given.is_accurate(old saved)
+        and (records.read_header(given.header(), site_column) returns layout
+          and layout == given.layout) {
+      given.is_ended_by(result)
     }
   }
 
@@ -397,7 +467,7 @@ fn resume(
   claim if succeeds {
     any Feed.survey(_) returned found {
       result.whole == (found else old saved.whole)
-        and (result.whole == old saved.whole or has_saved(result))
+        and (result.whole == old saved.whole or result.stage is :finished or has_saved(result))
     }
   }
 
@@ -405,61 +475,78 @@ fn resume(
     agrees_with_known(result.whole) and has_checked(old saved.files)
   }
 
-  claim if succeeds { has_no_stale_reports(old saved) }
   claim if succeeds { mean_the_same(result.register, register_file?.register) }
 
-  claim if succeeds {
-    identical(result, Checkpoint { ..old saved, whole: result.whole, stage: result.stage })
+  claim if succeeds and result.stage is :finished {
+    finished.has_confirmed(result.files)
+      and has_every_site(result)
+      and (result.whole is none or result.whole == export.seen())
+      and if expected_records is some(count) { result.counts.records() == count }
   }
 
   // It carries on only once it has cut each file that had grown, and removed each new one.
-  claim if succeeds {
-    any Output.check(_, _, _) returned plan { has_carried_out(plan) }
+  claim if succeeds and result.stage is not :finished {
+    identical(result, Checkpoint { ..old saved, whole: result.whole, stage: result.stage })
+      and has_no_stale_reports(old saved)
+      and finished.is_open(old saved)
+      and any Output.check(_, _, _) returned plan { has_carried_out(plan) }
   }
 
-  if export.stat is some(file) and is_output(file, output, saved) { fail Refusal.export_in_output }
-  if register_file is some(file) and is_output(file.stat, output, saved) {
-    fail Refusal.register_in_output
+  claim if succeeds and old saved.stage is :finished | :reopened {
+    result.stage is :finished | :reopened
   }
 
-  compare_registers(saved.register, register_file?.register)
-  export.catch_up(saved)
+  // A wrong count that's found here has touched nothing.
+  claim if fails WrongCount(_) { Output.save never called and Output.roll_back never called }
 
-  // Reports stay true only if there's no record to take back or to add.
-  withdraws_reports = saved.register is not none and not saved.covers_whole_export()
-
-  whole = if saved.whole is some(known) {
-    export.compare_whole(known)
-    saved.whole
-  } else {
-    export.survey()
-  }
-
+  whole = compare_inputs(edit export, output, register_file, saved)
   layout = records.read_header(saved.header, site_column)
   if layout.site_column != saved.site_column { fail Refusal.other_site_column }
 
+  prove every given: Export {
+    if export.holds(given.contents) and given.is_accurate(saved) {
+      is_ready(given, export, saved) and given.is_accurate(Checkpoint { ..saved, whole })
+    }
+  }
+
   last = finished.find(edit export, output, layout, saved)
-  is_whole_new = saved.whole != whole
-  saved.whole = whole
   is_done = last is not none and export.ends_at(saved.seen.size)
   reopens = not is_done and (last is not none or saved.stage is :reopened)
 
   // Counting can take a while, so it comes before the files are looked at.
   ahead = if reopens and expected_records is not none { export.count_ahead(layout) } else { none }
+  prove every given: Export {
+    if export.holds(given.contents) and given.is_accurate(saved) { is_ready(given, export, saved) }
+  }
+
   names = given_names(saved.register)
   plan = output.check(saved.files, names)
   if take last is some(ended) {
     output.check_finished(ended.files, saved.files, names)
-    if is_done { return confirm(output, expected_records, saved, ended) }
+    if is_done {
+      prove every given: Export {
+        if export.holds(given.contents) and given.is_accurate(saved) and given.layout == layout {
+          given.is_ended_by(ended)
+        }
+      }
+
+      return confirm(export, output, expected_records, Checkpoint { ..saved, whole }, ended)
+    }
   }
 
   if ahead is some(count) {
     check_count(expected_records, saved.counts.records() + count)
   }
 
-  // If the checkpoint on the disk still said finished, it would take the cuts for the user's edits.
+  // Reports stay true only if there's no record to take back or to add.
+  withdraws_reports = saved.register is not none and not saved.covers_whole_export()
+  is_whole_new = saved.whole != whole
+  saved.whole = whole
   saved.stage = if reopens { :reopened } else { :unfinished }
+
+  // If the checkpoint on the disk still said finished, it would take the cuts for the user's edits.
   if reopens { output.save(saved) }
+  prove finished.is_open(old saved) and is_safe_plan(plan, saved.files, given_names(saved.register))
   output.roll_back(saved.files, plan, withdraws_reports)
 
   // This run may stop before its first batch is saved, and the next one still has to know the file.
@@ -468,20 +555,51 @@ fn resume(
   saved
 }
 
+// Fails unless the export and the register fit the checkpoint, as far as can be told yet. Returns
+// the whole export's fingerprint, if that's known.
+fn compare_inputs(
+  edit export: Feed,
+  output: Output,
+  register_file: RegisterFile?,
+  saved: Checkpoint,
+) -> Fingerprint? {
+  proved require export.is_unread()
+
+  if export.stat is some(file) and is_output(file, output, saved) { fail Refusal.export_in_output }
+  if register_file is some(file) and is_output(file.stat, output, saved) {
+    fail Refusal.register_in_output
+  }
+
+  compare_registers(saved.register, register_file?.register)
+  export.catch_up(saved)
+  whole = saved.whole else return export.survey()
+  export.compare_whole(whole)
+  whole
+}
+
 // Ends a run that has found the folder finished, and as it was left, with the same export.
 fn confirm(
+  export: Feed,
   output: Output,
   expected_records: Int?,
-  saved: Checkpoint,
+  take saved: Checkpoint,
   take ended: Checkpoint,
 ) -> Checkpoint {
+  claim if succeeds and has_every_site(old ended) { has_every_site(result) }
+  claim every given: Export {
+    if succeeds and given.is_ended_by(old ended) { given.is_ended_by(result) }
+  }
+
+  if saved.whole is some(whole) and whole != export.seen() { fail Refusal.export_changed }
   check_count(expected_records, ended.counts.records())
 
-  // A file may just have been put back, or the last run have stopped before its save was durable.
+  // A file may just have been put back, or the last run have stopped before it had synced.
   output.sync(ended.files)
-  output.save(Checkpoint { ..saved, stage: :finished })
+  ended.whole = saved.whole
+  ended.stage = :finished
   log_resume(saved)
-  Checkpoint { ..ended, whole: saved.whole, stage: :finished }
+  mark_finished(output, saved)
+  ended
 }
 
 fn log_resume(saved: Checkpoint) {
@@ -606,8 +724,20 @@ fn commit(export: Feed, output: Output, edit batch: Batch, edit progress: Checkp
     }
   }
 
-  claim before Output.save(_, saved) { saved.whole == old progress.whole }
-  claim if succeeds { progress.whole == old progress.whole }
+  claim before Output.save(_, saved) {
+    saved.whole == old progress.whole and saved.stage == old progress.stage
+  }
+
+  claim if succeeds {
+    progress.whole == old progress.whole and progress.stage == old progress.stage
+  }
+
+  claim every given: Export {
+    if succeeds and is_on_track(given, export, old batch, old progress) {
+      given.is_accurate(progress)
+    }
+  }
+
   claim before Output.save(_, saved) { identical(saved.register, old progress.register) }
   claim if succeeds { identical(progress.register, old progress.register) }
   claim if succeeds { has_files_for(progress.files, old batch) }
@@ -684,6 +814,10 @@ spec fn has_found_all_written() -> Bool {
     and output.has_found(written.files)
 }
 
+spec fn had_finished() -> Bool {
+  any Output.load_checkpoint(_) returned some(saved) { saved.stage is :finished | :reopened }
+}
+
 spec fn has_checked_loaded() -> Bool {
   any Output.load_checkpoint(_) returned loaded {
     if loaded is some(saved) { has_checked(saved.files) }
@@ -694,16 +828,6 @@ spec fn has_no_stale_reports(saved: Checkpoint) -> Bool {
   saved.register is none
     or (saved.whole is some(whole) and saved.position == whole.size)
     or output.has_withdrawn_reports()
-}
-
-// Returns true if each site that any listed code belongs to has a file.
-spec fn has_every_site(progress: Checkpoint) -> Bool {
-  opaque
-  if progress.register is some(register) {
-    every _, site in register.site_by_code {
-      progress.files.has(expected.path(:site(register.name_of(site))))
-    }
-  }
 }
 
 spec fn includes_every_site(batch: Batch, register: Register?) -> Bool {
