@@ -1,10 +1,7 @@
 # Notes
 
 ## Open questions about the spec
-- **Should a name that can't be a file's, such as `Spurn/Kilnsea`, be mended?** It makes the register
-  bad, as do two sites with one name, so no file ever goes out under a name that the register hasn't.
-- **Are two names that differ only in case the same?** They aren't on Linux, so each gets its file. On a
-  disk that ignores case, they stop the run with exit code 3.
+None.
 
 ## Rules that must always hold
 1. Every record lands exactly once, unchanged and in the export's order: in its own site's file, or

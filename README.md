@@ -21,8 +21,8 @@ run.
 | `checkpoint` | How far the work has got. Without it, the folder can't be resumed |
 
 A safe code is up to 251 ASCII letters, digits, `-`, `_` and `.`, and starts with a letter or a digit.
-Keep nothing of your own in `sites/`: a resume removes any `CODE.csv` that it doesn't remember, and
-with `--by-name`, any such file that has a current site's name.
+Until the split has finished, keep nothing of your own in `sites/`: a resume removes any `CODE.csv` that
+it doesn't remember, and with `--by-name`, any such file that has a current site's name.
 
 | Option | Default | Meaning |
 |-|-|-|
@@ -36,16 +36,27 @@ with `--by-name`, any such file that has a current site's name.
 | Exit code | Meaning |
 |-|-|
 | 0 | Finished, with or without rejects. Send the files out only after this |
-| 1 | Refused: the export, the register's meaning or a site's file name has changed, a file is missing or has changed, or the folder is in use or can't be resumed |
+| 1 | Refused: the export, the register's meaning or a site's file name has changed, a file is missing or has changed, a finished folder has been added to, or the folder is in use or can't be resumed |
 | 2 | The command line is wrong, the open-file limit is too low, the register is bad, or the export can't be read, has no usable header or hasn't the expected number of records |
 | 3 | The folder or a file in it couldn't be used, as on a full disk, or a file changed size during the run. Put that right and run it again |
 
-A resume, also of a finished folder, reads back all that the checkpoint covers. If any of it has
-changed, it names the file and touches nothing. Put that file back, and the split carries on. Bytes
-past a file's remembered size are cut off.
+A resume reads back all that the checkpoint covers. If any of it has changed, it names the file and
+touches nothing. Put that file back, and the split carries on. In an unfinished folder, bytes past a
+file's remembered size are cut off.
 
 On a four-core machine, a 4.5 GB export of 60 million records and 10,000 sites took about 35 seconds
 and 190 MB of memory. A register adds about 40% to the time, and `--by-name` another 15 to 20%.
+
+## A finished folder
+A folder is finished once a run has exited with 0 on it, until a longer export carries on in it after a
+cut pipe.
+
+- If a site file or the rejects has been edited or lengthened, or `sites/` has a file of yours that a
+  resume would remove, a run exits with 1, names the file and touches nothing. Put that right, and it
+  goes ahead. Your other files are left alone, and the reports are restored.
+- A run with the wrong count exits with 2 and touches nothing, not even the reports. The exception is a
+  longer export from a pipe, whose count is known only at its end. That leaves the folder unfinished,
+  and either export then finishes it.
 
 ## With a register
 
@@ -94,8 +105,8 @@ use a new folder.
   folder.
 - A counted pipe that's cut even shorter than an earlier one can't be told from a changed export, so it
   exits with 1, and not 2. The folder is untouched, and the full export still finishes it.
-- A wrong count leaves a finished folder's reports in place, as it does its files. But if a pipe with no
-  last line ending finished it, the reports go, and return only with the right count or none.
+- If a longer pipe is interrupted while it carries on in a finished folder, its records may stay in the
+  checkpoint, whatever its count. Only that longer export can then finish the folder.
 - A cut which leaves the count right isn't noticed, such as one inside the last record. After such a
   cut, or any cut without the option, each of these exits with 0:
   - A pipe that ends with a line break, even inside a quoted cell, is taken as the whole export. The
@@ -112,12 +123,22 @@ use a new folder.
     the split has to start again in a new folder. The same goes for a file that's edited during a run.
   - If every run read a pipe, such a change can't be seen, and the result is the split of the export
     that was fed last.
+- A name with a slash, such as `Spurn/Kilnsea`, is refused, and not mended. Names that differ only in case
+  get a file each, and may collide on another disk. On one that ignores case, the run exits with 3.
+- A register's heading that isn't quite `now`, such as `"now "` or `now_code`, is ignored, so its old
+  codes become current sites.
 - The register and each different unknown code are kept in memory, and in every checkpoint. A register
   of a million rows took 310 MB of memory, and five million different unknown codes took 750 MB. With
   `--by-name`, 100,000 sites with the longest names took 300 MB.
 - An edit to an output file during a run may go unnoticed until the next run.
 - A folder from the version whose checkpoints had no CRCs is refused with exit code 1, and left as it
   is. Use a new one.
+- Later versions' folders resume, unless a name's quotes were read differently then. But they didn't
+  record whether they had finished, so that's judged from their files until a run next exits with 0.
+  - One that had the whole export but the wrong count may pass for finished.
+  - One that a pipe with no last line ending finished, and that has no `summary.csv`, passes for
+    unfinished if the records from about the export's last 1 MiB have been shortened, or if they've been
+    lengthened and the export is longer. That edit is then undone, and your files in `sites/` removed.
 
 ## What's proved
 src/expected.stet says what each finished file holds: its heading, and then its records in the
@@ -127,7 +148,8 @@ the register and any record that has quotes: see "What's only tested".
 
 **Splitting**
 - A run that starts afresh, or from an accurate checkpoint, writes only the bytes that the finished
-  files have, each in its own place. It succeeds only once every file has been written to its end.
+  files have, each in its own place. It succeeds only once every file has been written to its end, or,
+  in a finished folder, been found to have its finished size and CRC.
 - Every checkpoint that such a run saves is accurate: it has the CRC of what each file should hold so
   far, and carrying on from it adds just the rest. A checkpoint reads back as it was saved.
 - No run succeeds unless a listing of the folder, after the last write, has each file at its size.
@@ -140,7 +162,8 @@ the register and any record that has quotes: see "What's only tested".
   complete line with no quotes is one record, its site is the cell in the site column, and it has one
   more cell than commas.
 - A file's size in the checkpoint grows by just the bytes that were written at its old size. The
-  checkpoint is saved only after those files and their folders have been synced.
+  checkpoint is saved only after those files and their folders have been synced, unless it has just the
+  files of the one that was loaded.
 
 **Resuming**
 - Nothing is cut or removed until all of these have passed, against the checkpoint that was loaded:
@@ -155,8 +178,7 @@ the register and any record that has quotes: see "What's only tested".
   - Each remembered file was found, and is no shorter than remembered.
   - The bytes that the checkpoint covers in each have the remembered CRC-64.
 - Nor is any record written, or any checkpoint saved, until the files have passed those last two.
-  Bytes past the checkpoint aren't checked. If a pipe's last line had no ending, even a finished folder
-  has some, from up to about the export's last 1 MiB, and running it again undoes any edit to them.
+  In an unfinished folder, bytes past the checkpoint aren't checked.
 - A file is cut only to its size in the checkpoint.
 - Apart from the reports, a file is removed only if the checkpoint doesn't have it. It has to be
   `rejects.csv`, or be in `sites/` and called by any safe code or by a name in the register.
@@ -166,6 +188,16 @@ the register and any record that has quotes: see "What's only tested".
   split. After that, no run succeeds with an export that has another fingerprint.
 - A run that's refused leaves none of its own records in the checkpoint. If it's refused only at the
   export's end, they may stay in the files until the next resume.
+
+**A finished folder**
+- If the checkpoint says that the folder has finished, nothing is cut or removed, and no record written,
+  unless the export is longer than the one that finished it and these have passed too:
+  - The folder has just the finished files, of those that a resume could remove, each at its size.
+  - Each has the CRC-64 of what that export gives, even past the checkpoint.
+- With the same export, a run succeeds only once those have passed, and the files have been synced.
+- After a wrong count in a folder that had finished, either no checkpoint has been saved, or the last one
+  has got no further than the one that was loaded. That a file's wrong count touches nothing is only
+  tested.
 
 **With a register**
 - All of the above holds, and a record's site is the one that the register gives for its code. No
@@ -192,7 +224,8 @@ the register and any record that has quotes: see "What's only tested".
   two sites have the same path.
 - A safe code has only ASCII letters, digits, `-`, `_` and `.`, and doesn't start with a dot or a dash.
   A name has no `/` or ASCII control character, and doesn't start with a dot.
-- The open-file limit is lowered before the export or the folder is opened.
+- The open-file limit is lowered, and the check for room under it has passed, before the export or the
+  folder is opened.
 
 ## What's checked at run time
 - The kernel enforces the open-file limit, and the runtime keeps the program to the export, the
@@ -207,6 +240,8 @@ the register and any record that has quotes: see "What's only tested".
   program.
 - That a pipe which was cut mid-line, or short of its count, can be fed again in full. The proof takes
   it for the whole export.
+- That a run which exits with 0 leaves a checkpoint that says finished, and telling whether an earlier
+  version's folder has. Also counting a longer file's records ahead.
 - That a good run does finish, how often it saves a checkpoint, each total that it prints, and which
   exit code an error gets.
 - Checking the header, counting its cells, finding its site column and recognizing a repeat of it,
@@ -225,4 +260,4 @@ the register and any record that has quotes: see "What's only tested".
 - That a changed export, a changed output file or a damaged checkpoint has another hash or CRC. Each
   has 64 bits, and catches accidents but not forgery.
 - Telling an earlier version's checkpoint from a damaged one.
-- That thousands of sites fit within the open-file limit.
+- That thousands of sites fit within any open-file limit that's accepted.
