@@ -128,8 +128,8 @@ use a new folder.
 - A register's heading that isn't quite `now`, such as `"now "` or `now_code`, is ignored, so its old
   codes become current sites.
 - The register and each different unknown code are kept in memory, and in every checkpoint. A register
-  of a million rows took 310 MB of memory, and five million different unknown codes took 750 MB. With
-  `--by-name`, 100,000 sites with the longest names took 300 MB.
+  of a million rows took 310 MB of memory, and five million different unknown codes took 750 MB, or 930 MB
+  with a resume or a cut pipe. With `--by-name`, 100,000 sites with the longest names took 300 MB.
 - An edit to an output file during a run may go unnoticed until the next run.
 - A folder from the version whose checkpoints had no CRCs is refused with exit code 1, and left as it
   is. Use a new one.

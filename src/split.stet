@@ -295,7 +295,7 @@ fn finish(
     commit(export, output, edit batch, edit progress)
   }
 
-  before_cut: Checkpoint? = if may_be_cut { progress } else { none }
+  var before_cut: Checkpoint? = if may_be_cut { copy progress } else { none }
   while sort_next_record(edit export, true, layout, edit batch, edit progress) {
     invariant export.has_ended and export.seen() == (old export).seen()
     invariant progress.whole == old progress.whole
@@ -350,11 +350,17 @@ fn finish(
   // This may have been the wrong export, so the one that had finished the folder has to fit too.
   if is_count_wrong and start.stage is :reopened { output.save(start) }
   check_count(expected_records, progress.counts.records())
-  mark_finished(output, before_cut else progress)
+  if edit before_cut is some(last) {
+    mark_finished(output, edit last)
+  } else {
+    mark_finished(output, edit progress)
+  }
+
   progress
 }
 
-fn mark_finished(output: Output, take last: Checkpoint) {
+fn mark_finished(output: Output, edit last: Checkpoint) {
+  claim identical(last, Checkpoint { ..old last, stage: :finished })
   claim before Output.save(_, saved) {
     identical(saved, Checkpoint { ..old last, stage: :finished }) and every given: Export {
       if given.is_accurate(old last) { given.is_accurate(saved) }
@@ -598,7 +604,7 @@ fn confirm(
   ended.whole = saved.whole
   ended.stage = :finished
   log_resume(saved)
-  mark_finished(output, saved)
+  mark_finished(output, edit saved)
   ended
 }
 
