@@ -8,7 +8,7 @@ pub type Limit = Int where it >= 13, "must be at least 13"
 pub const default_limit = 16
 
 // At its busiest it has eight more: the export, the output folder and its lock, three while it
-// saves a file, and two that the runtime opens only once a run has been busy for a while.
+// saves a file, and two that the runtime opens only partway through a large export.
 const needed_room = 8
 
 pub data LimitNotSet { reason: system.FsError }

@@ -1,15 +1,17 @@
 #!/usr/bin/env python3
-"""Splits a large export with no open file to spare. The runtime takes more once a run is long."""
+"""Splits a large export with no open file to spare. The runtime takes more in such a run."""
 import os
 import resource
 import shutil
 import subprocess
 
-with open("export.csv", "w") as file:
-    file.write("ring,site,note\n")
-    file.writelines("R%d,S%d,%060d\n" % (ring, ring % 5000, 0) for ring in range(3_000_000))
-with open("register.csv", "w") as file:
-    file.write("code\n" + "".join("S%d\n" % site for site in range(5000)))
+
+def write_inputs(site_count):
+    rows = "".join("R%07d,S%d,%060d\n" % (site, site, 0) for site in range(site_count))
+    with open("export.csv", "w") as file:
+        file.write("ring,site,note\n" + rows * (3_000_000 // site_count))
+    with open("register.csv", "w") as file:
+        file.write("code\n" + "".join("S%d\n" % site for site in range(site_count)))
 
 
 def finishes(arguments, inherited_count=0, **options):
@@ -27,6 +29,7 @@ def finishes(arguments, inherited_count=0, **options):
     return True
 
 
+write_inputs(5000)
 assert not finishes(["export.csv", "out", "--max-open-files", "12"])
 assert not finishes(["export.csv", "out"], inherited_count=4)
 assert finishes(["export.csv", "out"], inherited_count=3)
@@ -51,6 +54,7 @@ def finishes_under_ulimit(limit, inherited_count):
 
 
 # However the limit is set and whatever is inherited, the least one that's accepted is enough.
+write_inputs(100)  # Fewer sites are quicker, and take as many descriptors.
 for attempt, inherited_count in [
     (finishes_from_file, 0),
     (finishes_from_file, 20),
