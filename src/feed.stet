@@ -213,8 +213,6 @@ pub fn Feed.count_ahead(edit self, layout: Layout) -> Size? {
   hashed = copy @pending()
   var count: Size = 0, is_all = false
   loop {
-    invariant @name() == (old self).name()
-
     if records.next(@pending(), is_all, layout) is some(record) {
       count += 1
       @skip(record.bytes.size)

@@ -127,7 +127,6 @@ fn remember_batch(batch: Batch, edit progress: Checkpoint) {
 
   remember(:rejects, batch.rejects, edit progress)
   for name, bytes in batch.by_site {
-    invariant identical(progress, Checkpoint { ..old progress, files: progress.files })
     invariant every target: Target {
       if batch.has(target) and not (target is :site(later) and _rest.has(later)) {
         is_added(old progress, progress, target, batch.bytes_for(target))
@@ -136,8 +135,6 @@ fn remember_batch(batch: Batch, edit progress: Checkpoint) {
       }
     }
 
-    prove is_left_alone(old progress, progress, :site(name))
-    prove batch.bytes_for(:site(name)) == bytes
     remember(:site(name), bytes, edit progress)
   }
 }

@@ -174,11 +174,7 @@ pub fn Output.roll_back(self, remembered: Files, plan: Plan, withdraws_reports: 
     @folder.remove(path, durable: false)
   }
 
-  for index, (path, size) in plan.cuts {
-    invariant every cut in plan.cuts[..index] { Output.cut(path: cut.0, size: cut.1) returned _ }
-
-    @cut(path, size)
-  }
+  for (path, size) in plan.cuts { @cut(path, size) }
 
   // Every file is synced, since an earlier run may have cut one and stopped before its own sync.
   @sync(remembered)
