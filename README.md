@@ -229,7 +229,8 @@ the register and any record that has quotes: see "What's only tested".
 
 ## What's checked at run time
 - The kernel enforces the open-file limit, and the runtime keeps the program to the export, the
-  register and the folder, in which it follows no link.
+  register and the folder, in which it follows no link. It also opens `/dev/null`, to see how much room
+  the limit leaves.
 - Before each append, the file has to have the size that the run expects, or be new.
 - A checkpoint has to match its checksum.
 

@@ -90,7 +90,7 @@ pub fn Feed.ends_at(edit self, size: Size) -> Bool {
   claim every contents: List<u8> {
     if succeeds and @holds(contents) and (old self).is_reading(contents) {
       @is_reading(contents)
-        and if size <= (old self).seen().size { result == (contents.size == size) }
+        and if result { contents.size == size } else { contents.size > size or @seen().size < size }
     }
   }
 

@@ -4,7 +4,9 @@ import ./batch { Batch }
 import ./checkpoint { Checkpoint, Files }
 import ./expected { Export }
 import ./feed { Feed }
-import ./output { Output, has_files_for, has_grown, heading_of, is_added, is_left_alone, path_of }
+import ./output {
+  Output, has_checked, has_files_for, has_grown, heading_of, is_added, is_left_alone, path_of,
+}
 import ./records { Layout }
 import ./register { given_names }
 import ./sites { Target }
@@ -28,7 +30,7 @@ pub fn find(edit export: Feed, output: Output, layout: Layout, saved: Checkpoint
   claim if succeeds and result is some(ended) {
     is_ending_of(ended, saved) and every given: Export {
       if is_all_seen(given, saved, layout)
-          and (old export).pending().starts_with(given.contents[saved.position..]) {
+          and agree_so_far((old export).pending(), given.contents[saved.position..]) {
         given.is_ended_by(ended)
       }
     }
@@ -160,7 +162,9 @@ pub spec fn is_all_seen(given: Export, saved: Checkpoint, layout: Layout) -> Boo
   given.layout == layout and given.is_accurate(saved) and given.contents.size == saved.seen.size
 }
 
-pub spec fn is_ending_of(ended: Checkpoint, saved: Checkpoint) -> Bool {
+spec fn agree_so_far(a: [u8], b: [u8]) -> Bool { a.starts_with(b) or b.starts_with(a) }
+
+spec fn is_ending_of(ended: Checkpoint, saved: Checkpoint) -> Bool {
   identical(ended.register, saved.register) and expected.has_every_site(ended)
 }
 
@@ -189,6 +193,9 @@ pub spec fn has_confirmed(files: Files) -> Bool {
   has_checked_end(files) and (any Output.sync(_, synced) returned _ { identical(synced, files) })
 }
 
+// Returns true if each of these files has passed its checks, here or against the checkpoint.
 spec fn has_checked_end(files: Files) -> Bool {
-  any Output.check_finished(_, found, _, _) returned _ { identical(found, files) }
+  any Output.check_finished(_, found, earlier, _) returned _ {
+    identical(found, files) and has_checked(earlier)
+  }
 }

@@ -511,11 +511,21 @@ fn resume(
 
   prove every given: Export {
     if export.holds(given.contents) and given.is_accurate(saved) {
-      is_ready(given, export, saved) and given.is_accurate(Checkpoint { ..saved, whole })
+      is_ready(given, export, saved)
+        and given.contents[saved.position..].starts_with(export.pending())
+        and given.is_accurate(Checkpoint { ..saved, whole })
     }
   }
 
   last = finished.find(edit export, output, layout, saved)
+  prove every given: Export {
+    if last is some(ended)
+        and export.holds(given.contents)
+        and finished.is_all_seen(given, saved, layout) {
+      given.is_ended_by(ended)
+    }
+  }
+
   is_done = last is not none and export.ends_at(saved.seen.size)
   reopens = not is_done and (last is not none or saved.stage is :reopened)
 
@@ -532,7 +542,7 @@ fn resume(
     if is_done {
       prove every given: Export {
         if export.holds(given.contents) and given.is_accurate(saved) and given.layout == layout {
-          given.is_ended_by(ended)
+          finished.is_all_seen(given, saved, layout) and given.is_ended_by(ended)
         }
       }
 
