@@ -69,6 +69,23 @@ test "a name that was typed by hand keeps its own quotes, and loses those around
   })
 }
 
+test "a space outside its quotes is trimmed from a name, but not from a `now`" with scenarios {
+  register = "name,now,code\r\n\"Spurn, the Point\",,SPURN\r\nKilnsea,\" spurn \",KILN\r\n"
+    + " \"Fair Isle\" ,,\"FAIR\"\r\n"
+  with_inputs("ring,site\nR1,kiln\nR2,SPURN\nR3,ZZ9\n", register, () => {
+    expect run_command(from_file).stdout
+      == "2 records filed, 1 rejected\n2 sites, 1 with no records, 1 unknown code\n"
+    expect read_file("out/sites/Spurn, the Point.csv") == "ring,site\nR1,kiln\nR2,SPURN\n"
+    expect read_file("out/sites/Fair Isle.csv") == "ring,site\n"
+
+    write_file("reg", "code,now\nSPURN,\nKILN, \"SPURN\"\n")
+    before = all_files()
+    expect run_command("in other --register reg")
+      == failure(2, "line 3 of the register has a \"now\" that isn't listed")
+    expect all_files() == before
+  })
+}
+
 test "--by-name needs a register" with scenarios {
   with_tool(() => {
     before = all_files()

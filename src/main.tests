@@ -55,6 +55,19 @@ test "the site column can have another name" with scenarios {
   })
 }
 
+test "a folder that was split by another column isn't resumed by the default one" with scenarios {
+  with_tool(() => {
+    write_file("in", "ring,site, Place \nR1,X,FAIR\nR2,X,\nR3,Y,FAIR\nR4,,SPURN\nR5,,SPURN\n")
+    expect run_command("in out --site-column place --checkpoint-bytes 1")
+      == CommandResult { stdout: "4 records filed, 1 rejected\n" }
+    expect_refusal(
+      "in out",
+      "",
+      "won't resume: the output folder was made with another site column",
+    )
+  })
+}
+
 test "a split resumes whichever column has the site" with scenarios {
   with_tool(() => {
     column = each("a", "b", "c", "d")
