@@ -5,7 +5,7 @@ import ./checkpoint { Checkpoint, Files }
 import ./expected { Export }
 import ./feed { Feed }
 import ./output {
-  Output, has_checked, has_files_for, has_grown, heading_of, is_added, is_left_alone, path_of,
+  Output, are_intact, has_files_for, has_grown, heading_of, is_added, is_left_alone, path_of,
 }
 import ./records { Layout }
 import ./register { given_names }
@@ -177,11 +177,11 @@ spec fn is_sorted_up_to(given: Export, position: Int, batch: Batch, progress: Ch
 
 // Returns true if this checkpoint's folder may be changed: it hasn't finished, or else it's just as
 // it was left and the export is longer.
-pub spec fn is_open(saved: Checkpoint) -> Bool {
+pub spec fn may_be_changed(saved: Checkpoint) -> Bool {
   any find(_, _, _, asked) returned found {
     identical(asked, saved)
       and if found is some(ended) {
-        has_checked_end(ended.files) and Feed.ends_at(size: saved.seen.size) returned false
+        are_unedited(ended.files) and Feed.ends_at(size: saved.seen.size) returned false
       } else {
         saved.stage is not :finished
       }
@@ -190,12 +190,12 @@ pub spec fn is_open(saved: Checkpoint) -> Bool {
 
 // Returns true if the folder was found to have just these files, which were then synced.
 pub spec fn has_confirmed(files: Files) -> Bool {
-  has_checked_end(files) and (any Output.sync(_, synced) returned _ { identical(synced, files) })
+  are_unedited(files) and (any Output.sync(_, synced) returned _ { identical(synced, files) })
 }
 
-// Returns true if each of these files has passed its checks, here or against the checkpoint.
-spec fn has_checked_end(files: Files) -> Bool {
-  any Output.check_finished(_, found, earlier, _) returned _ {
-    identical(found, files) and has_checked(earlier)
+// Returns true if the folder was found to have just these files, each with just these bytes.
+spec fn are_unedited(files: Files) -> Bool {
+  any Output.check_unedited(_, found, earlier, _) returned _ {
+    identical(found, files) and are_intact(earlier)
   }
 }

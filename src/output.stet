@@ -79,11 +79,12 @@ pub fn Output.begin(self, first: Checkpoint) {
   @folder.make_folders(sites_folder)
 }
 
-// Fails unless each file still has what a checkpoint remembers. Returns what they have besides.
-pub fn Output.check(self, remembered: Files, names: Set<Text>) -> Plan {
+// Returns the cuts and removals that would take the files back to a checkpoint. It fails unless
+// each file still has what that checkpoint remembers.
+pub fn Output.plan_rollback(self, remembered: Files, names: Set<Text>) -> Plan {
   claim never uses files except [files.read]
   claim if succeeds {
-    has_checked(remembered) and is_safe_plan(result, remembered, names)
+    are_intact(remembered) and is_safe_plan(result, remembered, names)
   }
 
   // The plan leaves every remembered file at its remembered size, and no other file.
@@ -101,31 +102,31 @@ pub fn Output.check(self, remembered: Files, names: Set<Text>) -> Plan {
   }
 
   plan = rollback.plan(remembered, @find_sizes(names))
-  for path, kept in remembered { @check_contents(path, kept) }
+  for path, kept in remembered { @check_crc(path, kept) }
   plan
 }
 
 // Fails unless the folder has just the `finished` files, each with just its finished bytes. Those
 // that are the same in `checked` aren't read again.
-pub fn Output.check_finished(self, finished: Files, checked: Files, names: Set<Text>) {
+pub fn Output.check_unedited(self, finished: Files, checked: Files, names: Set<Text>) {
   claim never uses files except [files.read]
-  claim if succeeds { has_found_only(finished) }
+  claim if succeeds { are_the_only_files(finished) }
   claim if succeeds {
     every path, kept in finished {
-      checked.get(path) == kept or Output.check_contents(path: path, kept: kept) returned _
+      checked.get(path) == kept or Output.check_crc(path: path, kept: kept) returned _
     }
   }
 
   plan = rollback.plan(finished, @find_sizes(names))
   for path, kept in finished {
-    if checked.get(path) != kept { @check_contents(path, kept) }
+    if checked.get(path) != kept { @check_crc(path, kept) }
   }
 
   plan.check_is_empty()
 }
 
 // Returns true if a listing of the folder had these files at these sizes, and no others.
-spec fn has_found_only(finished: Files) -> Bool {
+spec fn are_the_only_files(finished: Files) -> Bool {
   any Output.find_files(_, _) returned files {
     (every path, kept in finished { files.has(path) and files[path].size == kept.size })
       and every path, _ in files { finished.has(path) }
@@ -197,7 +198,7 @@ pub spec fn has_carried_out(plan: Plan) -> Bool {
 }
 
 // Fails unless the file still begins with the bytes that were written to it.
-fn Output.check_contents(self, path: Str, kept: Written) {
+fn Output.check_crc(self, path: Str, kept: Written) {
   claim never uses files except [files.read]
   claim every contents: List<u8> {
     if io.holds(@folder.name_of(path), contents) and not fails io.Error(_) {
@@ -221,10 +222,10 @@ fn Output.check_contents(self, path: Str, kept: Written) {
   if found != kept { fail Refusal.changed_file(path) }
 }
 
-// Returns true if the sizes and the contents of the files that were found have passed their checks.
-pub spec fn has_checked(remembered: Files) -> Bool {
+// Returns true if each file was found to begin with the bytes that are remembered for it.
+pub spec fn are_intact(remembered: Files) -> Bool {
   (any rollback.plan(checked, _) returned _ { identical(checked, remembered) })
-    and every path, kept in remembered { Output.check_contents(path: path, kept: kept) returned _ }
+    and every path, kept in remembered { Output.check_crc(path: path, kept: kept) returned _ }
 }
 
 pub spec fn is_remembered_size(remembered: Files, file: io.File, size: Int) -> Bool {
@@ -379,8 +380,8 @@ pub fn Output.commit(self, batch: Batch, edit progress: Checkpoint) {
 }
 
 // Fails unless each of these files is in the folder, with just the size that was written.
-pub fn Output.check_sizes(self, written: Files, names: Set<Text>) {
-  claim if succeeds { has_found(written) }
+pub fn Output.check_sizes_as_written(self, written: Files, names: Set<Text>) {
+  claim if succeeds { are_sizes_as_written(written) }
 
   files = @find_files(names)
   for path, kept in written {
@@ -389,7 +390,8 @@ pub fn Output.check_sizes(self, written: Files, names: Set<Text>) {
   }
 }
 
-pub spec fn has_found(written: Files) -> Bool {
+// Returns true if the latest listing of the folder had these files at these sizes.
+pub spec fn are_sizes_as_written(written: Files) -> Bool {
   last Output.find_files(_, _) returned files
     and every path, kept in written { files.has(path) and files[path].size == kept.size }
 }

@@ -18,8 +18,8 @@ pub spec fn is_cleared_to_resume(saved: Checkpoint, column_name: Str) -> Bool {
     and has_given_register(saved)
     and (every register_file.load(_, _) returned file { is_outside_output(file.stat, saved) })
     and is_same_column(saved, column_name)
-    and output.has_checked(saved.files)
-    and finished.is_open(saved)
+    and output.are_intact(saved.files)
+    and finished.may_be_changed(saved)
 }
 
 spec fn is_same_export(saved: Checkpoint) -> Bool {

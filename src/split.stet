@@ -5,7 +5,7 @@ import ./checkpoint { Checkpoint, Counts, Fingerprint }
 import ./expected { Export, has_every_site }
 import ./feed { Feed }
 import ./finished
-import ./output { Output, has_carried_out, has_checked, has_files_for, is_safe_plan }
+import ./output { Output, are_intact, has_carried_out, has_files_for, is_safe_plan }
 import ./records { Layout, Record }
 import ./refusal { Refusal }
 import ./register { Register, given_names, mean_the_same }
@@ -73,8 +73,8 @@ pub fn run(
   claim if succeeds { agrees_with_known(export.seen()) }
 
   // A resume adds nothing until every remembered file has passed its checks.
-  claim before Output.write(_, _, _) { has_checked_loaded() }
-  claim before Output.save(_, _) { has_checked_loaded() }
+  claim before Output.write(_, _, _) { are_loaded_files_intact() }
+  claim before Output.save(_, _) { are_loaded_files_intact() }
 
   // Nor does it write beside earlier reports, unless the checkpoint covers the whole export.
   claim before Output.write(_, _, _) {
@@ -86,7 +86,7 @@ pub fn run(
   // Nor in a finished folder, unless that's as it was left and the export is longer.
   claim before Output.write(_, _, _) {
     every Output.load_checkpoint(_) returned loaded {
-      if loaded is some(saved) { finished.is_open(saved) }
+      if loaded is some(saved) { finished.may_be_changed(saved) }
     }
   }
 
@@ -345,7 +345,7 @@ fn finish(
   proof included_sites_have_files(last_batch, progress)
 
   // An append checks its own file, but one that had no more records could have been lost since.
-  output.check_sizes(progress.files, given_names(progress.register))
+  output.check_sizes_as_written(progress.files, given_names(progress.register))
 
   // This may have been the wrong export, so the one that had finished the folder has to fit too.
   if is_count_wrong and start.stage is :reopened { output.save(start) }
@@ -449,7 +449,7 @@ fn resume(
   claim before Output.save(_, again) {
     identical(again, Checkpoint { ..old saved, whole: again.whole, stage: again.stage })
       and mean_the_same(again.register, register_file?.register)
-      and has_checked(old saved.files)
+      and are_intact(old saved.files)
   }
 
   claim every given: Export {
@@ -478,7 +478,7 @@ fn resume(
   }
 
   claim if succeeds {
-    agrees_with_known(result.whole) and has_checked(old saved.files)
+    agrees_with_known(result.whole) and are_intact(old saved.files)
   }
 
   claim if succeeds { mean_the_same(result.register, register_file?.register) }
@@ -494,8 +494,8 @@ fn resume(
   claim if succeeds and result.stage is not :finished {
     identical(result, Checkpoint { ..old saved, whole: result.whole, stage: result.stage })
       and has_no_stale_reports(old saved)
-      and finished.is_open(old saved)
-      and any Output.check(_, _, _) returned plan { has_carried_out(plan) }
+      and finished.may_be_changed(old saved)
+      and any Output.plan_rollback(_, _, _) returned plan { has_carried_out(plan) }
   }
 
   claim if succeeds and old saved.stage is :finished | :reopened {
@@ -536,9 +536,9 @@ fn resume(
   }
 
   names = given_names(saved.register)
-  plan = output.check(saved.files, names)
+  plan = output.plan_rollback(saved.files, names)
   if take last is some(ended) {
-    output.check_finished(ended.files, saved.files, names)
+    output.check_unedited(ended.files, saved.files, names)
     if is_done {
       prove every given: Export {
         if export.holds(given.contents) and given.is_accurate(saved) and given.layout == layout {
@@ -562,7 +562,8 @@ fn resume(
 
   // If the checkpoint on the disk still said finished, it would take the cuts for the user's edits.
   if reopens { output.save(saved) }
-  prove finished.is_open(old saved) and is_safe_plan(plan, saved.files, given_names(saved.register))
+  prove finished.may_be_changed(old saved)
+    and is_safe_plan(plan, saved.files, given_names(saved.register))
   output.roll_back(saved.files, plan, withdraws_reports)
 
   // This run may stop before its first batch is saved, and the next one still has to know the file.
@@ -827,16 +828,16 @@ spec fn has_completed(given: Export) -> Bool {
 spec fn has_found_all_written() -> Bool {
   (after Output.write(_, _, _) returned _ { Output.find_files returned _ })
     and last Output.write(_, _, written) returned _
-    and output.has_found(written.files)
+    and output.are_sizes_as_written(written.files)
 }
 
 spec fn had_finished() -> Bool {
   any Output.load_checkpoint(_) returned some(saved) { saved.stage is :finished | :reopened }
 }
 
-spec fn has_checked_loaded() -> Bool {
+spec fn are_loaded_files_intact() -> Bool {
   any Output.load_checkpoint(_) returned loaded {
-    if loaded is some(saved) { has_checked(saved.files) }
+    if loaded is some(saved) { are_intact(saved.files) }
   }
 }
 
