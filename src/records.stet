@@ -86,7 +86,8 @@ pub fn without_mark(text: [u8]) -> [u8] { text.strip_prefix(byte_order_mark) els
 
 fn bare(line: [u8]) -> [u8] { without_ending(without_mark(line)) }
 
-fn unquoted(cell: [u8]) -> [u8] {
+// Takes off the quotes around a cell, and leaves any inner ones as they are.
+pub fn unquoted(cell: [u8]) -> [u8] {
   inner = cell.strip_prefix("\"") else return cell
   inner.strip_suffix("\"") else cell
 }
@@ -96,6 +97,8 @@ pub fn quoted_text(cell: [u8]) -> List<u8>? {
   if not cell.starts_with("\"") or quote_end(cell, 0) != cell.size { return none }
   unquoted(cell).replace("\"\"", "\"")
 }
+
+pub fn Record.has_unclosed_quote(self) -> Bool { @site_cell is none }
 
 // Returns one of a record's cells as it was typed, or none if there's no such cell.
 pub fn Record.cell_in(self, column: Size) -> [u8]? {
@@ -109,8 +112,8 @@ pub fn Record.cell_in(self, column: Size) -> [u8]? {
   line[start..try cell_end(line, start)]
 }
 
-// Finds the site column in the header line, ignoring ASCII case and the spaces around each name.
-pub fn read_header(header: [u8], column_name: Str) -> Layout {
+// Returns the names in a header line, without the spaces and the quotes around each.
+pub fn column_names(header: [u8]) -> List<[u8]> {
   line = bare(header)
 
   // An export whose lines end in CR would otherwise lose its records to the header.
@@ -122,13 +125,28 @@ pub fn read_header(header: [u8], column_name: Str) -> Layout {
     at = end + 1
   }
 
-  site_column = names.find_where(name => name.equals_no_case_ascii(column_name))
-    else fail HeaderProblem.no_column
-  if names[site_column + 1..].any(name => name.equals_no_case_ascii(column_name)) {
+  names
+}
+
+// Returns the one column that has this name, ignoring ASCII case, or none if no column has.
+pub fn find_column(names: [[u8]], wanted: Str) -> Size? {
+  column = try names.find_where(name => name.equals_no_case_ascii(wanted))
+  if names[column + 1..].any(name => name.equals_no_case_ascii(wanted)) {
     fail HeaderProblem.repeated_column
   }
 
-  Layout { header: line, site_column, cell_count: names.size }
+  column
+}
+
+pub fn read_header(header: [u8], column_name: Str) -> Layout {
+  names = column_names(header)
+  site_column = find_column(names, column_name) else fail HeaderProblem.no_column
+  Layout { header: bare(header), site_column, cell_count: names.size }
+}
+
+// Returns the layout of a CSV that isn't an export, and so has no site column.
+pub fn Layout.of_width(cell_count: Size) -> Layout {
+  Layout { header: [], site_column: cell_count, cell_count }
 }
 
 // A second header is what's left where two exports were joined.

@@ -77,6 +77,24 @@ test "more input never changes an answer" (pieces: List<Piece>) {
   }
 }
 
+// The register's codes are read in the first way, and the export's in the second.
+test "a cell that's asked for by its column is the one that a scan finds there" {
+  var texts: List<Text> = [""]
+  for _ in 0..6 {
+    texts = [""] + texts.flat_map(text => "a,\"\r\n".chars.map(first => "{first}{text}"))
+  }
+
+  plain = Layout.of_width(each(1..=3))
+  for text in texts {
+    record = next(text, true, plain) else continue
+    for column in 0..record.cell_count {
+      by_site = Layout { ..plain, site_column: column }
+      expect record.cell_in(column) is some(cell)
+        and unquoted(cell) == next(text, true, by_site)?.site_cell
+    }
+  }
+}
+
 test "what a CSV library writes is read back" (rows: List<(List<Piece>, List<Piece>)>) {
   var expected = List<(Text, Text)>()
   for index, (before, after) in rows {

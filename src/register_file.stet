@@ -88,55 +88,76 @@ fn read_rows(text: [u8], by_name: Bool) -> Rows {
   var input = Input { rest: records.without_mark(text) }, rows: Rows = Map()
   input.skip_blank_lines()
   header = first_line(input.rest)
-  code_layout = find_column(header, "code") else fail BadRegister.header(:no_column, "code")
-  now_layout = find_column(header, "now")
-  name_layout: Layout? = if by_name {
-    find_column(header, "name") else fail BadRegister.header(:no_column, "name")
-  } else {
-    none
-  }
-
+  columns = read_columns(header, by_name)
+  layout = Layout.of_width(columns.count)
   input.skip(header.size, 1)
 
   loop {
     input.skip_blank_lines()
     line = input.line
-    record = records.next(input.rest, true, code_layout) else return rows
-    cell = record.site_cell else fail BadRegister.row(line, :unclosed_quote)
-    if record.cell_count != code_layout.cell_count { fail BadRegister.row(line, :wrong_cell_count) }
-    if trimmed(cell).is_empty() { fail BadRegister.row(line, :blank_code) }
-    code = sites.parse(trimmed(cell)) else fail BadRegister.row(line, :unsafe_code)
-    if rows.has(key_of(cell)) { fail BadRegister.row(line, :repeated_code) }
+    record = records.next(input.rest, true, layout) else return rows
+    if record.has_unclosed_quote() { fail BadRegister.row(line, :unclosed_quote) }
+    if record.cell_count != columns.count { fail BadRegister.row(line, :wrong_cell_count) }
 
-    now = key_of(next_cell(input.rest, now_layout) else [])
-    name = if name_layout is some(layout) and now.is_empty() {
-      read_name(record, layout.site_column, line)
+    spelled = code_text(cell_of(record, columns.code))
+    if spelled.is_empty() { fail BadRegister.row(line, :blank_code) }
+    code = sites.parse(spelled) else fail BadRegister.row(line, :unsafe_code)
+    if rows.has(key_of(spelled)) { fail BadRegister.row(line, :repeated_code) }
+
+    now = key_of(code_text(cell_of(record, columns.now)))
+    name = if by_name and now.is_empty() {
+      parse_name(name_text(cell_of(record, columns.name)), line)
     } else {
       none
     }
 
-    rows[key_of(cell)] = Row { line, code, now, name }
+    rows[key_of(spelled)] = Row { line, code, now, name }
     input.skip(record.bytes.size, record.line_count)
   }
 }
 
-// Returns a layout that has this column in the site column's place, or none if there's no such one.
-fn find_column(header: [u8], name: Str) -> Layout? {
-  records.read_header(header, name) catch problem {
-    if problem is :no_column { return none }
-    fail BadRegister.header(problem, name)
+data Columns {
+  count: Size,
+  code: Size,
+  now: Size?,
+  name: Size?,  // None if names aren't wanted.
+}
+
+fn read_columns(header: [u8], by_name: Bool) -> Columns {
+  names = records.column_names(header) catch problem { fail BadRegister.header(problem, "code") }
+  Columns {
+    count: names.size,
+    code: required_column(names, "code"),
+    now: optional_column(names, "now"),
+    name: if by_name { required_column(names, "name") } else { none },
   }
 }
 
-fn next_cell(text: [u8], layout: Layout?) -> [u8]? {
-  records.next(text, true, try layout)?.site_cell
+fn optional_column(names: [[u8]], wanted: Str) -> Size? {
+  records.find_column(names, wanted) catch problem { fail BadRegister.header(problem, wanted) }
+}
+
+fn required_column(names: [[u8]], wanted: Str) -> Size {
+  optional_column(names, wanted) else fail BadRegister.header(:no_column, wanted)
+}
+
+// Returns a cell as it was typed. A column that the register lacks is blank in every row.
+fn cell_of(record: Record, column: Size?) -> [u8] {
+  record.cell_in(column else return []) else panic("the row is as wide as the header")
+}
+
+// A code is read as the export's are, so a space outside its quotes leaves them in it.
+fn code_text(cell: [u8]) -> [u8] { trimmed(records.unquoted(cell)) }
+
+// A name may have quotes of its own, so it loses only those that enclose all of it.
+fn name_text(cell: [u8]) -> List<u8> {
+  typed = trimmed(cell)
+  text = records.quoted_text(typed) else return copy typed
+  copy trimmed(text)
 }
 
 // Returns none if the name is blank.
-fn read_name(record: Record, column: Size, line: Size) -> Name? {
-  cell = trimmed(record.cell_in(column) else panic("the row is as wide as the header"))
-  text = records.quoted_text(cell) else copy cell
-  name = trimmed(text)
+fn parse_name(name: [u8], line: Size) -> Name? {
   if name.is_empty() { return none }
   if sites.is_too_long(name) { fail BadRegister.row(line, :long_name) }
   sites.parse_name(name) else fail BadRegister.row(line, :unsafe_name)
