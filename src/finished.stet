@@ -1,16 +1,14 @@
 // Works out whether a folder has finished, and what it then holds. After a pipe that may have been
 // cut, that's more than its checkpoint covers.
 import ./batch { Batch }
+import ./bookkeeping
 import ./checkpoint { Checkpoint, Files }
 import ./expected { Export }
 import ./feed { Feed }
-import ./output {
-  Output, are_intact, has_files_for, has_grown, heading_of, is_added, is_left_alone, path_of,
-}
+import ./output { Output, are_intact }
 import ./records { Layout }
 import ./register { given_names }
 import ./sites { Target }
-import ./written { Written }
 
 // Returns the progress with which the folder finished, or none if it hasn't. `export` has to have
 // caught up with the checkpoint.
@@ -118,43 +116,9 @@ fn progress_at_end(saved: Checkpoint, rest: [u8], layout: Layout) -> Checkpoint 
     }
   }
 
-  remember_batch(batch, edit progress)
+  bookkeeping.add_batch(batch, edit progress)
   progress.position = saved.seen.size
   progress
-}
-
-// Changes `progress` as writing the batch does, without writing anything.
-fn remember_batch(batch: Batch, edit progress: Checkpoint) {
-  claim has_grown(old progress, progress, batch) and has_files_for(progress.files, batch)
-
-  remember(:rejects, batch.rejects, edit progress)
-  for name, bytes in batch.by_site {
-    invariant every target: Target {
-      if batch.has(target) and not (target is :site(later) and _rest.has(later)) {
-        is_added(old progress, progress, target, batch.bytes_for(target))
-      } else {
-        is_left_alone(old progress, progress, target)
-      }
-    }
-
-    remember(:site(name), bytes, edit progress)
-  }
-}
-
-fn remember(target: Target, bytes: [u8], edit progress: Checkpoint) {
-  claim is_added(old progress, progress, target, bytes)
-  claim identical(progress, Checkpoint { ..old progress, files: progress.files })
-  claim every other: Target {
-    other == target or is_left_alone(old progress, progress, other)
-  } by {
-    expected.paths_differ(other, target)
-  }
-
-  path = path_of(target)
-  is_new = not progress.files.has(path)
-  edit kept = progress.files.get_or_insert(path, Written {})
-  if is_new { kept.add(heading_of(target, progress.header)) }
-  kept.add(bytes)
 }
 
 // Returns true if the checkpoint is accurate for this export, and had seen all of it.

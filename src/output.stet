@@ -3,12 +3,13 @@
 import io
 import system
 import ./batch { Batch, rejects_header }
+import ./bookkeeping { has_files_for, has_grown, is_added, is_left_alone }
 import ./checkpoint { Checkpoint, Files }
 import ./expected
 import ./refusal { Refusal }
 import ./rollback { Plan, Sizes }
 import ./sites { Target }
-import ./written { Written, crc_after }
+import ./written { Written }
 
 const sites_folder = "sites"
 const rejects_file = "rejects.csv"
@@ -320,7 +321,8 @@ pub fn Output.write(self, batch: Batch, edit progress: Checkpoint) {
   claim every target: Target {
     if succeeds {
       if batch.has(target) {
-        is_appended(old progress, progress, target, batch.bytes_for(target))
+        is_appended(old progress, target, batch.bytes_for(target))
+          and is_added(old progress, progress, target, batch.bytes_for(target))
       } else {
         is_left_alone(old progress, progress, target)
       }
@@ -331,9 +333,7 @@ pub fn Output.write(self, batch: Batch, edit progress: Checkpoint) {
 
   // Nothing else is written.
   claim before Output.append(_, target, bytes, current) {
-    bytes == batch.bytes_for(target)
-      and current.header == old progress.header
-      and is_left_alone(old progress, current, target)
+    bytes == batch.bytes_for(target) and identical(current, old progress)
   }
 
   // The sync covers each of those files, and the folders that have their names.
@@ -346,26 +346,23 @@ pub fn Output.write(self, batch: Batch, edit progress: Checkpoint) {
   }
 
   var changed: List<Text> = ["", sites_folder, rejects_file]  // The folders may have new names.
-  @append(:rejects, batch.rejects, edit progress)
+  @append(:rejects, batch.rejects, progress)
   for name, bytes in batch.by_site {
-    invariant identical(progress, Checkpoint { ..old progress, files: progress.files })
     invariant changed.has("") and changed.has("sites")
     invariant every target: Target {
       if batch.has(target) and not (target is :site(later) and _rest.has(later)) {
-        is_appended(old progress, progress, target, batch.bytes_for(target))
+        is_appended(progress, target, batch.bytes_for(target))
           and changed.has(expected.path(target))
-      } else {
-        is_left_alone(old progress, progress, target)
       }
     }
 
-    prove is_left_alone(old progress, progress, :site(name))
     prove batch.bytes_for(:site(name)) == bytes
-    @append(:site(name), bytes, edit progress)
+    @append(:site(name), bytes, progress)
     changed.push(path_of(:site(name)))
   }
 
   @folder.sync_all(changed)
+  bookkeeping.add_batch(batch, edit progress)
 }
 
 // Writes the batch, and then saves a checkpoint that covers it.
@@ -450,38 +447,11 @@ pub fn heading_of(target: Target, header: [u8]) -> [u8] {
   if target is :rejects { rejects_header.bytes } else { header }
 }
 
-// Returns true if `bytes` were written at the target's end, and `after` has its new size and CRC.
-spec fn is_appended(before: Checkpoint, after: Checkpoint, target: Target, bytes: [u8]) -> Bool {
+// Returns true if `bytes` were written at the target's end.
+spec fn is_appended(before: Checkpoint, target: Target, bytes: [u8]) -> Bool {
   path = expected.path(target)
   (before.files.has(path) or has_written(path, 0, expected.heading(before.header, target)))
     and has_written(path, expected.end_of(before, target), bytes)
-    and is_added(before, after, target, bytes)
-}
-
-pub spec fn is_added(before: Checkpoint, after: Checkpoint, target: Target, bytes: [u8]) -> Bool {
-  after.files.get(expected.path(target)) is some(kept)
-    and kept.size == expected.end_of(before, target) + bytes.size
-    and kept.crc == crc_after(expected.crc_of(before, target), bytes)
-}
-
-// Returns true if `after` differs only in its files, which have grown by the batch.
-pub spec fn has_grown(before: Checkpoint, after: Checkpoint, batch: Batch) -> Bool {
-  identical(after, Checkpoint { ..before, files: after.files }) and every target: Target {
-    expected.end_of(after, target) == expected.end_of(before, target) + batch.bytes_for(target).size
-      and expected.crc_of(after, target)
-        == crc_after(expected.crc_of(before, target), batch.bytes_for(target))
-  }
-}
-
-pub spec fn has_files_for(files: Files, batch: Batch) -> Bool {
-  opaque
-  every target: Target {
-    if batch.has(target) { files.has(expected.path(target)) }
-  }
-}
-
-pub spec fn is_left_alone(before: Checkpoint, after: Checkpoint, target: Target) -> Bool {
-  after.files.get(expected.path(target)) == before.files.get(expected.path(target))
 }
 
 spec fn has_written(path: [u8], offset: Int, bytes: [u8]) -> Bool {
@@ -490,40 +460,28 @@ spec fn has_written(path: [u8], offset: Int, bytes: [u8]) -> Bool {
   }
 }
 
-// A new file starts with its heading.
-fn Output.append(self, target: Target, bytes: [u8], edit progress: Checkpoint) {
+// Writes the bytes where `progress` has the file's end. A new file starts with its heading.
+fn Output.append(self, target: Target, bytes: [u8], progress: Checkpoint) {
   claim before io.File.write_at(file, at, data) {
     is_opened_as(file, expected.path(target))
-      and ((at == 0 and data == expected.heading(old progress.header, target))
-        or (at == expected.end_of(old progress, target) and data == bytes))
+      and ((at == 0 and data == expected.heading(progress.header, target))
+        or (at == expected.end_of(progress, target) and data == bytes))
   }
 
-  claim if succeeds { is_appended(old progress, progress, target, bytes) }
-  claim identical(progress, Checkpoint { ..old progress, files: progress.files })
-  claim every other: Target {
-    other == target or is_left_alone(old progress, progress, other)
-  } by {
-    expected.paths_differ(other, target)
-  }
+  claim if succeeds { is_appended(progress, target, bytes) }
 
   // Insisting on a new name stops two sites from sharing a file on a disk that ignores case.
   path = path_of(target)
-  is_new = not progress.files.has(path)
-  file = if is_new {
+  size = progress.files.get(path)?.size
+  file = if size is none {
     @folder.create_new(path, replacing: none)
   } else {
     @folder.open_to_write(path, create: false)
   }
 
-  edit kept = progress.files.get_or_insert(path, Written {})
-  if file.size() != kept.size { fail file.error(:changed) }
-  if is_new {
-    heading = heading_of(target, progress.header)
-    file.write_at(0, heading)
-    kept.add(heading)
-  }
-
-  file.write_at(kept.size, bytes)
-  kept.add(bytes)
+  if file.size() != (size else 0) { fail file.error(:changed) }
+  heading = heading_of(target, progress.header)
+  if size is none { file.write_at(0, heading) }
+  file.write_at(size else heading.size, bytes)
   file.close()
 }

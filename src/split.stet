@@ -1,11 +1,12 @@
 // One run, from the start of the export to its end.
 import io
 import ./batch { Batch }
+import ./bookkeeping { has_files_for }
 import ./checkpoint { Checkpoint, Counts, Fingerprint }
 import ./expected { Export, has_every_site }
 import ./feed { Feed }
 import ./finished
-import ./output { Output, are_intact, has_carried_out, has_files_for, is_safe_plan }
+import ./output { Output, are_intact, has_carried_out, is_safe_plan }
 import ./records { Layout, Record }
 import ./refusal { Refusal }
 import ./register { Register, given_names, mean_the_same }
