@@ -1,7 +1,7 @@
 // Sorts records by site in memory. Writing a batch then opens each site's file just once, so one
 // open file is enough however the sites are interleaved.
 import ./checkpoint { Checkpoint }
-import ./expected
+import ./expected { Export }
 import ./records { Layout, Record }
 import ./register { Register, key_of, trimmed }
 import ./sites { Target }
@@ -142,8 +142,65 @@ pub fn Batch.add_and_count(edit self, record: Record, layout: Layout, edit progr
   progress.counts.lines += record.line_count
 }
 
+// Adds and counts the records in `rest`, which runs to the export's end. That makes this the last
+// batch, so it also gets each current site.
+pub fn Batch.add_last_records(edit self, rest: [u8], layout: Layout, edit progress: Checkpoint) {
+  claim identical(progress, Checkpoint {
+    ..old progress,
+    counts: progress.counts,
+    tally: progress.tally,
+  })
+
+  claim @includes_every_site(progress.register)
+  claim every given: Export {
+    if (old self).lacks_only(rest, given, layout, old progress) {
+      @is_sorted_up_to(given.contents.size, given, progress)
+    }
+  }
+
+  var sorted: Size = 0
+  while records.next(rest[sorted..], true, layout) is some(record) {
+    invariant sorted <= rest.size
+    invariant identical(progress, Checkpoint {
+      ..old progress,
+      counts: progress.counts,
+      tally: progress.tally,
+    })
+
+    invariant every given: Export {
+      if (old self).lacks_only(rest, given, layout, old progress) {
+        @is_sorted_up_to(given.contents.size - rest.size + sorted, given, progress)
+      }
+    }
+
+    prove every given: Export {
+      if (old self).lacks_only(rest, given, layout, old progress) {
+        given.has_record_at(
+          given.contents.size - rest.size + sorted,
+          progress.counts.lines + 1,
+          record,
+        )
+      }
+    } by {
+      expected.found_record_is_next(
+        given,
+        given.contents.size - rest.size + sorted,
+        progress.counts.lines + 1,
+        rest[sorted..],
+        true,
+      )
+    }
+
+    @add_and_count(record, layout, edit progress)
+    sorted += record.bytes.size
+  }
+
+  prove sorted == rest.size
+  if progress.register is some(register) { @include(register) }
+}
+
 // Has each current site's file made when the batch is written, even if it has no records.
-pub fn Batch.include(edit self, register: Register) {
+fn Batch.include(edit self, register: Register) {
   claim every _, site in register.site_by_code { @has(:site(register.name_of(site))) }
   claim every target: Target { @bytes_for(target) == (old self).bytes_for(target) }
 
@@ -167,4 +224,41 @@ fn Batch.reject(edit self, record: Record, line_number: Int, reason: Reason) -> 
   @rejects.extend(row)
   @size += row.size
   reason
+}
+
+// Returns true if each file lacks just its part of the batch, and then of the records from
+// `position` on.
+pub spec fn Batch.is_sorted_up_to(
+  self,
+  position: Int,
+  given: Export,
+  progress: Checkpoint,
+) -> Bool {
+  opaque
+  given.is_counted_up_to(position, progress.counts) and every target: Target {
+    given.is_left_to_write(progress, target, @bytes_for(target), position)
+  }
+}
+
+// Returns true if the export ends with `rest`, and has been sorted as far as that.
+pub spec fn Batch.lacks_only(
+  self,
+  rest: [u8],
+  given: Export,
+  layout: Layout,
+  progress: Checkpoint,
+) -> Bool {
+  position = given.contents.size - rest.size
+  given.layout == layout
+    and identical(given.register, progress.register)
+    and position >= 0
+    and given.contents[position..] == rest
+    and @is_sorted_up_to(position, given, progress)
+}
+
+pub spec fn Batch.includes_every_site(self, register: Register?) -> Bool {
+  opaque
+  if register is some(listed) {
+    every _, site in listed.site_by_code { @has(:site(listed.name_of(site))) }
+  }
 }

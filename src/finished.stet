@@ -8,7 +8,6 @@ import ./feed { Feed }
 import ./output { Output, are_intact }
 import ./records { Layout }
 import ./register { given_names }
-import ./sites { Target }
 
 // Returns the progress with which the folder finished, or none if it hasn't. `export` has to have
 // caught up with the checkpoint.
@@ -75,47 +74,8 @@ fn progress_at_end(saved: Checkpoint, rest: [u8], layout: Layout) -> Checkpoint 
     }
   }
 
-  var progress = saved, batch = Batch(), sorted: Size = 0
-  while records.next(rest[sorted..], true, layout) is some(record) {
-    invariant sorted <= rest.size
-    invariant identical(progress, Checkpoint {
-      ..saved,
-      counts: progress.counts,
-      tally: progress.tally,
-    })
-
-    invariant every given: Export {
-      if is_all_seen(given, saved, layout) and given.contents[saved.position..] == rest {
-        is_sorted_up_to(given, saved.position + sorted, batch, progress)
-      }
-    }
-
-    prove every given: Export {
-      if is_all_seen(given, saved, layout) and given.contents[saved.position..] == rest {
-        given.has_record_at(saved.position + sorted, progress.counts.lines + 1, record)
-      }
-    } by {
-      expected.found_record_is_next(
-        given,
-        saved.position + sorted,
-        progress.counts.lines + 1,
-        rest[sorted..],
-        true,
-      )
-    }
-
-    batch.add_and_count(record, layout, edit progress)
-    sorted += record.bytes.size
-  }
-
-  if progress.register is some(register) { batch.include(register) }
-  prove sorted == rest.size
-  prove every given: Export {
-    if is_all_seen(given, saved, layout) and given.contents[saved.position..] == rest {
-      is_sorted_up_to(given, given.contents.size, batch, progress)
-    }
-  }
-
+  var progress = saved, batch = Batch()
+  batch.add_last_records(rest, layout, edit progress)
   bookkeeping.add_batch(batch, edit progress)
   progress.position = saved.seen.size
   progress
@@ -130,13 +90,6 @@ spec fn agree_so_far(a: [u8], b: [u8]) -> Bool { a.starts_with(b) or b.starts_wi
 
 spec fn is_ending_of(ended: Checkpoint, saved: Checkpoint) -> Bool {
   identical(ended.register, saved.register) and expected.has_every_site(ended)
-}
-
-spec fn is_sorted_up_to(given: Export, position: Int, batch: Batch, progress: Checkpoint) -> Bool {
-  opaque
-  given.is_counted_up_to(position, progress.counts) and every target: Target {
-    given.is_left_to_write(progress, target, batch.bytes_for(target), position)
-  }
 }
 
 // Returns true if this checkpoint's folder may be changed: it hasn't finished, or else it's just as

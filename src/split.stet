@@ -210,7 +210,7 @@ fn sort_to_end(
       }
     }
 
-    if sort_next_record(edit export, false, layout, edit batch, edit progress) {
+    if sort_next_record(edit export, layout, edit batch, edit progress) {
       if batch.size >= checkpoint_bytes { commit(export, output, edit batch, edit progress) }
     } else if export.has_ended {
       break
@@ -297,44 +297,8 @@ fn finish(
   }
 
   var before_cut: Checkpoint? = if may_be_cut { copy progress } else { none }
-  while sort_next_record(edit export, true, layout, edit batch, edit progress) {
-    invariant export.has_ended and export.seen() == (old export).seen()
-    invariant progress.whole == old progress.whole
-    invariant identical(progress.register, old progress.register)
-    invariant every given: Export {
-      if given.layout == layout and is_on_track(given, old export, old batch, old progress) {
-        is_on_track(given, export, batch, progress)
-      }
-    }
-  }
-
-  if progress.register is some(register) { batch.include(register) }
-
+  sort_last_records(edit export, layout, edit batch, edit progress)
   spec last_batch = batch
-  prove includes_every_site(last_batch, progress.register)
-
-  prove export.pending().is_empty()
-  prove every given: Export {
-    if given.layout == layout and is_on_track(given, old export, old batch, old progress) {
-      is_on_track(given, export, batch, progress) and export.position() == given.contents.size
-    }
-  }
-
-  // This step keeps the search short.
-  prove every given: Export {
-    if given.layout == layout and is_on_track(given, old export, old batch, old progress) {
-      every target: Target {
-        expected.end_of(progress, target) + batch.bytes_for(target).size == given.file(target).size
-      }
-    }
-  }
-
-  prove every given: Export {
-    if given.layout == layout and is_on_track(given, old export, old batch, old progress) {
-      given.is_totaled_by(progress.counts)
-    }
-  }
-
   is_count_wrong = expected_records is some(count) and count != progress.counts.records()
   if may_be_cut or is_count_wrong {
     output.write(batch, edit progress)
@@ -648,15 +612,12 @@ fn compare_registers(remembered: Register?, given: Register?) {
 // Moves a record from the export to the batch, or returns false if no whole one is pending.
 fn sort_next_record(
   edit export: Feed,
-  is_all: Bool,
   layout: Layout,
   edit batch: Batch,
   edit progress: Checkpoint,
 ) -> Bool {
-  proved require export.has_ended or not is_all
-
   // The bytes that leave the export are the ones that join the batch, and they're counted once.
-  claim if records.next((old export).pending(), is_all, layout) is some(record) {
+  claim if records.next((old export).pending(), false, layout) is some(record) {
     result
       and export.position() == (old export).position() + record.bytes.size
       and (old export).pending() == record.bytes + export.pending()
@@ -693,7 +654,7 @@ fn sort_next_record(
     }
   }
 
-  record = records.next(export.pending(), is_all, layout) else return false
+  record = records.next(export.pending(), false, layout) else return false
   prove every given: Export {
     if given.layout == layout and export.is_reading(given.contents) {
       given.has_record_at(export.position(), progress.counts.lines + 1, record)
@@ -704,13 +665,50 @@ fn sort_next_record(
       export.position(),
       progress.counts.lines + 1,
       export.pending(),
-      is_all,
+      false,
     )
   }
 
   batch.add_and_count(record, layout, edit progress)
   export.skip(record.bytes.size)
   true
+}
+
+// Moves the records that could only be told apart once the export had ended.
+fn sort_last_records(
+  edit export: Feed,
+  layout: Layout,
+  edit batch: Batch,
+  edit progress: Checkpoint,
+) {
+  proved require export.has_ended
+  claim export.seen() == (old export).seen() and batch.includes_every_site(progress.register)
+  claim identical(progress, Checkpoint {
+    ..old progress,
+    counts: progress.counts,
+    tally: progress.tally,
+  })
+
+  claim every given: Export {
+    if given.layout == layout and is_on_track(given, old export, old batch, old progress) {
+      is_on_track(given, export, batch, progress)
+        and export.position() == given.contents.size
+        and given.is_totaled_by(progress.counts)
+        and every target: Target {
+          expected.end_of(progress, target) + batch.bytes_for(target).size
+            == given.file(target).size
+        }
+    }
+  }
+
+  prove every given: Export {
+    if given.layout == layout and is_on_track(given, export, batch, progress) {
+      batch.lacks_only(export.pending(), given, layout, progress)
+    }
+  }
+
+  batch.add_last_records(export.pending(), layout, edit progress)
+  export.skip(export.pending().size)
 }
 
 fn commit(export: Feed, output: Output, edit batch: Batch, edit progress: Checkpoint) {
@@ -789,10 +787,7 @@ spec fn is_on_track(given: Export, export: Feed, batch: Batch, progress: Checkpo
   opaque
   export.is_reading(given.contents)
     and given.is_described_by(progress)
-    and given.is_counted_up_to(export.position(), progress.counts)
-    and every target: Target {
-      given.is_left_to_write(progress, target, batch.bytes_for(target), export.position())
-    }
+    and batch.is_sorted_up_to(export.position(), given, progress)
 }
 
 // The same for an earlier state, where every read since then has agreed with `given`.
@@ -848,15 +843,8 @@ spec fn has_no_stale_reports(saved: Checkpoint) -> Bool {
     or output.has_withdrawn_reports()
 }
 
-spec fn includes_every_site(batch: Batch, register: Register?) -> Bool {
-  opaque
-  if register is some(listed) {
-    every _, site in listed.site_by_code { batch.has(:site(listed.name_of(site))) }
-  }
-}
-
 proof fn included_sites_have_files(batch: Batch, progress: Checkpoint) {
-  require includes_every_site(batch, progress.register), has_files_for(progress.files, batch)
+  require batch.includes_every_site(progress.register), has_files_for(progress.files, batch)
   claim has_every_site(progress)
 }
 
