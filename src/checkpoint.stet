@@ -16,7 +16,7 @@ pub fn Counts.records(self) -> Int { @filed + @rejected }
 pub type Files = Map<Text, Written>
 
 pub type Stage =
-  | unrecorded  // An earlier build saved the checkpoint.
+  | unrecorded  // The checkpoint is from before stages, so before_stages.stet has to guess.
   | unfinished  // Whatever lies past the checkpoint is taken for an interrupted run's work.
   | finished    // Every record has landed, so anything else in the files is the user's.
   | reopened    // It had finished, and a longer export has begun. That makes it unfinished.
@@ -51,12 +51,12 @@ pub fn encode(checkpoint: Checkpoint) -> List<u8> {
   concat([xxh.xxh64(body, version).le_bytes(), body])
 }
 
-// Returns none if the checkpoint is damaged, or is of an earlier version.
+// Returns none if the checkpoint is damaged, or is from before CRCs.
 pub fn decode(saved: [u8]) -> Checkpoint? {
   bytes.try_decode<Checkpoint>(try body_of(saved, version))
 }
 
-pub fn is_of_earlier_version(saved: [u8]) -> Bool { body_of(saved, 0) is not none }
+pub fn is_from_before_crcs(saved: [u8]) -> Bool { body_of(saved, 0) is not none }
 
 fn body_of(saved: [u8], seed: u64) -> [u8]? {
   checksum = try saved.le64(0)

@@ -10,11 +10,11 @@ test "a changed or shortened checkpoint is noticed" (checkpoint: Checkpoint, pla
   at = Int(place) % saved.size
   expect decode(saved[..at]) is none
   saved[at] ^= u8(1) << (bit % 8)
-  expect decode(saved) is none and not is_of_earlier_version(saved)
+  expect decode(saved) is none and not is_from_before_crcs(saved)
 }
 
 // The built program saved this for the example in README.md.
-test "a checkpoint from an earlier build of this version is still read" {
+test "a checkpoint from before stages is still read" {
   saved = codec.from_hex(
     "efac7917d6c20da087e8302f72777e618b2f9645dd7ae24a72696e672c736974650a8214b9fcfa1fed6ac656"
       + "80fb41d7182b664b72656a656374732e63737682fd25fcfa1f3f8027f62e1555b618304e73697465732f4641"

@@ -165,6 +165,11 @@ pub fn Feed.catch_up(edit self, saved: Checkpoint) {
   @hash_pending()
 }
 
+// Returns the bytes that a checkpoint had seen past its position, once this has caught up with it.
+pub fn Feed.seen_past(self, saved: Checkpoint) -> [u8] {
+  @pending()[..saved.seen.size - saved.position]
+}
+
 // Returns the fingerprint of a whole file, by reading on to its end and then coming back. Returns
 // none for a pipe, which can't be read twice.
 pub fn Feed.survey(edit self) -> Fingerprint? {

@@ -268,8 +268,8 @@ test "whatever fails in a longer pipe with the wrong count, that export still fi
   })
 }
 
-test "a folder that the build before stages finished from a cut pipe is kept safe" with scenarios {
-  // That build saved this after `unended`.
+test "a folder from before stages that a cut pipe finished is kept safe" with scenarios {
+  // The program of that time saved this after `unended`.
   saved = codec.from_hex(
     "5b13fae9361dd60789e830a85c2f72997d777e618b2f9645dd7ae24f72696e672c736974652c6e6f74650ae0"
       + "e082cc0482076060624b72656a656374732e63737682fd25fcfa1f2a769307adb4c91a13018214b9fcfa1f3d"
@@ -288,13 +288,13 @@ test "a folder that the build before stages finished from a cut pipe is kept saf
   })
 }
 
-// Makes any checkpoint read as an earlier build's does.
+// Makes any checkpoint read as one from before stages does.
 fn forget_stage() {
   saved = checkpoint.decode(read_file_bytes("out/checkpoint") else []) else return
   write_file("out/checkpoint", checkpoint.encode(Checkpoint { ..saved, stage: :unrecorded }))
 }
 
-test "a folder that an earlier build finished keeps what's added, and is spared a wrong count" (
+test "a finished folder from before stages keeps what's added, and is spared a wrong count" (
   size: CutSize,
   has_register: Bool,
   is_pipe: Bool,
@@ -319,7 +319,7 @@ test "a folder that an earlier build finished keeps what's added, and is spared 
   })
 }
 
-test "wherever an earlier build's run was stopped, the same export finishes its folder"
+test "wherever a run from before stages was stopped, the same export finishes its folder"
     with scenarios {
   (is_pipe, has_register, size) =
     each((true, false, 40), (true, true, 62), (false, true, export.size))

@@ -354,7 +354,7 @@ test "a damaged checkpoint or another site column is refused" with scenarios {
 }
 
 // The version before CRCs saved this, for the example in README.md.
-test "a folder that an earlier version began is refused" with scenarios {
+test "a folder from before CRCs is refused" with scenarios {
   saved = codec.from_hex(
     "80fc622c43ae029787e8302f72618b2f96c8a145dd7ae24a72696e672c736974650a8214b9fcfa1fed6ac656"
       + "80fb41d7182b018214b9fcfa1fed6ac65680fb41d7182b664b72656a656374732e63737618304e7369746573"

@@ -45,13 +45,6 @@ pub fn Output.is_report(self, file: io.Stat) -> Bool {
   false
 }
 
-pub fn Output.has_summary(self) -> Bool { @folder.exists(summary_file) }
-
-// Returns true if any of the file's bytes in `from..to` is zero.
-pub fn Output.has_zero(self, path: Str, from: Size, to: Size) -> Bool {
-  @folder.open(path).read_exact(from, to - from) is some(bytes) and bytes.has(0)
-}
-
 // Returns none if no split has begun here.
 pub fn Output.load_checkpoint(self) -> Checkpoint? {
   claim if succeeds and result is some(loaded) {
@@ -63,7 +56,7 @@ pub fn Output.load_checkpoint(self) -> Checkpoint? {
   claim if succeeds and result is none { io.Folder.read failed io.Error { reason: :missing, .. } }
 
   saved = @folder.read(checkpoint_file) catch io.Error { reason: :missing, .. } { return none }
-  if checkpoint.is_of_earlier_version(saved) { fail Refusal.earlier_version }
+  if checkpoint.is_from_before_crcs(saved) { fail Refusal.checkpoint_before_crcs }
   checkpoint.decode(saved) else fail Refusal.damaged_checkpoint
 }
 
@@ -484,4 +477,13 @@ fn Output.append(self, target: Target, bytes: [u8], progress: Checkpoint) {
   if size is none { file.write_at(0, heading) }
   file.write_at(size else heading.size, bytes)
   file.close()
+}
+
+// The last two are only for the guess in before_stages.stet.
+
+pub fn Output.has_summary(self) -> Bool { @folder.exists(summary_file) }
+
+// Returns true if any of the file's bytes in `from..to` is zero.
+pub fn Output.has_zero(self, path: Str, from: Size, to: Size) -> Bool {
+  @folder.open(path).read_exact(from, to - from) is some(bytes) and bytes.has(0)
 }

@@ -6,7 +6,7 @@ pub type Refusal =
   | export_in_output
   | register_in_output
   | damaged_checkpoint
-  | earlier_version
+  | checkpoint_before_crcs
   | export_changed
   | export_changed_late
   | other_site_column
@@ -27,7 +27,8 @@ pub fn Refusal.message(self) -> Text {
     :export_in_output => "the export can't be among the site files"
     :register_in_output => "the register can't be among the output files"
     :damaged_checkpoint => "won't resume: the checkpoint is damaged"
-    :earlier_version => "won't resume: an earlier version began this split, so use a new folder"
+    :checkpoint_before_crcs =>
+      "won't resume: an earlier version began this split, so use a new folder"
     :export_changed => "won't resume: this isn't the export that the output folder was made from"
     :export_changed_late => "not finished: the export ended early, or its later part has changed"
     :other_site_column => "won't resume: the output folder was made with another site column"
