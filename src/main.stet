@@ -8,6 +8,7 @@ import ./checkpoint { Checkpoint }
 import ./feed
 import ./open_files
 import ./output
+import ./record_count
 import ./records
 import ./refusal { Refusal }
 import ./register { given_names }
@@ -212,7 +213,7 @@ fn main() -> u8 {
         report(exit_bad_input, "can't read the export: {unreadable.cause}")
       register_file.BadRegister(bad) => report(exit_bad_input, bad.message())
       split.NoHeader(_) => report(exit_bad_input, "the export has no complete header line")
-      split.WrongCount(count) => report(
+      record_count.WrongCount(count) => report(
         exit_bad_input,
         "wrong number of records: expected {count.expected}, found {count.found}",
       )

@@ -1,20 +1,24 @@
 // One run, from the start of the export to its end.
-import io
 import ./batch { Batch }
 import ./bookkeeping { has_files_for }
-import ./checkpoint { Checkpoint, Counts, Fingerprint }
+import ./checkpoint { Checkpoint, Counts }
 import ./expected { Export, has_every_site }
 import ./feed { Feed }
 import ./finished
+import ./inputs
 import ./output { Output, are_intact, has_carried_out, is_safe_plan }
+import ./record_count { WrongCount }
 import ./records { Layout, Record }
 import ./refusal { Refusal }
 import ./register { Register, given_names, mean_the_same }
 import ./register_file { RegisterFile }
 import ./sites { Target }
+import ./split_terms {
+  agrees_with_known, are_loaded_files_intact, had_finished, has_completed, has_found_all_written,
+  has_no_stale_reports, has_saved, is_given, is_starting_point,
+}
 
 pub data NoHeader {}
-pub data WrongCount { expected: Int, found: Int }
 
 // Returns the progress at the export's end. After a cut pipe, that's further than the saved one.
 pub fn run(
@@ -314,7 +318,7 @@ fn finish(
 
   // This may have been the wrong export, so the one that had finished the folder has to fit too.
   if is_count_wrong and start.stage is :reopened { output.save(start) }
-  check_count(expected_records, progress.counts.records())
+  record_count.check(expected_records, progress.counts.records())
   if edit before_cut is some(last) {
     mark_finished(output, edit last)
   } else {
@@ -470,7 +474,7 @@ fn resume(
   // A wrong count that's found here has touched nothing.
   claim if fails WrongCount(_) { Output.save never called and Output.roll_back never called }
 
-  whole = compare_inputs(edit export, output, register_file, saved)
+  whole = inputs.compare(edit export, output, register_file, saved)
   layout = records.read_header(saved.header, site_column)
   if layout.site_column != saved.site_column { fail Refusal.other_site_column }
 
@@ -516,7 +520,7 @@ fn resume(
   }
 
   if ahead is some(count) {
-    check_count(expected_records, saved.counts.records() + count)
+    record_count.check(expected_records, saved.counts.records() + count)
   }
 
   // Reports stay true only if there's no record to take back or to add.
@@ -537,28 +541,6 @@ fn resume(
   saved
 }
 
-// Fails unless the export and the register fit the checkpoint, as far as can be told yet. Returns
-// the whole export's fingerprint, if that's known.
-fn compare_inputs(
-  edit export: Feed,
-  output: Output,
-  register_file: RegisterFile?,
-  saved: Checkpoint,
-) -> Fingerprint? {
-  proved require export.is_unread()
-
-  if export.stat is some(file) and is_output(file, output, saved) { fail Refusal.export_in_output }
-  if register_file is some(file) and is_output(file.stat, output, saved) {
-    fail Refusal.register_in_output
-  }
-
-  compare_registers(saved.register, register_file?.register)
-  export.catch_up(saved)
-  whole = saved.whole else return export.survey()
-  export.compare_whole(whole)
-  whole
-}
-
 // Ends a run that has found the folder finished, and as it was left, with the same export.
 fn confirm(
   export: Feed,
@@ -573,7 +555,7 @@ fn confirm(
   }
 
   if saved.whole is some(whole) and whole != export.seen() { fail Refusal.export_changed }
-  check_count(expected_records, ended.counts.records())
+  record_count.check(expected_records, ended.counts.records())
 
   // A file may just have been put back, or the last run have stopped before it had synced.
   output.sync(ended.files)
@@ -586,27 +568,6 @@ fn confirm(
 
 fn log_resume(saved: Checkpoint) {
   Log.line("ringsplit: resuming after line {saved.counts.lines}")
-}
-
-fn check_count(expected_records: Int?, found: Int) {
-  if expected_records is some(count) and count != found {
-    fail WrongCount { expected: count, found }
-  }
-}
-
-fn is_output(file: io.Stat, output: Output, saved: Checkpoint) -> Bool {
-  output.owns(file, given_names(saved.register))
-    or (saved.register is not none and output.is_report(file))
-}
-
-fn compare_registers(remembered: Register?, given: Register?) {
-  claim succeeds == mean_the_same(remembered, given)
-
-  if remembered == given { return }
-  before = remembered else fail Refusal.register_added
-  after = given else fail Refusal.register_dropped
-  if before.site_by_code != after.site_by_code { fail Refusal.register_changed }
-  fail Refusal.names_changed
 }
 
 // Moves a record from the export to the batch, or returns false if no whole one is pending.
@@ -803,70 +764,7 @@ spec fn began_on_track(
     and is_on_track(given, export, batch, progress)
 }
 
-// Returns true if `given` is the export that's being read, and any checkpoint that was loaded is
-// accurate for it. Its register is that checkpoint's, or else the one in `register_file`.
-spec fn is_given(given: Export, name: Str, site_column: Str, register_file: RegisterFile?) -> Bool {
-  io.holds(name, given.contents)
-    and (records.read_header(given.header(), site_column) returns layout and layout == given.layout)
-    and every Output.load_checkpoint(_) returned loaded {
-      if loaded is some(saved) {
-        given.is_accurate(saved)
-      } else {
-        identical(given.register, register_file?.register)
-      }
-    }
-}
-
-spec fn has_completed(given: Export) -> Bool {
-  any Output.write(_, _, written) returned _ { given.is_complete(written) }
-}
-
-spec fn has_found_all_written() -> Bool {
-  (after Output.write(_, _, _) returned _ { Output.find_files returned _ })
-    and last Output.write(_, _, written) returned _
-    and output.are_sizes_as_written(written.files)
-}
-
-spec fn had_finished() -> Bool {
-  any Output.load_checkpoint(_) returned some(saved) { saved.stage is :finished | :reopened }
-}
-
-spec fn are_loaded_files_intact() -> Bool {
-  any Output.load_checkpoint(_) returned loaded {
-    if loaded is some(saved) { are_intact(saved.files) }
-  }
-}
-
-spec fn has_no_stale_reports(saved: Checkpoint) -> Bool {
-  saved.register is none
-    or (saved.whole is some(whole) and saved.position == whole.size)
-    or output.has_withdrawn_reports()
-}
-
 proof fn included_sites_have_files(batch: Batch, progress: Checkpoint) {
   require batch.includes_every_site(progress.register), has_files_for(progress.files, batch)
   claim has_every_site(progress)
-}
-
-spec fn has_saved(progress: Checkpoint) -> Bool {
-  any Output.save(_, saved) returned _ { identical(saved, progress) }
-}
-
-// Returns true if `saved` has got no further than the checkpoint that was loaded, or the header.
-spec fn is_starting_point(saved: Checkpoint) -> Bool {
-  every Output.load_checkpoint(_) returned loaded {
-    if loaded is some(found) {
-      identical(saved, Checkpoint { ..found, whole: saved.whole, stage: saved.stage })
-    } else {
-      saved.position == saved.header.size and saved.files.is_empty()
-    }
-  }
-}
-
-// Returns true if `whole` is any fingerprint of the whole export that was loaded or worked out.
-spec fn agrees_with_known(whole: Fingerprint?) -> Bool {
-  (every Feed.survey(_) returned found { found is none or found == whole })
-    and every Output.load_checkpoint(_) returned loaded {
-      if loaded is some(saved) { saved.whole is none or saved.whole == whole }
-    }
 }
