@@ -1,5 +1,5 @@
-// Works out whether a folder has finished, and what it then holds. After a pipe that may have been
-// cut, that's more than its checkpoint covers.
+// Whether a folder has finished, and what it then holds. After a pipe that may have been cut,
+// that's more than its checkpoint covers.
 import ./batch { Batch }
 import ./before_stages
 import ./bookkeeping
@@ -55,6 +55,19 @@ fn progress_at_end(saved: Checkpoint, rest: [u8], layout: Layout) -> Checkpoint 
   bookkeeping.add_batch(batch, edit progress)
   progress.position = saved.seen.size
   progress
+}
+
+// Records that the folder has finished. `last` is the checkpoint that's on the disk.
+pub fn mark(output: Output, edit last: Checkpoint) {
+  claim identical(last, Checkpoint { ..old last, stage: :finished })
+  claim before Output.save(_, saved) {
+    identical(saved, Checkpoint { ..old last, stage: :finished }) and every given: Export {
+      if given.is_accurate(old last) { given.is_accurate(saved) }
+    }
+  }
+
+  last.stage = :finished
+  output.save(last)
 }
 
 // Returns true if the checkpoint is accurate for this export, and had seen all of it.

@@ -5,13 +5,13 @@ import ./checkpoint { Checkpoint, Counts }
 import ./expected { Export, has_every_site }
 import ./feed { Feed }
 import ./finished
-import ./inputs
-import ./output { Output, are_intact, has_carried_out, is_safe_plan }
+import ./output { Output }
 import ./record_count { WrongCount }
 import ./records { Layout }
 import ./refusal { Refusal }
 import ./register { Register, given_names, mean_the_same }
 import ./register_file { RegisterFile }
+import ./resume
 import ./sites { Target }
 import ./sorting { commit, is_on_track, is_ready, sort_last_records, sort_to_end }
 import ./split_terms {
@@ -117,29 +117,25 @@ pub fn run(
     last Output.save(_, saved) returned _ and is_starting_point(saved)
   }
 
-  var progress = if output.load_checkpoint() is some(saved) {
-    resume(edit export, output, site_column, register_file, expected_records, saved)
+  start = if output.load_checkpoint() is some(saved) {
+    match resume.run(edit export, output, site_column, register_file, expected_records, saved) {
+      :already_finished(ended) => return ended
+      :carry_on(from) => from
+    }
   } else {
     begin(edit export, output, site_column, register_file?.register)
   }
 
-  if progress.stage is :finished { return progress }
-  layout = records.read_header(progress.header, site_column)
-
-  var batch = Batch()
+  layout = records.read_header(start.header, site_column)
+  var batch = Batch(), progress = Checkpoint { ..start, stage: :unfinished }
   prove every given: Export {
     if is_given(given, export.name(), site_column, register_file) {
-      is_ready(given, export, progress)
-        and progress.header == given.header()
-        and given.layout == layout
+      is_ready(given, export, start) and start.header == given.header() and given.layout == layout
     }
   }
 
   prove every target: Target { batch.bytes_for(target).is_empty() }
-  prove mean_the_same(progress.register, register_file?.register)
-  start = progress
-  progress.stage = :unfinished
-  prove mean_the_same(progress.register, register_file?.register)
+  prove mean_the_same(start.register, register_file?.register)
   prove is_starting_point(start) and if had_finished() { start.stage is :reopened }
   prove every given: Export {
     if is_given(given, export.name(), site_column, register_file) {
@@ -265,24 +261,12 @@ fn finish(
   if is_count_wrong and start.stage is :reopened { output.save(start) }
   record_count.check(expected_records, progress.counts.records())
   if edit before_cut is some(last) {
-    mark_finished(output, edit last)
+    finished.mark(output, edit last)
   } else {
-    mark_finished(output, edit progress)
+    finished.mark(output, edit progress)
   }
 
   progress
-}
-
-fn mark_finished(output: Output, edit last: Checkpoint) {
-  claim identical(last, Checkpoint { ..old last, stage: :finished })
-  claim before Output.save(_, saved) {
-    identical(saved, Checkpoint { ..old last, stage: :finished }) and every given: Export {
-      if given.is_accurate(old last) { given.is_accurate(saved) }
-    }
-  }
-
-  last.stage = :finished
-  output.save(last)
 }
 
 fn begin(
@@ -337,182 +321,6 @@ fn begin(
 
   output.begin(first)
   first
-}
-
-// Returns where to carry on from, or the progress at the end if the folder has already finished.
-fn resume(
-  edit export: Feed,
-  output: Output,
-  site_column: Str,
-  register_file: RegisterFile?,
-  expected_records: Int?,
-  take saved: Checkpoint,
-) -> Checkpoint {
-  proved require export.is_unread()
-  claim export.name() == (old export).name()
-  claim before Output.save(_, again) {
-    every given: Export {
-      if (old export).holds(given.contents) and given.is_accurate(old saved) {
-        given.is_accurate(again)
-      }
-    }
-  }
-
-  claim before Output.save(_, again) { agrees_with_known(again.whole) }
-
-  claim before Output.save(_, again) {
-    identical(again, Checkpoint { ..old saved, whole: again.whole, stage: again.stage })
-      and mean_the_same(again.register, register_file?.register)
-      and are_intact(old saved.files)
-  }
-
-  claim every given: Export {
-    if succeeds and export.holds(given.contents) and given.is_accurate(old saved) {
-      result.stage is :finished or is_ready(given, export, result)
-    }
-  }
-
-  claim every given: Export {
-    if succeeds
-        and result.stage is :finished
-        and export.holds(given.contents)
-        and given.is_accurate(old saved)
-        and (records.read_header(given.header(), site_column) returns layout
-          and layout == given.layout) {
-      given.is_ended_by(result)
-    }
-  }
-
-  // If the whole export can be read ahead, its fingerprint is on the disk before work goes on.
-  claim if succeeds {
-    any Feed.survey(_) returned found {
-      result.whole == (found else old saved.whole)
-        and (result.whole == old saved.whole or result.stage is :finished or has_saved(result))
-    }
-  }
-
-  claim if succeeds {
-    agrees_with_known(result.whole) and are_intact(old saved.files)
-  }
-
-  claim if succeeds { mean_the_same(result.register, register_file?.register) }
-
-  claim if succeeds and result.stage is :finished {
-    finished.has_confirmed(result.files)
-      and has_every_site(result)
-      and (result.whole is none or result.whole == export.seen())
-      and if expected_records is some(count) { result.counts.records() == count }
-  }
-
-  // It carries on only once it has cut each file that had grown, and removed each new one.
-  claim if succeeds and result.stage is not :finished {
-    identical(result, Checkpoint { ..old saved, whole: result.whole, stage: result.stage })
-      and has_no_stale_reports(old saved)
-      and finished.may_be_changed(old saved)
-      and any Output.plan_rollback(_, _, _) returned plan { has_carried_out(plan) }
-  }
-
-  claim if succeeds and old saved.stage is :finished | :reopened {
-    result.stage is :finished | :reopened
-  }
-
-  // A wrong count that's found here has touched nothing.
-  claim if fails WrongCount(_) { Output.save never called and Output.roll_back never called }
-
-  whole = inputs.compare(edit export, output, register_file, saved)
-  layout = records.read_header(saved.header, site_column)
-  if layout.site_column != saved.site_column { fail Refusal.other_site_column }
-
-  prove every given: Export {
-    if export.holds(given.contents) and given.is_accurate(saved) {
-      is_ready(given, export, saved)
-        and given.contents[saved.position..].starts_with(export.pending())
-        and given.is_accurate(Checkpoint { ..saved, whole })
-    }
-  }
-
-  last = finished.find(edit export, output, layout, saved)
-  prove every given: Export {
-    if last is some(ended)
-        and export.holds(given.contents)
-        and finished.is_all_seen(given, saved, layout) {
-      given.is_ended_by(ended)
-    }
-  }
-
-  is_done = last is not none and export.ends_at(saved.seen.size)
-  reopens = not is_done and (last is not none or saved.stage is :reopened)
-
-  // Counting can take a while, so it comes before the files are looked at.
-  ahead = if reopens and expected_records is not none { export.count_ahead(layout) } else { none }
-  prove every given: Export {
-    if export.holds(given.contents) and given.is_accurate(saved) { is_ready(given, export, saved) }
-  }
-
-  names = given_names(saved.register)
-  plan = output.plan_rollback(saved.files, names)
-  if take last is some(ended) {
-    output.check_unedited(ended.files, saved.files, names)
-    if is_done {
-      prove every given: Export {
-        if export.holds(given.contents) and given.is_accurate(saved) and given.layout == layout {
-          finished.is_all_seen(given, saved, layout) and given.is_ended_by(ended)
-        }
-      }
-
-      return confirm(export, output, expected_records, Checkpoint { ..saved, whole }, ended)
-    }
-  }
-
-  if ahead is some(count) {
-    record_count.check(expected_records, saved.counts.records() + count)
-  }
-
-  // Reports stay true only if there's no record to take back or to add.
-  withdraws_reports = saved.register is not none and not saved.covers_whole_export()
-  is_whole_new = saved.whole != whole
-  saved.whole = whole
-  saved.stage = if reopens { :reopened } else { :unfinished }
-
-  // If the checkpoint on the disk still said finished, it would take the cuts for the user's edits.
-  if reopens { output.save(saved) }
-  prove finished.may_be_changed(old saved)
-    and is_safe_plan(plan, saved.files, given_names(saved.register))
-  output.roll_back(saved.files, plan, withdraws_reports)
-
-  // This run may stop before its first batch is saved, and the next one still has to know the file.
-  if is_whole_new and not reopens { output.save(saved) }
-  log_resume(saved)
-  saved
-}
-
-// Ends a run that has found the folder finished, and as it was left, with the same export.
-fn confirm(
-  export: Feed,
-  output: Output,
-  expected_records: Int?,
-  take saved: Checkpoint,
-  take ended: Checkpoint,
-) -> Checkpoint {
-  claim if succeeds and has_every_site(old ended) { has_every_site(result) }
-  claim every given: Export {
-    if succeeds and given.is_ended_by(old ended) { given.is_ended_by(result) }
-  }
-
-  if saved.whole is some(whole) and whole != export.seen() { fail Refusal.export_changed }
-  record_count.check(expected_records, ended.counts.records())
-
-  // A file may just have been put back, or the last run have stopped before it had synced.
-  output.sync(ended.files)
-  ended.whole = saved.whole
-  ended.stage = :finished
-  log_resume(saved)
-  mark_finished(output, edit saved)
-  ended
-}
-
-fn log_resume(saved: Checkpoint) {
-  Log.line("ringsplit: resuming after line {saved.counts.lines}")
 }
 
 proof fn included_sites_have_files(batch: Batch, progress: Checkpoint) {
