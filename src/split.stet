@@ -1,19 +1,19 @@
 // One run, from the start of the export to its end.
 import ./batch { Batch }
-import ./bookkeeping { has_files_for }
 import ./checkpoint { Checkpoint, Counts }
+import ./ending
 import ./expected { Export, has_every_site }
 import ./feed { Feed }
 import ./finished
 import ./output { Output }
 import ./record_count { WrongCount }
-import ./records { Layout }
+import ./records
 import ./refusal { Refusal }
-import ./register { Register, given_names, mean_the_same }
+import ./register { Register, mean_the_same }
 import ./register_file { RegisterFile }
 import ./resume
 import ./sites { Target }
-import ./sorting { commit, is_on_track, is_ready, sort_last_records, sort_to_end }
+import ./sorting { is_on_track, is_ready, sort_to_end }
 import ./split_terms {
   agrees_with_known, are_loaded_files_intact, had_finished, has_completed, has_found_all_written,
   has_no_stale_reports, has_saved, is_given, is_starting_point,
@@ -162,111 +162,18 @@ pub fn run(
     }
   }
 
-  finish(edit export, output, layout, expected_records, start, batch, progress)
-}
-
-// Sorts the records that could only be told apart once the export had ended. `start` is where this
-// run began.
-fn finish(
-  edit export: Feed,
-  output: Output,
-  layout: Layout,
-  expected_records: Int?,
-  start: Checkpoint,
-  take batch: Batch,
-  take progress: Checkpoint,
-) -> Checkpoint {
-  proved require export.has_ended
-  proved require progress.whole is none or progress.whole == export.seen()
-  claim before Output.append(_, target, bytes, current) {
-    every given: Export {
-      if given.layout == layout and is_on_track(given, old export, old batch, old progress) {
-        given.continues_with(current, target, bytes)
-      }
-    }
+  ending.finish(
+    edit export,
+    output,
+    layout,
+    expected_records,
+    batch,
+    progress,
+  ) catch WrongCount(wrong) {
+    // This may have been the wrong export, so the one that had finished the folder has to fit too.
+    if start.stage is :reopened { output.save(start) }
+    fail wrong
   }
-
-  claim before Output.save(_, saved) {
-    identical(saved, start) or every given: Export {
-      if given.layout == layout and is_on_track(given, old export, old batch, old progress) {
-        given.is_accurate(saved)
-      }
-    }
-  }
-
-  claim every given: Export {
-    if succeeds
-        and given.layout == layout
-        and is_on_track(given, old export, old batch, old progress) {
-      has_completed(given) and given.is_totaled_by(result.counts)
-    }
-  }
-
-  claim if succeeds { has_found_all_written() }
-
-  claim before Output.write(_, _, current) { identical(current.register, old progress.register) }
-  claim before Output.save(_, saved) {
-    identical(saved, start) or identical(saved.register, old progress.register)
-  }
-
-  claim if succeeds { identical(result.register, old progress.register) }
-  claim if succeeds { has_every_site(result) }
-
-  // A wrong count fails, and what was read is never saved as the whole export, or as finished.
-  claim if succeeds and expected_records is some(count) {
-    result.counts.filed + result.counts.rejected == count
-  }
-
-  claim if fails WrongCount(_) {
-    every Output.save(_, saved) returned _ {
-      identical(saved, start)
-        or (saved.whole == old progress.whole and saved.stage == old progress.stage)
-    }
-  }
-
-  claim if fails WrongCount(_) and start.stage is :reopened {
-    last Output.save(_, saved) returned _ and identical(saved, start)
-  }
-
-  claim export.seen() == (old export).seen()
-  claim before Output.save(_, saved) {
-    identical(saved, start) or old progress.whole is none or saved.whole == old progress.whole
-  }
-
-  // A pipe that stops in the middle of a line may have lost its writer. The last checkpoint then
-  // goes before the remaining bytes, so that the full export can still take their place. A
-  // wrong count is treated alike, but it's only known once those bytes have been sorted.
-  may_be_cut = progress.whole is none and records.ends_mid_line(export.pending())
-  if may_be_cut or expected_records is not none {
-    commit(export, output, edit batch, edit progress)
-  }
-
-  var before_cut: Checkpoint? = if may_be_cut { copy progress } else { none }
-  sort_last_records(edit export, layout, edit batch, edit progress)
-  spec last_batch = batch
-  is_count_wrong = expected_records is some(count) and count != progress.counts.records()
-  if may_be_cut or is_count_wrong {
-    output.write(batch, edit progress)
-  } else {
-    progress.whole = export.seen()
-    commit(export, output, edit batch, edit progress)
-  }
-
-  proof included_sites_have_files(last_batch, progress)
-
-  // An append checks its own file, but one that had no more records could have been lost since.
-  output.check_sizes_as_written(progress.files, given_names(progress.register))
-
-  // This may have been the wrong export, so the one that had finished the folder has to fit too.
-  if is_count_wrong and start.stage is :reopened { output.save(start) }
-  record_count.check(expected_records, progress.counts.records())
-  if edit before_cut is some(last) {
-    finished.mark(output, edit last)
-  } else {
-    finished.mark(output, edit progress)
-  }
-
-  progress
 }
 
 fn begin(
@@ -321,9 +228,4 @@ fn begin(
 
   output.begin(first)
   first
-}
-
-proof fn included_sites_have_files(batch: Batch, progress: Checkpoint) {
-  require batch.includes_every_site(progress.register), has_files_for(progress.files, batch)
-  claim has_every_site(progress)
 }
