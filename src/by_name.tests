@@ -2,8 +2,7 @@
 import codec
 import tasks
 import server/scenarios { CommandResult, main_host, power_loss, read_file, run_command, write_file }
-import ./main as program
-import ./helpers { Files, all_files, expect_refusal, failure, split_files }
+import ./helpers { Files, all_files, expect_refusal, failure, split_files, with_tool }
 
 const export = "ring,site\nR1,FAIR\nR2,KILN\nR3,spurn\nR4,fair\nR5,BARD\nR6,SPURN\nR7,ZZ9\n"
 
@@ -29,14 +28,8 @@ const renamed = "won't resume: the register's names have changed, or --by-name w
 // A pipe that ends here leaves Spurn's file, which the checkpoint doesn't have.
 const cut_export = "ring,site\nR1,FAIR\nR2,KILN"
 
-fn with_inputs(text: Str, register: Str, scene: fn()) {
-  scenarios.run(program.main, autostart: false, files: [("in", text), ("reg", register)], scene)
-}
-
-fn with_tool(scene: fn()) { with_inputs(export, scheme, scene) }
-
 test "each site's file is called by its name, and reads back as an export" with scenarios {
-  with_tool(() => {
+  with_tool(export, scheme, () => {
     expect run_command(each(from_file, from_pipe), input: export)
       == CommandResult { stdout: totals }
     expect split_files() == finished_files
@@ -54,7 +47,7 @@ test "a name that was typed by hand keeps its own quotes, and loses those around
     with scenarios {
   register = "code,name\nA,\"Old\" Light \"North\"\nB, \"Fair Isle\"\n"
     + "C,\"The \"\"Mound\"\"\" \nD,\"Old\" Light\n"
-  with_inputs("ring,site\nR1,A\nR2,B\nR3,B\n", register, () => {
+  with_tool("ring,site\nR1,A\nR2,B\nR3,B\n", register, () => {
     expect run_command(from_file).stdout
       == "3 records filed, 0 rejected\n4 sites, 2 with no records, 0 unknown codes\n"
     expect split_files().filter(((path, _)) => path.starts_with("out/sites/")) == [
@@ -72,7 +65,7 @@ test "a name that was typed by hand keeps its own quotes, and loses those around
 test "a space outside its quotes is trimmed from a name, but not from a `now`" with scenarios {
   register = "name,now,code\r\n\"Spurn, the Point\",,SPURN\r\nKilnsea,\" spurn \",KILN\r\n"
     + " \"Fair Isle\" ,,\"FAIR\"\r\n"
-  with_inputs("ring,site\nR1,kiln\nR2,SPURN\nR3,ZZ9\n", register, () => {
+  with_tool("ring,site\nR1,kiln\nR2,SPURN\nR3,ZZ9\n", register, () => {
     expect run_command(from_file).stdout
       == "2 records filed, 1 rejected\n2 sites, 1 with no records, 1 unknown code\n"
     expect read_file("out/sites/Spurn, the Point.csv") == "ring,site\nR1,kiln\nR2,SPURN\n"
@@ -87,7 +80,7 @@ test "a space outside its quotes is trimmed from a name, but not from a `now`" w
 }
 
 test "--by-name needs a register" with scenarios {
-  with_tool(() => {
+  with_tool(export, scheme, () => {
     before = all_files()
     result = run_command("in out --by-name")
     expect result.exit_code == 2 and result.stderr.contains("--by-name needs --register FILE")
@@ -96,7 +89,7 @@ test "--by-name needs a register" with scenarios {
 }
 
 test "a register whose names won't do is bad, but only with --by-name" with scenarios {
-  with_tool(() => {
+  with_tool(export, scheme, () => {
     (text, message) = each(
       ("code,now\nFAIR,\n", "the register's header has no column named \"name\""),
       (
@@ -118,7 +111,7 @@ test "a register whose names won't do is bad, but only with --by-name" with scen
 }
 
 test "--by-name can't be added or dropped" with scenarios {
-  with_tool(() => {
+  with_tool(export, scheme, () => {
     (first, second) = each((from_pipe, by_code), ("- out --register reg", from_file))
     expect run_command(first, input: each(cut_export, export)).exit_code == 0
     expect_refusal(second, "", renamed)
@@ -126,7 +119,7 @@ test "--by-name can't be added or dropped" with scenarios {
 }
 
 test "a changed name is refused, even if its file has yet to be made" with scenarios {
-  with_tool(() => {
+  with_tool(export, scheme, () => {
     expect run_command(from_pipe, input: each(cut_export, export)).exit_code == 0
     (from, to) = each(("Isle", "isle"), ("Ynys Môn", ""), ("BARD,,", "BARD,Bardsey,"))
     write_file("reg", scheme.replace(from, to))
@@ -135,7 +128,7 @@ test "a changed name is refused, even if its file has yet to be made" with scena
 }
 
 test "an edit that renames no file doesn't stop a resume" with scenarios {
-  with_tool(() => {
+  with_tool(export, scheme, () => {
     expect run_command(from_pipe, input: each(cut_export, export)).exit_code == 0
     (from, to) =
       each((" Fair Isle ", "\"Fair Isle\""), ("Kilnsea", "K/S"), ("BARD,,", "BARD,BARD,"))
@@ -146,7 +139,7 @@ test "an edit that renames no file doesn't stop a resume" with scenarios {
 }
 
 test "a rollback spares an input in a named file's place, and the user's own files" with scenarios {
-  with_tool(() => {
+  with_tool(export, scheme, () => {
     expect run_command("{from_pipe} --expect-records 7", input: cut_export).exit_code == 2
     path = "out/sites/Ynys Môn.csv"
     write_file(path, export)
@@ -169,7 +162,7 @@ test "a rollback spares an input in a named file's place, and the user's own fil
 }
 
 test "without --by-name, a copy that has a site's name is left alone" with scenarios {
-  with_tool(() => {
+  with_tool(export, scheme, () => {
     expect run_command(by_code).stdout == totals
     write_file("out/sites/Fair Isle.csv", "mine")
     expect run_command(by_code).stdout == totals
@@ -178,7 +171,7 @@ test "without --by-name, a copy that has a site's name is left alone" with scena
 }
 
 test "a named file that only a cut record went to is taken back" with scenarios {
-  with_tool(() => {
+  with_tool(export, scheme, () => {
     write_file("reg", "code,name\nS12,Fair Isle\nS123,Ynys Môn\n")
     expect run_command(from_pipe, input: "site\nS12").exit_code == 0
     expect read_file("out/sites/Fair Isle.csv") == "site\nS12"
@@ -215,12 +208,12 @@ test "names change nothing but what the files are called, even after a full disk
   }
 
   var expected: Files = [], printed = ""
-  with_inputs(text, register, () => {
+  with_tool(text, register, () => {
     printed = run_command(by_code).stdout
     expected = split_files().map(((path, contents)) => (new_paths.get(path) else path, contents))
   })
 
-  with_inputs(text, register, () => {
+  with_tool(text, register, () => {
     if Set.of(new_paths.values()).size < namings.size {
       expect run_command(from_file).exit_code == 2 and split_files().is_empty()
       return
@@ -237,7 +230,7 @@ test "names change nothing but what the files are called, even after a full disk
 }
 
 test "whatever fails, a split by name ends as an uninterrupted one does" with scenarios {
-  with_tool(() => {
+  with_tool(export, scheme, () => {
     command = "{from_file} --checkpoint-bytes 30"
     is_finished = simulate(() => {
       _ = run_command(command)
@@ -252,7 +245,7 @@ test "whatever fails, a split by name ends as an uninterrupted one does" with sc
 }
 
 test "of two runs at once, by name and by code, one has the folder" with scenarios {
-  with_tool(() => {
+  with_tool(export, scheme, () => {
     commands: List<Text> = [from_file, by_code]
     codes =
       simulate(only: [], () => tasks.map_index(2, index => run_command(commands[index]).exit_code))
@@ -263,7 +256,7 @@ test "of two runs at once, by name and by code, one has the folder" with scenari
 }
 
 test "two names never share a file on a disk that ignores case" with scenarios {
-  with_tool(() => {
+  with_tool(export, scheme, () => {
     main_host().edit_disk(disk => disk.ignores_case = true)
     write_file("reg", scheme.replace("BARD,,", "BARD,FAIR ISLE,"))
     for _ in 0..2 { expect run_command(from_file).exit_code == 3 }
@@ -280,7 +273,7 @@ test "a folder from before there were names resumes, but only by code" with scen
       + "c91a134e73697465732f464149522e63737682fd25fcfa1f961b89d8c68469a212018214b9fcfa1f97ab0a5b"
       + "90f33c29181912838207389ed8c7010002"
   ) else panic("it's hex")
-  with_tool(() => {
+  with_tool(export, scheme, () => {
     expect run_command("- out --register reg", input: cut_export).exit_code == 0
     write_file("out/checkpoint", saved)
     expect_refusal(from_file, "", renamed)

@@ -4,21 +4,17 @@ import server/scenarios {
   power_loss, read_file, read_file_bytes, remove_file, run_command, write_file,
 }
 import ./checkpoint
-import ./main as program
 import ./helpers {
-  Files, all_files, expect_refusal, export, failure, finished_files, split_files, success,
+  Files, all_files, expect_refusal, export, failure, finished_files, saved_checkpoint, split_files,
+  success, with_tool,
 }
 
 const scheme = "code\nA\nB\nQUIET\n"
 
-fn with_tool(scene: fn()) {
-  scenarios.run(program.main, autostart: false, files: [("in", export), ("reg", scheme)], scene)
-}
-
 fn add_to(path: Str, text: Str) { write_file(path, "{read_file(path) else ""}{text}") }
 
 test "a file or a record that was added is refused until it's taken away" with scenarios {
-  with_tool(() => {
+  with_tool(export, scheme, () => {
     expect run_command("in out") == success
     right = read_file("out/sites/A.csv") else panic("it has been written")
     write_file("out/sites/A_checked.csv", right)
@@ -35,7 +31,7 @@ test "a file or a record that was added is refused until it's taken away" with s
 }
 
 test "an export that's piped from among the site files is kept" with scenarios {
-  with_tool(() => {
+  with_tool(export, scheme, () => {
     expect run_command("in out") == success
     write_file("out/sites/export.csv", export)
     expect_refusal("- out", export, "won't resume: sites/export.csv isn't one of the split's files")
@@ -65,7 +61,7 @@ test "nothing that's added to a finished folder is ever lost" (
   has_register: Bool,
   steps: List<(Spot, Text, Run)>,
 ) with scenarios {
-  with_tool(() => {
+  with_tool(export, scheme, () => {
     expect run_command(first.command(has_register), input: export).exit_code == 0
     var in_the_way = List<Text>()
     for (spot, text, run) in steps.first_items(3) {
@@ -86,7 +82,7 @@ test "nothing that's added to a finished folder is ever lost" (
 }
 
 test "a folder that has had its whole export but no exit code 0 is still cut back" with scenarios {
-  with_tool(() => {
+  with_tool(export, scheme, () => {
     expect run_command("{each("in", "-")} out --expect-records 7", input: export).exit_code == 2
     for path in ["out/sites/A.csv", "out/rejects.csv", "out/sites/D.csv"] { add_to(path, "torn") }
     expect run_command(each("in out", "- out"), input: export).stdout == success.stdout
@@ -97,7 +93,7 @@ test "a folder that has had its whole export but no exit code 0 is still cut bac
 const unended = "ring,site,note\nR1,A,\"net 3\nwet\"\nR2,B,x\nR3,C,x"
 
 test "an edit is refused after a pipe that had no last line ending" with scenarios {
-  with_tool(() => {
+  with_tool(export, scheme, () => {
     command = "- out --expect-records 3"
     expect run_command(command, input: unended).stdout == "3 records filed, 0 rejected\n"
     write_file("out/sites/B.csv", "ring,site,note\nR200,B,x\n")
@@ -117,7 +113,7 @@ test "an edit is refused after a pipe that had no last line ending" with scenari
 // Returns the files that an uninterrupted split of `text` makes.
 fn files_for(text: Str, has_register: Bool) -> Files {
   var files: Files = []
-  with_tool(() => {
+  with_tool(export, scheme, () => {
     expect run_command(Run { is_pipe: true }.command(has_register), input: text).exit_code == 0
     files = split_files()
   })
@@ -139,7 +135,7 @@ test "wherever a pipe ended, any edit is refused, and the run goes ahead once it
   first = export[..size]
   next = if wants_more and not first.ends_with("\n") { export[..] } else { first }
   expected = files_for(next, has_register)
-  with_tool(() => {
+  with_tool(export, scheme, () => {
     expect run_command(Run { is_pipe: true }.command(has_register), input: first).exit_code == 0
     files = split_files().filter(((path, _)) => path.contains("sites/") or path.contains("rejects"))
     (path, right) = files[Int(change.file) % files.size]
@@ -164,7 +160,7 @@ test "wherever a pipe ended, any edit is refused, and the run goes ahead once it
 }
 
 test "whatever fails when it's run again, a cut pipe's folder stays finished" with scenarios {
-  with_tool(() => {
+  with_tool(export, scheme, () => {
     command = "- out --register reg"
     expect run_command(command, input: unended).exit_code == 0
     before = split_files()
@@ -178,7 +174,7 @@ test "whatever fails when it's run again, a cut pipe's folder stays finished" wi
 }
 
 test "the wrong export, with the wrong count, doesn't cost a finished folder" with scenarios {
-  with_tool(() => {
+  with_tool(export, scheme, () => {
     (own, longer) = ("ring,site\nR1,A\nR2,B", "ring,site\nR1,A\nR2,B\nR3,C\nR4,A\n")
     expect run_command("- out --expect-records 2", input: own).exit_code == 0
     (before, files) = (all_files(), split_files())
@@ -196,7 +192,7 @@ test "the wrong export, with the wrong count, doesn't cost a finished folder" wi
 }
 
 test "a longer file is counted to its end, past any quoted line break" with scenarios {
-  with_tool(() => {
+  with_tool(export, scheme, () => {
     expect run_command("- out --expect-records 3", input: unended).exit_code == 0
     (more, count) = each(("R4,A,x\nR5,D,x\n", 5), ("R4,A,\"a\nb\"\n".repeat(10_000), 10_003))
     write_file("in", "{unended}\n{more}")
@@ -222,7 +218,7 @@ test "after any runs with a wrong count, a folder is as it was, or either export
   may_be_cut = not own.ends_with("\n")
   next = if wants_more and may_be_cut { export[..] } else { own }
   expected = files_for(next, has_register)
-  with_tool(() => {
+  with_tool(export, scheme, () => {
     expect run_command(Run { is_pipe: true }.command(has_register), input: own).exit_code == 0
     var is_finished = true
     for mistake in mistakes.first_items(3) {
@@ -247,7 +243,7 @@ test "after any runs with a wrong count, a folder is as it was, or either export
 }
 
 test "whatever fails, a longer file with the wrong count touches nothing" with scenarios {
-  with_tool(() => {
+  with_tool(export, scheme, () => {
     expect run_command("- out --register reg", input: export[..40]).exit_code == 0
     before = all_files()
     expect simulate(() => run_command("in out --register reg --expect-records 2").exit_code) != 0
@@ -257,7 +253,7 @@ test "whatever fails, a longer file with the wrong count touches nothing" with s
 
 test "whatever fails in a longer pipe with the wrong count, that export still finishes"
     with scenarios {
-  with_tool(() => {
+  with_tool(export, scheme, () => {
     expect run_command("- out", input: export[..40]).exit_code == 0
     command = "- out --expect-records 2 --checkpoint-bytes 30"
     exit_code = simulate(() => run_command(command, input: export).exit_code)
@@ -275,7 +271,7 @@ test "a folder from before stages that a cut pipe finished is kept safe" with sc
       + "e082cc0482076060624b72656a656374732e63737682fd25fcfa1f2a769307adb4c91a13018214b9fcfa1f3d"
       + "07b9ac6556625b182d0f838207389ed8c7000001"
   ) else panic("it's hex")
-  with_tool(() => {
+  with_tool(export, scheme, () => {
     expect run_command("- out", input: unended).exit_code == 0
     recorded = all_files()
     write_file("out/checkpoint", saved)
@@ -290,7 +286,7 @@ test "a folder from before stages that a cut pipe finished is kept safe" with sc
 
 // Makes any checkpoint read as one from before stages does.
 fn forget_stage() {
-  saved = checkpoint.decode(read_file_bytes("out/checkpoint") else []) else return
+  saved = saved_checkpoint() else return
   write_file("out/checkpoint", checkpoint.encode(Checkpoint { ..saved, stage: :unrecorded }))
 }
 
@@ -300,7 +296,7 @@ test "a finished folder from before stages keeps what's added, and is spared a w
   is_pipe: Bool,
   spot: Spot,
 ) with scenarios {
-  with_tool(() => {
+  with_tool(export, scheme, () => {
     own = export[..size]
     write_file("in", own)
     command = Run { is_pipe }.command(has_register)
@@ -325,7 +321,7 @@ test "wherever a run from before stages was stopped, the same export finishes it
     each((true, false, 40), (true, true, 62), (false, true, export.size))
   text = export[..size]
   expected = files_for(text, has_register)
-  with_tool(() => {
+  with_tool(export, scheme, () => {
     command = "{Run { is_pipe }.command(has_register)} --checkpoint-bytes 20"
     _ = simulate(() => run_command(command, input: text))
     power_loss()

@@ -1,5 +1,8 @@
-// What the tests of the whole program share: an export, and ways to look at the output folder.
-import server/scenarios { CommandResult, main_host, run_command }
+// What the tests of the whole program share: an export, a machine to run the program on, and ways
+// to look at its output folder.
+import server/scenarios { CommandResult, main_host, read_file_bytes, run_command }
+import ./checkpoint { Checkpoint }
+import ./main as program
 
 pub type Files = List<(Text, Text)>
 
@@ -16,6 +19,13 @@ pub const finished_files: Files = [
 ]
 
 pub const success = CommandResult { stdout: "4 records filed, 2 rejected\n" }
+
+// Runs `scene` on a simulated machine that has the program, the file "in" and perhaps "reg".
+pub fn with_tool(input: Str = export, register: Str? = none, scene: fn()) {
+  var files: List<(Str, [u8])> = [("in", input)]
+  if register is some(text) { files.push(("reg", text)) }
+  scenarios.run(program.main, autostart: false, files: files, scene)
+}
 
 pub fn failure(exit_code: Int, message: Str) -> CommandResult {
   CommandResult { exit_code, stderr: "ringsplit: {message}\n" }
@@ -36,3 +46,8 @@ pub fn all_files() -> Files {
 
 // The site files and the rejects.
 pub fn split_files() -> Files { all_files().filter(((path, _)) => path.ends_with(".csv")) }
+
+// Returns none if there's no checkpoint, or it's damaged.
+pub fn saved_checkpoint() -> Checkpoint? {
+  checkpoint.decode(try read_file_bytes("out/checkpoint"))
+}

@@ -1,16 +1,14 @@
 // These tests run the real main on a simulated machine.
 import codec
 import file_details
+import io
 import server/scenarios {
-  CommandResult, main_host, remove_file, power_loss, read_file, read_file_bytes, run_command,
+  CommandResult, main_host, power_loss, read_file, read_file_bytes, remove_file, run_command,
   start_command, wait, write_file,
 }
 import ./helpers {
-  all_files, expect_refusal, export, failure, finished_files, split_files, success,
-}
-
-fn with_tool(scene: fn()) {
-  scenarios.run(main, autostart: false, files: [("in", export)], scene)
+  all_files, expect_refusal, export, failure, finished_files, saved_checkpoint, split_files,
+  success, with_tool,
 }
 
 test "splits a file or a pipe" with scenarios {
@@ -167,7 +165,7 @@ test "a checkpoint, and the records that it covers, survive a power cut" with sc
     wait(1s)
     power_loss()
 
-    saved = checkpoint.decode(read_file_bytes("out/checkpoint") else []) else panic("it's whole")
+    saved = saved_checkpoint() else panic("it's whole")
     expect saved.position == 9 and saved.seen.size == 10 and saved.counts.filed == 2
     expect saved.files["sites/B.csv"].size == 7 and read_file("out/sites/B.csv") == "site\nB\n"
   })
@@ -179,7 +177,7 @@ test "rejects alone bring on a checkpoint" with scenarios {
     wait(1s)
     power_loss()
 
-    saved = checkpoint.decode(read_file_bytes("out/checkpoint") else []) else panic("it's whole")
+    saved = saved_checkpoint() else panic("it's whole")
     expect saved.counts.rejected == 2
   })
 }
@@ -414,7 +412,7 @@ fn interrupt_file_run() {
   main_host().edit_disk(disk => disk.free_bytes = 2000)
   expect run_command("in out --checkpoint-bytes 500").exit_code == 3
   main_host().edit_disk(disk => disk.free_bytes = 1_000_000)
-  saved = checkpoint.decode(read_file_bytes("out/checkpoint") else []) else panic("it's whole")
+  saved = saved_checkpoint() else panic("it's whole")
   expect saved.counts.filed > 0 and saved.seen.size < long_export.size - 10
 }
 

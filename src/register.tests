@@ -1,12 +1,11 @@
 // These tests run the real main with a register.
 import tasks
 import server/scenarios {
-  main_host, power_loss, read_file, read_file_bytes, remove_file, run_command, start_command, wait,
-  write_file,
+  main_host, power_loss, read_file, remove_file, run_command, start_command, wait, write_file,
 }
-import ./checkpoint
-import ./main as program
-import ./helpers { Files, all_files, expect_refusal, failure, split_files }
+import ./helpers {
+  Files, all_files, expect_refusal, failure, saved_checkpoint, split_files, with_tool,
+}
 
 const export = "ring,site\nR1,FAIR\nR2,fair \nR3,KILN\nR4,zz9\nR5,\" SPURN\"\nR6,../x\nR7,\n"
   + "R8,Q1\nR9,ZZ9 \nR10,NEW,4\n"
@@ -40,19 +39,15 @@ const totals = "4 records filed, 6 rejected\n3 sites, 1 with no records, 2 unkno
 const from_file = "in out --register reg"
 const from_pipe = "- out --register reg"
 
-fn with_tool(scene: fn()) {
-  scenarios.run(program.main, autostart: false, files: [("in", export), ("reg", scheme)], scene)
-}
-
 test "a record goes to its current site, under whichever code" with scenarios {
-  with_tool(() => {
+  with_tool(export, scheme, () => {
     expect run_command(each(from_file, from_pipe), input: export).stdout == totals
     expect split_files() == finished_files
   })
 }
 
 test "a bad register exits with 2, before the folder is made or touched" with scenarios {
-  with_tool(() => {
+  with_tool(export, scheme, () => {
     is_resume = each(false, true)
     if is_resume { expect run_command(from_file).exit_code == 0 }
     (text, message) = each(
@@ -71,7 +66,7 @@ test "a bad register exits with 2, before the folder is made or touched" with sc
 }
 
 test "a register that means the same resumes the split" with scenarios {
-  with_tool(() => {
+  with_tool(export, scheme, () => {
     expect run_command(from_pipe, input: export[..each(30, export.size)]).exit_code == 0
     write_file(
       "reg",
@@ -83,7 +78,7 @@ test "a register that means the same resumes the split" with scenarios {
 }
 
 test "any change of meaning is refused, even one that no record has met" with scenarios {
-  with_tool(() => {
+  with_tool(export, scheme, () => {
     expect run_command(from_pipe, input: export[..each(15, export.size)]).exit_code == 0
     changed = each(
       scheme.replace("Kilnsea,SP1", "Kilnsea,FAIR"),
@@ -101,7 +96,7 @@ test "any change of meaning is refused, even one that no record has met" with sc
 }
 
 test "a register can't be added or dropped" with scenarios {
-  with_tool(() => {
+  with_tool(export, scheme, () => {
     (first, second, made) = each((from_file, "in out", "with"), ("in out", from_file, "without"))
     expect run_command(first).exit_code == 0
     expect_refusal(second, "", "won't resume: the output folder was made {made} a register")
@@ -109,7 +104,7 @@ test "a register can't be added or dropped" with scenarios {
 }
 
 test "a register that's among the output files is refused" with scenarios {
-  with_tool(() => {
+  with_tool(export, scheme, () => {
     expect run_command(from_file).exit_code == 0
     path = each("out/sites/register.csv", "out/summary.csv", "out/unknown.csv")
     write_file(path, scheme)
@@ -122,7 +117,7 @@ test "a register that's among the output files is refused" with scenarios {
 }
 
 test "a quiet site's file is checked as any other is" with scenarios {
-  with_tool(() => {
+  with_tool(export, scheme, () => {
     expect run_command(from_file).exit_code == 0
     write_file("out/sites/BARD.csv", "RING,SITE\n")
     expect_refusal(from_file, "", "won't resume: sites/BARD.csv has been changed")
@@ -130,7 +125,7 @@ test "a quiet site's file is checked as any other is" with scenarios {
 }
 
 test "a code that was cut short isn't counted once the full export has come" with scenarios {
-  with_tool(() => {
+  with_tool(export, scheme, () => {
     write_file("reg", "code\nS123\nS9\n")
     expect run_command(from_pipe, input: "ring,site\nR1,S123\nR2,s12").stdout
       == "1 record filed, 1 rejected\n2 sites, 1 with no records, 1 unknown code\n"
@@ -142,7 +137,7 @@ test "a code that was cut short isn't counted once the full export has come" wit
 fn has_no_reports() -> Bool { reports.all(path => read_file(path) is none) }
 
 test "the reports wait for the expected count, and then a wrong one leaves them" with scenarios {
-  with_tool(() => {
+  with_tool(export, scheme, () => {
     command = each(from_file, from_pipe)
     expect run_command("{command} --expect-records 11", input: export)
       == failure(2, "wrong number of records: expected 11, found 10")
@@ -155,7 +150,7 @@ test "the reports wait for the expected count, and then a wrong one leaves them"
 }
 
 test "the reports are gone while a longer export carries on after a cut pipe" with scenarios {
-  with_tool(() => {
+  with_tool(export, scheme, () => {
     expect run_command(from_pipe, input: export[..32]).exit_code == 0
     expect read_file("out/unknown.csv") == "code,records,first_line\nKI,1,4\n"
 
@@ -171,7 +166,7 @@ test "the reports are gone while a longer export carries on after a cut pipe" wi
 }
 
 test "after a wrong count, a cut pipe's reports go only if the export was longer" with scenarios {
-  with_tool(() => {
+  with_tool(export, scheme, () => {
     expect run_command(from_pipe, input: export[..32]).exit_code == 0
     before = all_files()
     command = "{from_pipe} --expect-records 10"
@@ -181,7 +176,7 @@ test "after a wrong count, a cut pipe's reports go only if the export was longer
 }
 
 test "a refused resume leaves the reports alone" with scenarios {
-  with_tool(() => {
+  with_tool(export, scheme, () => {
     expect run_command(from_pipe, input: export[..each(32, export.size)]).exit_code == 0
     (path, text) = each(
       ("in", export.replace("R1,", "R0,")),
@@ -197,7 +192,7 @@ test "a refused resume leaves the reports alone" with scenarios {
 }
 
 test "running it again restores a report that was edited or deleted" with scenarios {
-  with_tool(() => {
+  with_tool(export, scheme, () => {
     expect run_command(from_file).exit_code == 0
     path = each(reports)
     if each(false, true) { remove_file(path) } else { write_file(path, "edited\n") }
@@ -207,7 +202,7 @@ test "running it again restores a report that was edited or deleted" with scenar
 }
 
 test "someone else's report is refused with a register, and left alone without one" with scenarios {
-  with_tool(() => {
+  with_tool(export, scheme, () => {
     path = each(reports)
     write_file(path, export)
     expect_refusal(from_file, "", "{path} is already there, so use another output folder")
@@ -219,7 +214,7 @@ test "someone else's report is refused with a register, and left alone without o
 }
 
 test "an export that's in a report's place is refused" with scenarios {
-  with_tool(() => {
+  with_tool(export, scheme, () => {
     expect run_command(from_file).exit_code == 0
     path = each(reports)
     write_file(path, export)
@@ -289,11 +284,6 @@ fn model(rows: [Row]) -> (Text, Files) {
   (text, files.map((path, contents) => (path, contents)).sorted())
 }
 
-fn has_last_checkpoint() -> Bool {
-  checkpoint.decode(read_file_bytes("out/checkpoint") else []) is some(saved)
-    and saved.whole is not none
-}
-
 test "matches a simple model, even after a cut pipe or a full disk" (
   rows: List<Row>,
   spacing: u8,
@@ -302,7 +292,7 @@ test "matches a simple model, even after a cut pipe or a full disk" (
 ) with scenarios {
   (text, expected) = model(rows)
   count = rows.size + rows.count(row => row.is_torn())
-  with_tool(() => {
+  with_tool(export, scheme, () => {
     main_host().edit_disk(disk => disk.free_bytes = Int(room) % 2000)
     sent = text[..text.size - Int(lost) % (text.size - "site,note".size)]
     first = run_command(
@@ -318,7 +308,7 @@ test "matches a simple model, even after a cut pipe or a full disk" (
     if rows.last() is some(last)
         and not last.is_torn()
         and text == "{sent}x\"\n"
-        and has_last_checkpoint() {
+        and saved_checkpoint()?.whole is not none {
       expect run_command(from_file).exit_code == 1
       return
     }
@@ -358,18 +348,18 @@ fn check_recovery(command: Str) {
 
 test "whatever fails, a summary is true, and the split ends as an uninterrupted one does"
     with scenarios {
-  with_tool(() => check_recovery("{from_file} --checkpoint-bytes 60"))
+  with_tool(export, scheme, () => check_recovery("{from_file} --checkpoint-bytes 60"))
 }
 
 test "whatever fails after a cut pipe, its summary never outlasts its files" with scenarios {
-  with_tool(() => {
+  with_tool(export, scheme, () => {
     expect run_command(from_pipe, input: export[..32]).exit_code == 0
     check_recovery(from_pipe)
   })
 }
 
 test "of two runs at once with different registers, one has the folder" with scenarios {
-  with_tool(() => {
+  with_tool(export, scheme, () => {
     write_file("other", scheme.replace("Kilnsea,SP1", "Kilnsea,FAIR"))
     commands: List<Text> = [from_file, "in out --register other"]
     codes =

@@ -2,12 +2,7 @@
 import csv
 import tasks
 import server/scenarios { main_host, power_loss, read_file, run_command }
-import ./main as program
-import ./helpers { Files, export, finished_files, split_files, success }
-
-fn with_export(text: Str, scene: fn()) {
-  scenarios.run(program.main, autostart: false, files: [("in", text)], scene)
-}
+import ./helpers { Files, export, finished_files, split_files, success, with_tool }
 
 table Site | cell: Str | code: Str | reason: Str {
   a        | "A"       | "A"       | ""
@@ -51,7 +46,7 @@ fn model(rows: [Row]) -> (Text, Files) {
 test "matches a simple model, even after a full disk" (rows: List<Row>, spacing: u8, room: u16)
     with scenarios {
   (text, expected) = model(rows)
-  with_export(text, () => {
+  with_tool(text, () => {
     main_host().edit_disk(disk => disk.free_bytes = Int(room) % 1000)
     first = run_command("- out --checkpoint-bytes {Int(spacing) + 1}", input: text)
     expect first.exit_code == 0 or (first.exit_code == 3 and first.stderr.contains("full"))
@@ -120,7 +115,7 @@ test "a row of any width is filed, or rejected for the first reason that applies
     }
   }
 
-  with_export(text, () => {
+  with_tool(text, () => {
     expect run_command("in out").exit_code == 0
     expect split_files() == files.map((path, contents) => (path, contents)).sorted()
   })
@@ -133,7 +128,7 @@ test "a site's file has only its own rows, each as wide as the header" (rows: Li
   var text: Text = header
   for cells in rows { text.add("{cells.map(cell => cell.text).join(",")}\n") }
 
-  with_export(text + header, () => {
+  with_tool(text + header, () => {
     expect run_command("in out").exit_code == 0
     for (path, contents) in split_files().filter(((path, _)) => path.starts_with("out/sites/")) {
       for row in csv.rows(contents, ',')[1..] {
@@ -145,7 +140,7 @@ test "a site's file has only its own rows, each as wide as the header" (rows: Li
 
 // Runs the command twice under faults, so that the recovery is interrupted too.
 fn check_recovery(command: Str, input: Str) {
-  with_export(export, () => {
+  with_tool(() => {
     is_finished = simulate(() => {
       _ = run_command(command, input: input)
       run_command(command, input: input).exit_code == 0
@@ -169,7 +164,7 @@ test "whatever fails, a pipe's split ends as an uninterrupted one does" with sce
 }
 
 test "whatever fails, a file can take over from a pipe that was cut" with scenarios {
-  with_export(export, () => {
+  with_tool(() => {
     // It's cut inside a cell that has a line break, so that record is rejected at first.
     size = export.find_bytes("old") else panic("it's in the export")
     expect run_command("- out", input: export[..size]).stdout == "1 record filed, 2 rejected\n"
@@ -183,7 +178,7 @@ test "whatever fails, a file can take over from a pipe that was cut" with scenar
 
 test "whatever fails, the full export can follow a pipe that was short of its count"
     with scenarios {
-  with_export(export, () => {
+  with_tool(() => {
     // It's cut at a line break inside a cell, so its last line looks like a record.
     size = export.find_bytes("cold") else panic("it's in the export")
     command = "- out --expect-records 6 --checkpoint-bytes 20"
@@ -196,7 +191,7 @@ test "whatever fails, the full export can follow a pipe that was short of its co
 }
 
 test "whatever fails during a rollback, what it took away stays away" with scenarios {
-  with_export("", () => {
+  with_tool("", () => {
     // The pipe is cut inside a site code, so its last record goes to the wrong site at first.
     full = "site\nA\n{each("A", "B")}1\n"
     expect run_command("- out", input: full[..full.size - 2]).exit_code == 0
@@ -214,7 +209,7 @@ test "whatever fails during a rollback, what it took away stays away" with scena
 }
 
 test "two runs at once don't spoil the files" with scenarios {
-  with_export(export, () => {
+  with_tool(() => {
     results =
       simulate(only: [], () => tasks.map_index(2, _ => run_command("in out --checkpoint-bytes 20")))
     expect results.any(result => result.exit_code == 0)
@@ -226,7 +221,7 @@ test "two runs at once don't spoil the files" with scenarios {
 // Past a few dozen files, the library syncs them in another way.
 test "a batch of many sites survives a power cut" with scenarios {
   codes = List.filled_by(50, index => "S{index}")
-  with_export("site\n{codes.join("\n")}\n", () => {
+  with_tool("site\n{codes.join("\n")}\n", () => {
     expect run_command("in out").exit_code == 0
     power_loss()
     for code in codes { expect read_file("out/sites/{code}.csv") == "site\n{code}\n" }
