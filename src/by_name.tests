@@ -1,8 +1,10 @@
 // These tests run the real main with --by-name.
 import codec
 import tasks
-import server/scenarios { CommandResult, main_host, power_loss, read_file, run_command, write_file }
-import ./helpers { Files, all_files, expect_refusal, failure, split_files, with_tool }
+import server/scenarios { CommandResult, main_host, read_file, run_command, write_file }
+import ./helpers {
+  Files, all_files, check_recovery, expect_refusal, failure, split_files, with_tool,
+}
 
 const export = "ring,site\nR1,FAIR\nR2,KILN\nR3,spurn\nR4,fair\nR5,BARD\nR6,SPURN\nR7,ZZ9\n"
 
@@ -232,15 +234,7 @@ test "names change nothing but what the files are called, even after a full disk
 test "whatever fails, a split by name ends as an uninterrupted one does" with scenarios {
   with_tool(export, scheme, () => {
     command = "{from_file} --checkpoint-bytes 30"
-    is_finished = simulate(() => {
-      _ = run_command(command)
-      run_command(command).exit_code == 0
-    })
-
-    power_loss()
-    if read_file("out/summary.csv") is not none { expect split_files() == finished_files }
-    if not is_finished { expect run_command(command).stdout == totals }
-    expect split_files() == finished_files
+    check_recovery(command, "", totals, finished_files, cuts_power: true)
   })
 }
 

@@ -1,6 +1,8 @@
 // What the tests of the whole program share: an export, a machine to run the program on, and ways
 // to look at its output folder.
-import server/scenarios { CommandResult, main_host, read_file_bytes, run_command }
+import server/scenarios {
+  CommandResult, main_host, power_loss, read_file, read_file_bytes, run_command,
+}
 import ./checkpoint { Checkpoint }
 import ./main as program
 
@@ -50,4 +52,36 @@ pub fn split_files() -> Files { all_files().filter(((path, _)) => path.ends_with
 // Returns none if there's no checkpoint, or it's damaged.
 pub fn saved_checkpoint() -> Checkpoint? {
   checkpoint.decode(try read_file_bytes("out/checkpoint"))
+}
+
+// Runs the command twice under faults, so that the recovery is interrupted too, and then once more
+// if it hasn't finished. With `cuts_power`, that last run finds only what the others had synced.
+pub fn check_recovery(command: Str, input: Str, totals: Str, finished: Files, cuts_power: Bool) {
+  splits = [split_files(), finished]
+  is_finished = simulate(() => {
+    _ = run_command(command, input: input)
+    expect_true_reports(splits)
+    run_command(command, input: input).exit_code == 0
+  })
+
+  expect_true_reports(splits)
+  if cuts_power {
+    power_loss()
+    expect_true_reports(splits)
+  }
+
+  if not is_finished { expect run_command(command, input: input).stdout == totals }
+  expect split_files() == finished
+  power_loss()
+  expect all_files().filter(((path, _)) => path.starts_with("out/") and path != "out/checkpoint")
+    == finished
+}
+
+// Fails unless each report is one of these finished splits', and a summary comes with all its
+// files.
+fn expect_true_reports(splits: [Files]) {
+  if read_file("out/summary.csv") is not none { expect splits.has(split_files()) }
+  if read_file("out/unknown.csv") is some(text) {
+    expect splits.any(files => files.has(("out/unknown.csv", text)))
+  }
 }

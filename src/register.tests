@@ -1,10 +1,11 @@
 // These tests run the real main with a register.
 import tasks
 import server/scenarios {
-  main_host, power_loss, read_file, remove_file, run_command, start_command, wait, write_file,
+  main_host, read_file, remove_file, run_command, start_command, wait, write_file,
 }
 import ./helpers {
-  Files, all_files, expect_refusal, failure, saved_checkpoint, split_files, with_tool,
+  Files, all_files, check_recovery, expect_refusal, failure, saved_checkpoint, split_files,
+  with_tool,
 }
 
 const export = "ring,site\nR1,FAIR\nR2,fair \nR3,KILN\nR4,zz9\nR5,\" SPURN\"\nR6,../x\nR7,\n"
@@ -318,43 +319,18 @@ test "matches a simple model, even after a cut pipe or a full disk" (
   })
 }
 
-// Fails unless each report is one of these finished splits', and a summary comes with all its
-// files.
-fn expect_true_reports(splits: [Files]) {
-  if read_file("out/summary.csv") is not none { expect splits.has(split_files()) }
-  if read_file("out/unknown.csv") is some(text) {
-    expect splits.any(files => files.has(("out/unknown.csv", text)))
-  }
-}
-
-// Runs the command twice under faults, so that the recovery is interrupted too.
-fn check_recovery(command: Str) {
-  splits = [split_files(), finished_files]
-  is_finished = simulate(() => {
-    _ = run_command(command, input: export)
-    expect_true_reports(splits)
-    run_command(command, input: export).exit_code == 0
-  })
-
-  expect_true_reports(splits)
-  power_loss()
-  expect_true_reports(splits)
-
-  if not is_finished { expect run_command(command, input: export).stdout == totals }
-  power_loss()
-  expect all_files().filter(((path, _)) => path.starts_with("out/") and path != "out/checkpoint")
-    == finished_files
-}
-
 test "whatever fails, a summary is true, and the split ends as an uninterrupted one does"
     with scenarios {
-  with_tool(export, scheme, () => check_recovery("{from_file} --checkpoint-bytes 60"))
+  with_tool(export, scheme, () => {
+    command = "{from_file} --checkpoint-bytes 60"
+    check_recovery(command, export, totals, finished_files, cuts_power: true)
+  })
 }
 
 test "whatever fails after a cut pipe, its summary never outlasts its files" with scenarios {
   with_tool(export, scheme, () => {
     expect run_command(from_pipe, input: export[..32]).exit_code == 0
-    check_recovery(from_pipe)
+    check_recovery(from_pipe, export, totals, finished_files, cuts_power: true)
   })
 }
 

@@ -2,7 +2,7 @@
 import csv
 import tasks
 import server/scenarios { main_host, power_loss, read_file, run_command }
-import ./helpers { Files, export, finished_files, split_files, success, with_tool }
+import ./helpers { Files, check_recovery, export, finished_files, split_files, success, with_tool }
 
 table Site | cell: Str | code: Str | reason: Str {
   a        | "A"       | "A"       | ""
@@ -138,29 +138,16 @@ test "a site's file has only its own rows, each as wide as the header" (rows: Li
   })
 }
 
-// Runs the command twice under faults, so that the recovery is interrupted too.
-fn check_recovery(command: Str, input: Str) {
-  with_tool(() => {
-    is_finished = simulate(() => {
-      _ = run_command(command, input: input)
-      run_command(command, input: input).exit_code == 0
-    })
-
-    if not is_finished {
-      expect run_command(command, input: input).stdout == success.stdout
-    }
-
-    power_loss()
-    expect split_files() == finished_files
-  })
-}
-
 test "whatever fails, a file's split ends as an uninterrupted one does" with scenarios {
-  check_recovery("in out --checkpoint-bytes 20", "")
+  command = "in out --checkpoint-bytes 20"
+  with_tool(() => check_recovery(command, "", success.stdout, finished_files, cuts_power: false))
 }
 
 test "whatever fails, a pipe's split ends as an uninterrupted one does" with scenarios {
-  check_recovery("- out --checkpoint-bytes 20", export)
+  command = "- out --checkpoint-bytes 20"
+  with_tool(
+    () => check_recovery(command, export, success.stdout, finished_files, cuts_power: false)
+  )
 }
 
 test "whatever fails, a file can take over from a pipe that was cut" with scenarios {
