@@ -5,8 +5,8 @@ import server/scenarios {
 }
 import ./checkpoint
 import ./helpers {
-  Files, all_files, expect_refusal, export, failure, finished_files, saved_checkpoint, split_files,
-  success, with_tool,
+  Edit, Files, all_files, expect_file_refused, expect_refusal, export, failure, finished_files,
+  saved_checkpoint, split_files, success, with_tool,
 }
 
 const scheme = "code\nA\nB\nQUIET\n"
@@ -122,13 +122,12 @@ fn files_for(text: Str, has_register: Bool) -> Files {
 }
 
 type CutSize = Int where "ring,site,note\n".size <= it <= export.size
-type ByteCount = Int where 0 <= it <= 3
-data Edit { file: u8, from_end: u8, removed: ByteCount, inserted: List<u8>, is_deletion: Bool }
 
 test "wherever a pipe ended, any edit is refused, and the run goes ahead once it's put back" (
   size: CutSize,
   has_register: Bool,
   change: Edit,
+  is_deletion: Bool,
   is_pipe: Bool,
   wants_more: Bool,
 ) with scenarios {
@@ -138,19 +137,13 @@ test "wherever a pipe ended, any edit is refused, and the run goes ahead once it
   with_tool(export, scheme, () => {
     expect run_command(Run { is_pipe: true }.command(has_register), input: first).exit_code == 0
     files = split_files().filter(((path, _)) => path.contains("sites/") or path.contains("rejects"))
-    (path, right) = files[Int(change.file) % files.size]
-    at = right.size - Int(change.from_end) % (right.size + 1)
-    rest = right.bytes[min(at + change.removed, right.size)..]
-    write_file(path, concat([right.bytes[..at], change.inserted, rest]))
-    if change.is_deletion { remove_file(path) }
+    (path, right) = change.apply(files)
+    if is_deletion { remove_file(path) }
 
     write_file("in", next)
     command = Run { is_pipe }.command(has_register)
     if read_file_bytes(path) != right.bytes {
-      before = all_files()
-      refused = run_command(command, input: next)
-      expect refused.exit_code == 1 and refused.stderr.contains(path.trim_prefix("out/"))
-      expect all_files() == before
+      expect_file_refused(command, next, path)
       write_file(path, right)
     }
 

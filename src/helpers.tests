@@ -1,7 +1,7 @@
 // What the tests of the whole program share: an export, a machine to run the program on, and ways
 // to look at its output folder.
 import server/scenarios {
-  CommandResult, main_host, power_loss, read_file, read_file_bytes, run_command,
+  CommandResult, main_host, power_loss, read_file, read_file_bytes, run_command, write_file,
 }
 import ./checkpoint { Checkpoint }
 import ./main as program
@@ -36,6 +36,14 @@ pub fn failure(exit_code: Int, message: Str) -> CommandResult {
 pub fn expect_refusal(command: Str, input: Str, message: Str) {
   before = all_files()
   expect run_command(command, input: input) == failure(1, message)
+  expect all_files() == before
+}
+
+// The same, where it's enough that the message names the file at `path`.
+pub fn expect_file_refused(command: Str, input: Str, path: Str) {
+  before = all_files()
+  refused = run_command(command, input: input)
+  expect refused.exit_code == 1 and refused.stderr.contains(path.trim_prefix("out/"))
   expect all_files() == before
 }
 
@@ -84,4 +92,18 @@ fn expect_true_reports(splits: [Files]) {
   if read_file("out/unknown.csv") is some(text) {
     expect splits.any(files => files.has(("out/unknown.csv", text)))
   }
+}
+
+pub type ByteCount = Int where 0 <= it <= 3
+
+// A drawn change to an output file. A negative `place` counts back from the file's end.
+pub data Edit { file: u8, place: i8, removed: ByteCount, inserted: List<u8> }
+
+// Makes the change to one of these files. Returns its path, and what it had held.
+pub fn Edit.apply(self, files: Files) -> (Text, Text) {
+  (path, had) = files[Int(@file) % files.size]
+  at = Int(@place).floor_mod(had.size + 1)
+  rest = had.bytes[min(at + @removed, had.size)..]
+  write_file(path, concat([had.bytes[..at], @inserted, rest]))
+  (path, had)
 }

@@ -7,8 +7,8 @@ import server/scenarios {
   start_command, wait, write_file,
 }
 import ./helpers {
-  all_files, expect_refusal, export, failure, finished_files, saved_checkpoint, split_files,
-  success, with_tool,
+  Edit, all_files, expect_file_refused, expect_refusal, export, failure, finished_files,
+  saved_checkpoint, split_files, success, with_tool,
 }
 
 test "splits a file or a pipe" with scenarios {
@@ -276,9 +276,6 @@ test "a site file that was edited is refused until it's put back" with scenarios
   })
 }
 
-data Edit { file: u8, place: u8, removed: ByteCount, inserted: List<u8> }
-type ByteCount = Int where 0 <= it <= 3
-
 test "a resume is refused just if an edit reaches what the checkpoint covers, or has finished" (
   change: Edit,
   is_finished: Bool,
@@ -286,11 +283,8 @@ test "a resume is refused just if an edit reaches what the checkpoint covers, or
 ) with scenarios {
   with_tool(() => {
     if is_finished { expect run_command("in out") == success } else { interrupt() }
-    (path, right) = split_files()[Int(change.file) % split_files().size]
-    at = Int(change.place) % (right.size + 1)
-    rest = right.bytes[min(at + change.removed, right.size)..]
-    edited = concat([right.bytes[..at], change.inserted, rest])
-    write_file(path, edited)
+    (path, right) = change.apply(split_files())
+    edited = read_file_bytes(path) else panic("it has been written")
 
     command = if is_pipe { "- out" } else { "in out" }
     is_allowed = if is_finished {
@@ -300,10 +294,7 @@ test "a resume is refused just if an edit reaches what the checkpoint covers, or
     }
 
     if not is_allowed {
-      before = all_files()
-      refused = run_command(command, input: export)
-      expect refused.exit_code == 1 and refused.stderr.contains(path.trim_prefix("out/"))
-      expect all_files() == before
+      expect_file_refused(command, export, path)
       write_file(path, right)
     }
 
