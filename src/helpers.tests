@@ -1,7 +1,8 @@
 // What the tests of the whole program share: an export, a machine to run the program on, and ways
 // to look at its output folder.
 import server/scenarios {
-  CommandResult, main_host, power_loss, read_file, read_file_bytes, run_command, write_file,
+  CommandResult, main_host, power_loss, read_file, read_file_bytes, run_command, start_command,
+  wait, write_file,
 }
 import ./checkpoint { Checkpoint }
 import ./main as program
@@ -21,6 +22,11 @@ pub const finished_files: Files = [
 ]
 
 pub const success = CommandResult { stdout: "4 records filed, 2 rejected\n" }
+
+pub const four_records = "ring,site,note\nR1,S123,\nR2,S123,\"net 3,\nwet\"\nR3,,\nR4,S9,\n"
+
+pub const export_changed =
+  "won't resume: this isn't the export that the output folder was made from"
 
 // Runs `scene` on a simulated machine that has the program, the file "in" and perhaps "reg".
 pub fn with_tool(input: Str = export, register: Str? = none, scene: fn()) {
@@ -106,4 +112,18 @@ pub fn Edit.apply(self, files: Files) -> (Text, Text) {
   rest = had.bytes[min(at + @removed, had.size)..]
   write_file(path, concat([had.bytes[..at], @inserted, rest]))
   (path, had)
+}
+
+// Leaves a checkpoint after line 2, with more lines seen. Then it adds what a killed run might
+// have written since: a torn record, a torn reject and a new site's file.
+pub fn interrupt() {
+  run = start_command("- out --checkpoint-bytes 1")
+  run.type_text(export[..export.find_bytes("4,A") else panic("it's in the export")])
+  wait(1s)
+  run.signal(:kill)
+  _ = run.wait_for_exit(1m)
+
+  for path in ["out/sites/A.csv", "out/rejects.csv", "out/sites/C.csv"] {
+    write_file(path, "{read_file(path) else ""}torn")
+  }
 }
