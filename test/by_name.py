@@ -2,9 +2,9 @@
 """Gives thousands of files awkward names on a real disk, with kills."""
 import os
 import subprocess
-import time
 
 import exports
+import kills
 
 PROGRAM = os.environ["PROGRAM"]
 OPTIONS = ["--register", "register.csv", "--checkpoint-bytes", "1000000", "--max-open-files", "13"]
@@ -41,11 +41,7 @@ with open("register.csv", "wb") as file:
 
 command = [PROGRAM, "export.csv", "by-name", "--by-name"] + OPTIONS
 for site in [1, 500, 1000, 1500, SITES - 5]:
-    run = subprocess.Popen(command)
-    while not os.path.exists("by-name/" + path_of(site)) and run.poll() is None:
-        time.sleep(0.001)
-    run.kill()
-    assert run.wait() in (-9, 0)  # It may have finished first.
+    kills.when_file_appears(subprocess.Popen(command), "by-name/" + path_of(site))
 
 totals = subprocess.check_output(command)
 expected = {path_of(site): files.get("sites/S%d.csv" % site, exports.HEADER) for site in range(SITES)}

@@ -2,11 +2,10 @@
 """Kills the built program again and again, and makes its writes fail, until it finishes."""
 import os
 import resource
-import signal
 import subprocess
-import time
 
 import exports
+import kills
 
 PROGRAM = os.environ["PROGRAM"]
 OPTIONS = ["--checkpoint-bytes", "1000000", "--max-open-files", "13"]
@@ -25,19 +24,11 @@ def finish(folder):
     exports.check(folder, expected)
 
 
-def kill_when_file_appears(run, path):
-    """The program is then partway through a batch, with files that no checkpoint has."""
-    while not os.path.exists(path) and run.poll() is None:
-        time.sleep(0.001)
-    run.kill()
-    assert run.wait() in (-signal.SIGKILL, 0)  # It may have finished first on a busy machine.
-
-
 for folder, source in [("killed-file", "export.csv"), ("killed-pipe", "-")]:
     for site in [0, 300, 700, 1100, 1500]:
         with subprocess.Popen(["cat", "export.csv"], stdout=subprocess.PIPE) as writer:
             run = subprocess.Popen([PROGRAM, source, folder] + OPTIONS, stdin=writer.stdout)
-            kill_when_file_appears(run, "%s/sites/S%d.csv" % (folder, site))
+            kills.when_file_appears(run, "%s/sites/S%d.csv" % (folder, site))
     finish(folder)
 
 # A limit on the size of files makes a write fail partway, as a full disk does.

@@ -2,9 +2,9 @@
 """Splits against a register of thousands of sites and a long chain of old codes, with kills."""
 import os
 import subprocess
-import time
 
 import exports
+import kills
 
 PROGRAM = os.environ["PROGRAM"]
 OPTIONS = ["--checkpoint-bytes", "1000000", "--max-open-files", "13"]
@@ -56,10 +56,7 @@ def check(folder):
 
 for path in ["sites/S1.csv", "sites/S1000.csv", "sites/S2000.csv", "sites/S2990.csv", "unknown.csv"]:
     run = subprocess.Popen([PROGRAM, "export.csv", "out", "--register", "register.csv"] + OPTIONS)
-    while not os.path.exists("out/" + path) and run.poll() is None:
-        time.sleep(0.001)
-    run.kill()
-    assert run.wait() in (-9, 0)  # It may have finished first.
+    kills.when_file_appears(run, "out/" + path)
     if os.path.exists("out/summary.csv"):
         check("out")
 
