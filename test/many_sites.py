@@ -28,15 +28,3 @@ run.stdin.write(export)
 assert resource.prlimit(run.pid, resource.RLIMIT_NOFILE) == (13, 13)
 run.stdin.close()
 assert run.wait() == 0
-
-# Inherited files count against the limit. A run that they'd leave short doesn't start.
-export, expected = exports.make(5000, 100)
-inherited = [os.open(os.devnull, os.O_RDONLY) for _ in range(6)]
-command = [os.environ["PROGRAM"], "-", "out-crowded"]
-run = subprocess.run(
-    command + ["--max-open-files", "13"], input=export, pass_fds=inherited, stderr=subprocess.PIPE
-)
-assert run.returncode == 2 and b"6 too low; raise --max-open-files" in run.stderr, run
-assert not os.path.exists("out-crowded")
-subprocess.run(command, input=export, check=True)
-exports.check("out-crowded", expected)

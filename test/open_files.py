@@ -5,6 +5,8 @@ import resource
 import shutil
 import subprocess
 
+import exports
+
 
 def write_inputs(site_count):
     rows = "".join("R%07d,S%d,%060d\n" % (site, site, 0) for site in range(site_count))
@@ -14,13 +16,18 @@ def write_inputs(site_count):
         file.write("code\n" + "".join("S%d\n" % site for site in range(site_count)))
 
 
-def finishes(arguments, inherited_count=0, **options):
-    """Fails unless the run either finishes, or turns its limit down before it makes the folder."""
+def run_with(arguments, inherited_count, **options):
     inherited = [os.open(os.devnull, os.O_RDONLY) for _ in range(inherited_count)]
     command = [os.environ["PROGRAM"]] + arguments
     run = subprocess.run(command, pass_fds=inherited, capture_output=True, **options)
     for descriptor in inherited:
         os.close(descriptor)
+    return run
+
+
+def finishes(arguments, inherited_count=0, **options):
+    """Fails unless the run either finishes, or turns its limit down before it makes the folder."""
+    run = run_with(arguments, inherited_count, **options)
     if run.returncode == 2:
         assert b"--max-open-files" in run.stderr and not os.path.exists("out"), run
         return False
@@ -28,6 +35,14 @@ def finishes(arguments, inherited_count=0, **options):
     shutil.rmtree("out")
     return True
 
+
+# Inherited files count against the limit. A run that they'd leave short says by how many.
+export, expected = exports.make(5000, 100)
+crowded = run_with(["-", "crowded", "--max-open-files", "13"], 6, input=export)
+assert crowded.returncode == 2 and b"6 too low; raise --max-open-files" in crowded.stderr, crowded
+assert not os.path.exists("crowded")
+assert run_with(["-", "crowded"], 0, input=export).returncode == 0
+exports.check("crowded", expected)
 
 write_inputs(5000)
 assert not finishes(["export.csv", "out", "--max-open-files", "12"])
