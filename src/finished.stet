@@ -57,7 +57,7 @@ fn progress_at_end(saved: Checkpoint, rest: [u8], layout: Layout) -> Checkpoint 
   progress
 }
 
-// Records that the folder has finished. `last` is the checkpoint that's on the disk.
+// Saves the folder's last checkpoint again, as a finished one.
 pub fn mark(output: Output, edit last: Checkpoint) {
   claim identical(last, Checkpoint { ..old last, stage: :finished })
   claim before Output.save(_, saved) {

@@ -1,11 +1,13 @@
 // Compares the export and the register with those that a checkpoint was made from.
 import io
 import ./checkpoint { Checkpoint, Fingerprint }
+import ./expected { Export }
 import ./feed { Feed }
 import ./output { Output }
 import ./refusal { Refusal }
 import ./register { Register, given_names, mean_the_same }
 import ./register_file { RegisterFile }
+import ./sorting { is_ready }
 
 // Fails unless the export and the register fit the checkpoint, as far as can be told yet. Returns
 // the whole export's fingerprint, if that's known.
@@ -16,6 +18,12 @@ pub fn compare(
   saved: Checkpoint,
 ) -> Fingerprint? {
   proved require export.is_unread()
+  claim export.name() == (old export).name()
+  claim every given: Export {
+    if succeeds and export.holds(given.contents) and given.is_accurate(saved) {
+      is_ready(given, export, saved) and given.is_accurate(Checkpoint { ..saved, whole: result })
+    }
+  }
 
   if export.stat is some(file) and is_output(file, output, saved) { fail Refusal.export_in_output }
   if register_file is some(file) and is_output(file.stat, output, saved) {

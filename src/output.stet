@@ -77,9 +77,8 @@ pub fn Output.begin(self, first: Checkpoint) {
 // each file still has what that checkpoint remembers.
 pub fn Output.plan_rollback(self, remembered: Files, names: Set<Text>) -> Plan {
   claim never uses files except [files.read]
-  claim if succeeds {
-    are_intact(remembered) and is_safe_plan(result, remembered, names)
-  }
+  claim if succeeds { are_intact(remembered) }
+  claim if succeeds { is_safe_plan(result, remembered, names) }
 
   // The plan leaves every remembered file at its remembered size, and no other file.
   claim if succeeds {

@@ -18,13 +18,20 @@ pub type Outcome =
   | carry_on(start: Checkpoint)          // The files have been taken back to this checkpoint.
   | already_finished(ended: Checkpoint)  // This is the progress at the export's end.
 
+pub spec fn Outcome.progress(self) -> Checkpoint {
+  match self {
+    :carry_on(start) => start
+    :already_finished(ended) => ended
+  }
+}
+
 type Kind =
   | interrupted                     // The folder has never finished.
   | same_export(ended: Checkpoint)  // It has finished, and with this export.
   | longer_export(files: Files)     // A cut pipe finished it with these, and this export goes on.
   | still_reopened                  // A longer export has begun in it since, and didn't finish.
 
-pub fn run(
+pub fn take_up(
   edit export: Feed,
   output: Output,
   site_column: Str,
@@ -52,23 +59,30 @@ pub fn run(
   }
 
   // Whichever the outcome, it has the given register, and the fingerprint of a whole file.
-  claim if succeeds and result is :carry_on(progress) | :already_finished(progress) {
-    mean_the_same(progress.register, register_file?.register)
-      and agrees_with_known(progress.whole)
-      and any Feed.survey(_) returned found { progress.whole == (found else old saved.whole) }
+  claim if succeeds {
+    mean_the_same(result.progress().register, register_file?.register)
+  }
+
+  claim if succeeds { agrees_with_known(result.progress().whole) }
+  claim if succeeds {
+    any Feed.survey(_) returned found { result.progress().whole == (found else old saved.whole) }
   }
 
   // It carries on only once it has cut each file that had grown, and removed each new one.
-  claim if succeeds and result is :carry_on(start) {
-    identical(start, Checkpoint { ..old saved, whole: start.whole, stage: start.stage })
-      and has_no_stale_reports(old saved)
+  claim if succeeds and result is :carry_on(_) {
+    has_no_stale_reports(old saved)
       and finished.may_be_changed(old saved)
       and any Output.plan_rollback(_, _, _) returned plan { has_carried_out(plan) }
   }
 
-  // A new fingerprint is on the disk by then, and a folder that had finished is known for one.
+  // A new fingerprint is on the disk by then.
   claim if succeeds and result is :carry_on(start) {
-    (start.whole == old saved.whole or has_saved(start))
+    start.whole == old saved.whole or has_saved(start)
+  }
+
+  // It starts from the checkpoint, and knows a folder that had finished for one.
+  claim if succeeds and result is :carry_on(start) {
+    identical(start, Checkpoint { ..old saved, whole: start.whole, stage: start.stage })
       and if old saved.stage is :finished | :reopened { start.stage is :reopened }
   }
 
@@ -82,11 +96,12 @@ pub fn run(
   }
 
   // A folder is called finished only if it has the finished files, and any count is met.
+  claim if succeeds and result is :already_finished(ended) { finished.has_confirmed(ended.files) }
+
+  claim if succeeds and result is :already_finished(ended) { has_every_site(ended) }
   claim if succeeds and result is :already_finished(ended) {
-    finished.has_confirmed(ended.files)
-      and has_every_site(ended)
-      and (ended.whole is none or ended.whole == export.seen())
-      and if expected_records is some(count) { ended.counts.records() == count }
+    (ended.whole is none or ended.whole == export.seen())
+      and if expected_records is some(count) { ended.counts.filed + ended.counts.rejected == count }
   }
 
   claim every given: Export {
@@ -107,13 +122,10 @@ pub fn run(
   layout = records.read_header(saved.header, site_column)
   if layout.site_column != saved.site_column { fail Refusal.other_site_column }
 
-  prove every given: Export {
-    if export.holds(given.contents) and given.is_accurate(saved) {
-      is_ready(given, export, saved) and given.is_accurate(Checkpoint { ..saved, whole })
-    }
-  }
-
-  match find_kind(edit export, output, layout, saved) {
+  kind = find_kind(edit export, output, layout, saved)
+  prove if kind is :interrupted | :still_reopened { finished.may_be_changed(saved) }
+  prove if kind is :same_export(ended) { has_every_site(ended) }
+  match take kind {
     :interrupted => :carry_on(recover(output, saved, whole))
     :same_export(ended) =>
       :already_finished(confirm(export, output, expected_records, saved, whole, ended))

@@ -247,6 +247,13 @@ pub spec fn is_on_track(given: Export, export: Feed, batch: Batch, progress: Che
     and batch.is_sorted_up_to(export.position(), given, progress)
 }
 
+pub proof fn starts_on_track(given: Export, export: Feed, batch: Batch, start: Checkpoint) {
+  require every target: Target { batch.bytes_for(target).is_empty() }
+  claim if is_ready(given, export, start) {
+    is_on_track(given, export, batch, Checkpoint { ..start, stage: :unfinished })
+  }
+}
+
 // The same for an earlier state, where every read since then has agreed with `given`.
 spec fn began_on_track(
   given: Export,

@@ -117,13 +117,15 @@ pub fn run(
     last Output.save(_, saved) returned _ and is_starting_point(saved)
   }
 
-  start = if output.load_checkpoint() is some(saved) {
-    match resume.run(edit export, output, site_column, register_file, expected_records, saved) {
-      :already_finished(ended) => return ended
-      :carry_on(from) => from
-    }
+  outcome: resume.Outcome = if output.load_checkpoint() is some(saved) {
+    resume.take_up(edit export, output, site_column, register_file, expected_records, saved)
   } else {
-    begin(edit export, output, site_column, register_file?.register)
+    :carry_on(begin(edit export, output, site_column, register_file?.register))
+  }
+
+  start = match take outcome {
+    :already_finished(ended) => return ended
+    :carry_on(from) => from
   }
 
   layout = records.read_header(start.header, site_column)
@@ -136,11 +138,15 @@ pub fn run(
 
   prove every target: Target { batch.bytes_for(target).is_empty() }
   prove mean_the_same(start.register, register_file?.register)
-  prove is_starting_point(start) and if had_finished() { start.stage is :reopened }
+  prove are_loaded_files_intact()
+  prove is_starting_point(start)
+  prove if had_finished() { start.stage is :reopened }
   prove every given: Export {
     if is_given(given, export.name(), site_column, register_file) {
       is_on_track(given, export, batch, progress) and given.is_accurate(start)
     }
+  } by {
+    sorting.starts_on_track(given, export, batch, start)
   }
 
   sort_to_end(edit export, output, layout, checkpoint_bytes, edit batch, edit progress)
@@ -171,6 +177,8 @@ pub fn run(
     progress,
   ) catch WrongCount(wrong) {
     // This may have been the wrong export, so the one that had finished the folder has to fit too.
+    prove are_loaded_files_intact()
+    prove mean_the_same(start.register, register_file?.register)
     if start.stage is :reopened { output.save(start) }
     fail wrong
   }
