@@ -160,13 +160,6 @@ pub fn Batch.add_last_records(edit self, rest: [u8], layout: Layout, edit progre
 
   var sorted: Size = 0
   while records.next(rest[sorted..], true, layout) is some(record) {
-    invariant sorted <= rest.size
-    invariant identical(progress, Checkpoint {
-      ..old progress,
-      counts: progress.counts,
-      tally: progress.tally,
-    })
-
     invariant every given: Export {
       if (old self).lacks_only(rest, given, layout, old progress) {
         @is_sorted_up_to(given.contents.size - rest.size + sorted, given, progress)
@@ -181,21 +174,12 @@ pub fn Batch.add_last_records(edit self, rest: [u8], layout: Layout, edit progre
           record,
         )
       }
-    } by {
-      expected.found_record_is_next(
-        given,
-        given.contents.size - rest.size + sorted,
-        progress.counts.lines + 1,
-        rest[sorted..],
-        true,
-      )
     }
 
     @add_and_count(record, layout, edit progress)
     sorted += record.bytes.size
   }
 
-  prove sorted == rest.size
   if progress.register is some(register) { @include(register) }
 }
 

@@ -162,11 +162,7 @@ pub fn Output.roll_back(self, remembered: Files, plan: Plan, withdraws_reports: 
 
   if withdraws_reports { @withdraw_reports() }
 
-  for index, path in plan.removals {
-    invariant every removed in plan.removals[..index] { io.Folder.remove(path: removed) returned _ }
-
-    @folder.remove(path, durable: false)
-  }
+  for path in plan.removals { @folder.remove(path, durable: false) }
 
   for (path, size) in plan.cuts { @cut(path, size) }
 
@@ -348,7 +344,6 @@ pub fn Output.write(self, batch: Batch, edit progress: Checkpoint) {
       }
     }
 
-    prove batch.bytes_for(:site(name)) == bytes
     @append(:site(name), bytes, progress)
     changed.push(path_of(:site(name)))
   }

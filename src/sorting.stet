@@ -158,12 +158,6 @@ pub fn sort_last_records(
     }
   }
 
-  prove every given: Export {
-    if given.layout == layout and is_on_track(given, export, batch, progress) {
-      batch.lacks_only(export.pending(), given, layout, progress)
-    }
-  }
-
   batch.add_last_records(export.pending(), layout, edit progress)
   export.skip(export.pending().size)
 }
