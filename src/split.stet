@@ -136,11 +136,13 @@ pub fn run(
     }
   }
 
-  prove every target: Target { batch.bytes_for(target).is_empty() }
+  // These are what it takes to save `start` again, as a run that fails at the end may do.
   prove mean_the_same(start.register, register_file?.register)
   prove are_loaded_files_intact()
   prove is_starting_point(start)
   prove if had_finished() { start.stage is :reopened }
+
+  prove every target: Target { batch.bytes_for(target).is_empty() }
   prove every given: Export {
     if is_given(given, export.name(), site_column, register_file) {
       is_on_track(given, export, batch, progress) and given.is_accurate(start)
@@ -177,8 +179,6 @@ pub fn run(
     progress,
   ) catch WrongCount(wrong) {
     // This may have been the wrong export, so the one that had finished the folder has to fit too.
-    prove are_loaded_files_intact()
-    prove mean_the_same(start.register, register_file?.register)
     if start.stage is :reopened { output.save(start) }
     fail wrong
   }
