@@ -1,5 +1,4 @@
-// Works out the size and the CRC that each file has once a batch has been written. It touches no
-// file, so it also serves for a batch that an earlier run wrote.
+// Works out the size and the CRC that a file has once bytes have been added to it.
 import ./batch { Batch }
 import ./checkpoint { Checkpoint, Files }
 import ./expected
@@ -7,32 +6,8 @@ import ./output { heading_of, path_of }
 import ./sites { Target }
 import ./written { Written, crc_after }
 
-pub fn add_batch(batch: Batch, edit progress: Checkpoint) {
-  claim has_grown(old progress, progress, batch) and has_files_for(progress.files, batch)
-  claim every target: Target {
-    if batch.has(target) {
-      is_added(old progress, progress, target, batch.bytes_for(target))
-    } else {
-      is_left_alone(old progress, progress, target)
-    }
-  }
-
-  add_bytes(:rejects, batch.rejects, edit progress)
-  for name, bytes in batch.by_site {
-    invariant every target: Target {
-      if batch.has(target) and not (target is :site(later) and _rest.has(later)) {
-        is_added(old progress, progress, target, batch.bytes_for(target))
-      } else {
-        is_left_alone(old progress, progress, target)
-      }
-    }
-
-    add_bytes(:site(name), bytes, edit progress)
-  }
-}
-
 // A new file starts with its heading.
-fn add_bytes(target: Target, bytes: [u8], edit progress: Checkpoint) {
+pub fn add_bytes(target: Target, bytes: [u8], edit progress: Checkpoint) {
   claim is_added(old progress, progress, target, bytes)
   claim identical(progress, Checkpoint { ..old progress, files: progress.files })
   claim every other: Target {
@@ -46,6 +21,24 @@ fn add_bytes(target: Target, bytes: [u8], edit progress: Checkpoint) {
   edit kept = progress.files.get_or_insert(path, Written {})
   if is_new { kept.add(heading_of(target, progress.header)) }
   kept.add(bytes)
+}
+
+// The same for all of a batch that an earlier run wrote.
+pub fn add_batch(batch: Batch, edit progress: Checkpoint) {
+  claim has_grown(old progress, progress, batch) and has_files_for(progress.files, batch)
+
+  add_bytes(:rejects, batch.rejects, edit progress)
+  for name, bytes in batch.by_site {
+    invariant every target: Target {
+      if batch.has(target) and not (target is :site(later) and _rest.has(later)) {
+        is_added(old progress, progress, target, batch.bytes_for(target))
+      } else {
+        is_left_alone(old progress, progress, target)
+      }
+    }
+
+    add_bytes(:site(name), bytes, edit progress)
+  }
 }
 
 pub spec fn is_added(before: Checkpoint, after: Checkpoint, target: Target, bytes: [u8]) -> Bool {

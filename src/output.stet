@@ -321,7 +321,9 @@ pub fn Output.write(self, batch: Batch, edit progress: Checkpoint) {
 
   // Nothing else is written.
   claim before Output.append(_, target, bytes, current) {
-    bytes == batch.bytes_for(target) and identical(current, old progress)
+    bytes == batch.bytes_for(target)
+      and current.header == old progress.header
+      and is_left_alone(old progress, current, target)
   }
 
   // The sync covers each of those files, and the folders that have their names.
@@ -334,22 +336,27 @@ pub fn Output.write(self, batch: Batch, edit progress: Checkpoint) {
   }
 
   var changed: List<Text> = ["", sites_folder, rejects_file]  // The folders may have new names.
-  @append(:rejects, batch.rejects, progress)
+  @append(:rejects, batch.rejects, edit progress)
   for name, bytes in batch.by_site {
+    invariant identical(progress, Checkpoint { ..old progress, files: progress.files })
     invariant changed.has("") and changed.has("sites")
     invariant every target: Target {
       if batch.has(target) and not (target is :site(later) and _rest.has(later)) {
-        is_appended(progress, target, batch.bytes_for(target))
+        is_appended(old progress, target, batch.bytes_for(target))
+          and is_added(old progress, progress, target, batch.bytes_for(target))
           and changed.has(expected.path(target))
+      } else {
+        is_left_alone(old progress, progress, target)
       }
     }
 
-    @append(:site(name), bytes, progress)
+    prove is_left_alone(old progress, progress, :site(name))
+    prove batch.bytes_for(:site(name)) == bytes
+    @append(:site(name), bytes, edit progress)
     changed.push(path_of(:site(name)))
   }
 
   @folder.sync_all(changed)
-  bookkeeping.add_batch(batch, edit progress)
 }
 
 // Writes the batch, and then saves a checkpoint that covers it.
@@ -447,15 +454,20 @@ spec fn has_written(path: [u8], offset: Int, bytes: [u8]) -> Bool {
   }
 }
 
-// Writes the bytes where `progress` has the file's end. A new file starts with its heading.
-fn Output.append(self, target: Target, bytes: [u8], progress: Checkpoint) {
+// A new file starts with its heading.
+fn Output.append(self, target: Target, bytes: [u8], edit progress: Checkpoint) {
   claim before io.File.write_at(file, at, data) {
     is_opened_as(file, expected.path(target))
-      and ((at == 0 and data == expected.heading(progress.header, target))
-        or (at == expected.end_of(progress, target) and data == bytes))
+      and ((at == 0 and data == expected.heading(old progress.header, target))
+        or (at == expected.end_of(old progress, target) and data == bytes))
   }
 
-  claim if succeeds { is_appended(progress, target, bytes) }
+  claim if succeeds { is_appended(old progress, target, bytes) }
+  claim if succeeds { is_added(old progress, progress, target, bytes) }
+  claim identical(progress, Checkpoint { ..old progress, files: progress.files })
+  claim every other: Target {
+    other == target or is_left_alone(old progress, progress, other)
+  }
 
   // Insisting on a new name stops two sites from sharing a file on a disk that ignores case.
   path = path_of(target)
@@ -471,6 +483,10 @@ fn Output.append(self, target: Target, bytes: [u8], progress: Checkpoint) {
   if size is none { file.write_at(0, heading) }
   file.write_at(size else heading.size, bytes)
   file.close()
+
+  // The bytes are still in the processor's cache. Left to the batch's end, their CRC is much
+  // slower.
+  bookkeeping.add_bytes(target, bytes, edit progress)
 }
 
 // The last two are only for the guess in before_stages.stet.
